@@ -1,0 +1,116 @@
+"""Stores the mission's inscriptions, and reads their codes as flat lists of signs.
+
+An archive is a JSON object that maps each inscription's name to its code. Codes are stored as they
+were typed, whether or not they make sense.
+
+    python3 inscriptions.py put ARCHIVE NAME CODE
+    python3 inscriptions.py signs ARCHIVE NAME
+"""
+
+import argparse
+import json
+import os
+import re
+import shutil
+import sys
+
+
+class ArchiveError(Exception):
+    """The archive, or an entry that was meant for it, isn't valid."""
+
+
+def read_signs(code):
+    """Returns a code's sign numbers in the order they were typed, without grouping or damage."""
+    return re.findall(r"[A-Za-z0-9]+", code)
+
+
+def check_entry(name, code):
+    if not name or not name.isprintable():
+        raise ArchiveError(f"the name {name!a} is empty or can't be printed")
+    if not isinstance(code, str) or re.search("[\ud800-\udfff]", code):
+        raise ArchiveError(f"the code of {name} isn't text")
+
+
+def without_repeats(pairs):
+    """Builds a JSON object. By itself, json would silently keep only the last of two equal names."""
+    entries = {}
+    for name, code in pairs:
+        if name in entries:
+            raise ArchiveError(f"the name {name!a} is used twice")
+        entries[name] = code
+    return entries
+
+
+def decode(contents):
+    """Returns the codes in an archive's bytes, by name, in the order they were first stored."""
+    try:
+        entries = json.loads(contents.decode("utf-8-sig"), object_pairs_hook=without_repeats)
+    except (ValueError, RecursionError) as error:
+        raise ArchiveError(f"it isn't JSON: {error}") from error
+    if not isinstance(entries, dict):
+        raise ArchiveError("it isn't a JSON object of names and codes")
+    for name, code in entries.items():
+        check_entry(name, code)
+    return entries
+
+
+def load(path):
+    with open(path, "rb") as file:
+        return decode(file.read())
+
+
+def put(path, name, code):
+    """Stores a code, in place of any that has this name. Creates the archive if it's missing.
+
+    Writers take turns, and a reader sees either the whole old archive or the whole new one.
+    """
+    import fcntl  # Only Unix has it, and reading doesn't need it.
+
+    check_entry(name, code)
+    path = os.path.realpath(path)
+    folder = os.open(os.path.dirname(path), os.O_RDONLY)
+    try:
+        # The lock is on the folder, since the file itself is about to be replaced.
+        fcntl.flock(folder, fcntl.LOCK_EX)
+        exists = os.path.exists(path)
+        entries = load(path) if exists else {}
+        entries[name] = code
+
+        draft = f"{path}.{os.getpid()}.draft"
+        with open(draft, "w", encoding="utf-8") as file:
+            if exists:
+                shutil.copymode(path, draft)
+            file.write(json.dumps(entries, indent=2, ensure_ascii=False) + "\n")
+            file.flush()
+            os.fsync(file.fileno())
+        os.replace(draft, path)
+        os.fsync(folder)
+    finally:
+        os.close(folder)
+
+
+def main():
+    parser = argparse.ArgumentParser(description="Stores inscriptions, and lists their signs.")
+    commands = parser.add_subparsers(dest="command", required=True)
+    put_command = commands.add_parser("put", help="store an inscription")
+    signs_command = commands.add_parser("signs", help="print an inscription's signs")
+    for command in (put_command, signs_command):
+        command.add_argument("archive")
+        command.add_argument("name")
+    put_command.add_argument("code")
+    options = parser.parse_args()
+
+    try:
+        if options.command == "put":
+            put(options.archive, options.name, options.code)
+            return
+        entries = load(options.archive)
+        if options.name not in entries:
+            raise ArchiveError(f"there's no inscription named {options.name}")
+        print(*read_signs(entries[options.name]))
+    except (ArchiveError, OSError) as error:
+        sys.exit(f"{options.archive}: {error}")
+
+
+if __name__ == "__main__":
+    main()
