@@ -1,0 +1,13 @@
+// The ways in which a typed code can be wrong.
+
+pub table Problem   | message: Str {
+  unknown_character | "this character isn't part of the notation"
+  bad_sign_number   | "expected a sign number, such as A1, Aa15 or N35a"
+}
+
+// `offset` counts bytes from 0. Nothing but ASCII is accepted, so it counts characters too.
+pub data Mistake { problem: Problem, offset: Size }
+
+pub Mistake is Shown {
+  fn text(self) -> Text { "character {@offset + 1}: {@problem.message}" }
+}
