@@ -3,6 +3,10 @@
 pub table Problem   | message: Str {
   unknown_character | "this character isn't part of the notation"
   bad_sign_number   | "expected a sign number, such as A1, Aa15 or N35a"
+  opened_twice      | "a bracket of this kind is already open"
+  never_opened      | "this bracket was never opened"
+  never_closed      | "this bracket is never closed"
+  marks_nothing     | "this bracket has no sign inside it"
 }
 
 // `offset` counts bytes from 0. Nothing but ASCII is accepted, so it counts characters too.

@@ -1,0 +1,35 @@
+import ./tokens
+
+fn conditions(code: Str) -> List<Condition> {
+  attach(tokens.split(code)).filter_map(item => {
+    if item.content is :sign(sign) { sign.condition } else { none }
+  })
+}
+
+test "a bracket marks just the signs inside it" {
+  expect conditions("A1-[A2]-[#A3#]-A4") == [:intact, :restored, :damaged, :intact]
+}
+
+test "a bracket can cut across groups, blocks and lines" {
+  expect conditions("A1:(A2*[A3)-A4!A5]:A6")
+    == [:intact, :intact, :restored, :restored, :restored, :intact]
+}
+
+test "a sign inside both kinds of bracket is restored" {
+  expect conditions("[#A1-[A2]-A3#]") == [:damaged, :restored, :damaged]
+  expect conditions("[A1-[#A2#]-A3]") == [:restored, :restored, :restored]
+  expect conditions("[#A1-[A2#]-A3]") == [:damaged, :restored, :restored]
+}
+
+test "brackets that don't pair up are refused, and not guessed at" {
+  expect conditions("A1-[A2") fails Mistake { problem: :never_closed, offset: 3 }
+  expect conditions("A1-[#A2") fails Mistake { problem: :never_closed, offset: 3 }
+  expect conditions("A1]-A2") fails Mistake { problem: :never_opened, offset: 2 }
+  expect conditions("[A1#]") fails Mistake { problem: :never_opened, offset: 3 }
+  expect conditions("[[A1]]") fails Mistake { problem: :opened_twice, offset: 1 }
+}
+
+test "a bracket that would vanish from the layout is refused" {
+  expect conditions("A1[-]A2") fails Mistake { problem: :marks_nothing, offset: 2 }
+  expect conditions("[A1[##]]") fails Mistake { problem: :marks_nothing, offset: 3 }
+}
