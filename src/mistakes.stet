@@ -7,6 +7,10 @@ pub table Problem   | message: Str {
   never_opened      | "this bracket was never opened"
   never_closed      | "this bracket is never closed"
   marks_nothing     | "this bracket has no sign inside it"
+  expected_sign     | "expected a sign or a group"
+  expected_mark     | "expected one of the marks - : * !"
+  unclosed_group    | "expected : or * or the ) that ends the group"
+  too_deep          | "parentheses are nested more than 100 deep"
 }
 
 // `offset` counts bytes from 0. Nothing but ASCII is accepted, so it counts characters too.

@@ -1,0 +1,41 @@
+import ./samples { Wall }
+
+fn outline(part: Part) -> Text {
+  match part {
+    :sign(sign) => sign.number
+    :group(kind, parts) => "{kind.name}({parts.map(inner => outline(inner)).join(" ")})"
+  }
+}
+
+fn grouped(code: Str) -> Text { outline(read(code)) }
+
+test grouped {
+  "A1"            => "inscription(line(A1))"
+  "A1-A2!A3"      => "inscription(line(A1 A2) line(A3))"
+  "Q3*X1:N1"      => "inscription(line(stack(row(Q3 X1) N1)))"
+  "M17*(X1:N1)"   => "inscription(line(row(M17 stack(X1 N1))))"
+  "A1:(A2:A3)"    => "inscription(line(stack(A1 stack(A2 A3))))"
+  "((A1))"        => "inscription(line(A1))"
+  "A1:[A2-A3]*A4" => "inscription(line(stack(A1 A2) row(A3 A4)))"
+}
+
+test "a broken grouping is refused at its position" {
+  expect read("") fails Mistake { problem: :expected_sign, offset: 0 }
+  expect read("A1:") fails Mistake { problem: :expected_sign, offset: 3 }
+  expect read("A1:*A2") fails Mistake { problem: :expected_sign, offset: 3 }
+  expect read("()") fails Mistake { problem: :expected_sign, offset: 1 }
+  expect read("A1 A2") fails Mistake { problem: :expected_mark, offset: 3 }
+  expect read("A1[2]") fails Mistake { problem: :bad_sign_number, offset: 3 }
+  expect read("A1)") fails Mistake { problem: :never_opened, offset: 2 }
+  expect read("(A1:A2") fails Mistake { problem: :unclosed_group, offset: 6 }
+  expect read("(A1-A2)") fails Mistake { problem: :unclosed_group, offset: 3 }
+}
+
+test "nesting stops at its limit" {
+  expect read("A1*(".repeat(100) + "A1" + ")".repeat(100)).signs().size == 101
+  expect read("(".repeat(101)) fails Mistake { problem: :too_deep, offset: 100 }
+}
+
+test "an inscription that's typed out reads back with the same groups and damage" (wall: Wall) {
+  expect read(samples.code_of(wall)) == samples.grouping_of(wall)
+}
