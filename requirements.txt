@@ -1,0 +1,1 @@
+# files: mission/inscriptions.py
