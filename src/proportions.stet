@@ -1,0 +1,44 @@
+// The width and height of each sign, which the mission supplies as a CSV file.
+import csv
+import ./tokens
+
+// A fraction of the height of a full-size sign.
+pub type Length = Decimal(4) where 0 < it <= 100, "must be more than 0 and at most 100"
+pub data Proportion { width: Length, height: Length }
+pub type Proportions { by_sign: Map<Text, Proportion> }
+
+data Row { sign: Text, width: Length, height: Length }
+Row is csv.Csv
+
+pub type BadSign = not_a_sign_number(line: Size) | listed_twice(line: Size, number: Text)
+
+pub BadSign is Shown {
+  fn text(self) -> Text {
+    match self {
+      :not_a_sign_number(line) => "line {line}: expected a sign number, such as A1, Aa15 or N35a"
+      :listed_twice(line, number) => "line {line}: {number} is listed twice"
+    }
+  }
+}
+
+pub fn parse(text: Str) -> Proportions {
+  var reader = csv.named_reader(text, ','), by_sign = Map<Text, Proportion>()
+  while reader.next() {
+    row = reader.decode<Row>(csv.RecordOptions { trim_cells: true })
+    if not tokens.is_sign_number(row.sign) { fail BadSign.not_a_sign_number(reader.line) }
+    if by_sign.has(row.sign) { fail BadSign.listed_twice(reader.line, row.sign) }
+    by_sign[row.sign] = Proportion { width: row.width, height: row.height }
+  }
+
+  Proportions { by_sign }
+}
+
+pub data Unlisted { number: Text }
+
+pub Unlisted is Shown {
+  fn text(self) -> Text { "no proportions were supplied for {@number}" }
+}
+
+pub fn Proportions.of_sign(self, number: Str) -> Proportion {
+  @by_sign.get(number) else fail Unlisted { number }
+}
