@@ -19,6 +19,12 @@ pub spec fn contains(outer: Rect, inner: Rect) -> Bool {
     and inner.bottom <= outer.bottom
 }
 
+pub fn Rect.left_part(self, width: Offset) -> Rect {
+  require width <= @width()
+
+  Rect { ..self, right: @left + width }
+}
+
 // Returns `part / whole` of a length, rounded down.
 fn share(length: Offset, part: Offset, whole: Positive) -> Offset {
   require part <= whole

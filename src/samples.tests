@@ -1,6 +1,7 @@
 // Generates inscriptions for tests, and types them out as the mission would.
 import ./damage { Condition, Sign }
 import ./grouping { Kind, Part }
+import ./proportions { Proportions }
 
 pub table Glyph | number: Str {
   square        | "A1"
@@ -9,6 +10,17 @@ pub table Glyph | number: Str {
   small         | "X1"
   oversized     | "Aa15"
 }
+
+pub const proportions_csv = """
+  sign,width,height
+  A1,1,1
+  N35,1,0.2
+  M17,0.3,1
+  X1,0.4,0.3
+  Aa15,2.1,1.3
+  """
+
+pub fn supplied() -> Proportions { proportions.parse(proportions_csv) }
 
 pub type Shape = sign(Glyph, Condition) | stack(Shapes) | row(Shapes)
 pub data Shapes { first: Shape, second: Shape, third: Shape? }

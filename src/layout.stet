@@ -1,0 +1,99 @@
+// Works out an inscription's boxes. Sizes are measured from the signs upward, and then the wall is
+// divided from the top down, so no rounding in a size can make two boxes overlap.
+import ./boxes { Node, Placed }
+import ./damage { Sign }
+import ./geometry { Extent, Rect }
+import ./grouping { Kind, Part }
+import ./proportions { Proportions }
+import ./reading { Reading }
+
+// A full-size sign is this many units high, which makes a unit the last place of a proportion.
+pub const sign_height = 10_000
+const margin = 500
+pub const line_height = sign_height + 2 * margin
+
+pub type Layout { pub readonly root: Node }
+  claim boxes.is_arranged(@root)
+
+pub data TooSmall { number: Text }
+
+pub TooSmall is Shown {
+  fn text(self) -> Text { "{@number} would shrink to nothing in its group" }
+}
+
+fn shape_of(sign: Sign, supplied: Proportions) -> Extent {
+  proportion = supplied.of_sign(sign.number)
+  Extent { width: proportion.width.units, height: proportion.height.units }
+}
+
+// The room that each part asks for. As a scribe would, this squeezes a long row to the width of a
+// square before stacking it, so that it doesn't shrink the rest of its stack.
+fn part_sizes(kind: Kind, parts: [Part], supplied: Proportions) -> List<Extent> {
+  claim if succeeds { result.size == parts.size }
+
+  parts.map(part => {
+    size = natural_size(part, supplied)
+    match kind {
+      :inscription => size
+      :line | :row => size.no_taller_than(line_height)
+      :stack => size.no_wider_than(line_height)
+    }
+  })
+}
+
+fn natural_size(part: Part, supplied: Proportions) -> Extent {
+  match part {
+    :sign(sign) => shape_of(sign, supplied).with_margin(margin)
+    :group(kind, parts) => {
+      sizes = part_sizes(kind, parts, supplied)
+      widths = sizes.map(size => size.width)
+      heights = sizes.map(size => size.height)
+      match kind {
+        :inscription | :stack => Extent { width: largest(widths), height: heights.sum() }
+        :row => Extent { width: widths.sum(), height: largest(heights) }
+        :line => Extent { width: widths.sum(), height: line_height }
+      }
+    }
+  }
+}
+
+fn largest(lengths: [geometry.Positive]) -> geometry.Positive {
+  lengths.max() else panic("the parser makes no empty group")
+}
+
+fn place_sign(sign: Sign, area: Rect, supplied: Proportions) -> Placed {
+  box = area.fit(shape_of(sign, supplied), margin)
+  if box.width() == 0 or box.height() == 0 { fail TooSmall { number: sign.number } }
+  Placed { sign, area, box }
+}
+
+fn place(part: Part, room: Rect, supplied: Proportions) -> Node {
+  claim if succeeds {
+    boxes.has_grouping(result, part) and boxes.is_arranged(result)
+  }
+
+  claim if succeeds { geometry.contains(room, result.area()) }
+
+  match part {
+    :sign(sign) => :sign(place_sign(sign, room, supplied))
+    :group(kind, parts) => {
+      axis = boxes.axis_of(kind)
+      sizes = part_sizes(kind, parts, supplied)
+      weights = sizes.map(size => if axis is :across { size.width } else { size.height })
+
+      // A stack or a row spreads out to fill its room, but a short line ends early.
+      area = if kind is :line { room.left_part(weights.sum()) } else { room }
+      var nodes = List<Node>()
+      for at, strip in area.cut(axis, weights) { nodes.push(place(parts[at], strip, supplied)) }
+      :group(kind, area, nodes)
+    }
+  }
+}
+
+pub fn Layout.of(inscription: Reading, supplied: Proportions) -> Layout {
+  claim if succeeds { boxes.has_grouping(result.root, inscription.root) }
+
+  size = natural_size(inscription.root, supplied)
+  wall = Rect { left: 0, top: 0, right: size.width, bottom: size.height }
+  Layout { root: place(inscription.root, wall, supplied) }
+}

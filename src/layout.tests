@@ -1,0 +1,51 @@
+import ./samples { Wall }
+
+fn lay_out(code: Str) -> Layout { Layout.of(Reading.of(code), samples.supplied()) }
+
+// Each sign's box, as left, top, width and height.
+fn sign_boxes(code: Str) -> Text {
+  lay_out(code).root
+    .signs()
+    .map(placed => {
+      box = placed.box
+      "{box.left},{box.top} {box.width()}x{box.height()}"
+    })
+    .join("; ")
+}
+
+// These were worked out by hand.
+test sign_boxes {
+  "A1-M17"      => "500,500 10000x10000; 11500,500 3000x10000"
+  "X1"          => "500,4000 4000x3000"
+  "A1-A1!M17"   => "500,500 10000x10000; 11500,500 10000x10000; 500,11500 3000x10000"
+  "N35:N35"     => "500,1750 10000x2000; 500,7250 10000x2000"
+  "A1:A1"       => "250,250 5000x5000; 250,5750 5000x5000"
+  "A1*A1:N35"   => "250,1058 5000x5000; 5750,1058 5000x5000; 500,8058 10000x2000"
+  "M17*(A1:A1)" => "500,500 3000x10000; 4250,250 5000x5000; 4250,5750 5000x5000"
+}
+
+test "a sign with no proportions is refused, and not given a default" {
+  expect lay_out("A1:Z9") fails proportions.Unlisted { number: "Z9" }
+}
+
+test "a sign is refused rather than left invisible" {
+  expect lay_out("N35:".repeat(20_000) + "N35") fails TooSmall { number: "N35" }
+}
+
+test "every sign has a box of its supplied shape" (wall: Wall) {
+  signs = lay_out(samples.code_of(wall)).root.signs()
+  expect signs.map(placed => placed.sign) == samples.grouping_of(wall).signs()
+  for placed in signs {
+    shape = samples.supplied().of_sign(placed.sign.number)
+    skew = placed.box.width() * shape.height.units - placed.box.height() * shape.width.units
+    expect skew.abs() < max(shape.width.units, shape.height.units)
+  }
+}
+
+test "all lines are as high, and start at the same edge" (wall: Wall) {
+  :group(_, _, lines) = lay_out(samples.code_of(wall)).root else panic("the root is a group")
+  for at, line in lines {
+    expect line.area().left == 0
+    expect line.area().top == at * line_height and line.area().height() == line_height
+  }
+}
