@@ -58,3 +58,76 @@ pub fn Node.signs(self) -> List<Placed> {
     :group(_, _, nodes) => nodes.flat_map(node => node.signs())
   }
 }
+
+// Each sign stays inside its own share of the wall, and no two shares overlap.
+pub spec fn are_apart(signs: [Placed]) -> Bool {
+  every j in 0..signs.size {
+    geometry.contains(signs[j].area, signs[j].box)
+      and every i in 0..j { not geometry.overlap(signs[i].area, signs[j].area) }
+  }
+}
+
+pub proof fn arranged_signs_are_apart(node: Node) {
+  require is_arranged(node)
+  claim are_apart(placed_in(node))
+  claim every placed in placed_in(node) { geometry.contains(node.area(), placed.area) }
+
+  if node is :group(kind, area, nodes) {
+    prove every inner in nodes {
+      are_apart(placed_in(inner))
+        and every placed in placed_in(inner) { geometry.contains(inner.area(), placed.area) }
+    } by {
+      arranged_signs_are_apart(inner)
+    }
+
+    parts_stay_apart(nodes)
+  }
+}
+
+// Joining the signs of parts that don't overlap makes no signs overlap.
+proof fn parts_stay_apart(nodes: [Node]) {
+  require every j in 0..nodes.size {
+    every i in 0..j { not geometry.overlap(nodes[i].area(), nodes[j].area()) }
+  }
+
+  require every node in nodes {
+    are_apart(placed_in(node))
+      and every placed in placed_in(node) { geometry.contains(node.area(), placed.area) }
+  }
+
+  claim are_apart(nodes.flat_map(node => placed_in(node)))
+  claim every placed in nodes.flat_map(node => placed_in(node)) {
+    any node in nodes { geometry.contains(node.area(), placed.area) }
+  }
+
+  if nodes.size > 0 { parts_stay_apart(nodes[..nodes.size - 1]) }
+}
+
+pub proof fn grouping_keeps_signs(node: Node, part: Part) {
+  require has_grouping(node, part)
+  claim placed_in(node).map(placed => placed.sign) == grouping.signs_of(part)
+
+  if node is :group(_, _, nodes) and part is :group(_, parts) {
+    prove every i in 0..nodes.size {
+      placed_in(nodes[i]).map(placed => placed.sign) == grouping.signs_of(parts[i])
+    } by {
+      grouping_keeps_signs(nodes[i], parts[i])
+    }
+
+    parts_keep_signs(nodes, parts)
+  }
+}
+
+proof fn parts_keep_signs(nodes: [Node], parts: [Part]) {
+  require nodes.size == parts.size
+  require every i in 0..nodes.size {
+    placed_in(nodes[i]).map(placed => placed.sign) == grouping.signs_of(parts[i])
+  }
+
+  claim nodes.flat_map(node => placed_in(node)).map(placed => placed.sign)
+    == parts.flat_map(part => grouping.signs_of(part))
+
+  if nodes.size > 0 {
+    parts_keep_signs(nodes[..nodes.size - 1], parts[..parts.size - 1])
+  }
+}

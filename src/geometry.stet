@@ -19,6 +19,10 @@ pub spec fn contains(outer: Rect, inner: Rect) -> Bool {
     and inner.bottom <= outer.bottom
 }
 
+pub spec fn overlap(a: Rect, b: Rect) -> Bool {
+  max(a.left, b.left) < min(a.right, b.right) and max(a.top, b.top) < min(a.bottom, b.bottom)
+}
+
 pub fn Rect.left_part(self, width: Offset) -> Rect {
   require width <= @width()
 

@@ -14,6 +14,7 @@ pub const line_height = sign_height + 2 * margin
 
 pub type Layout { pub readonly root: Node }
   claim boxes.is_arranged(@root)
+  claim boxes.are_apart(boxes.placed_in(@root))
 
 pub data TooSmall { number: Text }
 
@@ -92,8 +93,14 @@ fn place(part: Part, room: Rect, supplied: Proportions) -> Node {
 
 pub fn Layout.of(inscription: Reading, supplied: Proportions) -> Layout {
   claim if succeeds { boxes.has_grouping(result.root, inscription.root) }
+  claim if succeeds {
+    boxes.placed_in(result.root).map(placed => placed.sign) == grouping.signs_of(inscription.root)
+  }
 
   size = natural_size(inscription.root, supplied)
   wall = Rect { left: 0, top: 0, right: size.width, bottom: size.height }
-  Layout { root: place(inscription.root, wall, supplied) }
+  root = place(inscription.root, wall, supplied)
+  proof boxes.arranged_signs_are_apart(root)
+  proof boxes.grouping_keeps_signs(root, inscription.root)
+  Layout { root }
 }
