@@ -1,6 +1,6 @@
 // An inscription as nested boxes, and what it means for those to be right.
 import ./damage { Sign }
-import ./geometry { Axis, Rect }
+import ./geometry { Axis, Direction, Offset, Rect }
 import ./grouping { Kind, Part }
 
 // `area` is the sign's share of the wall, and `box` is the sign itself, inside that.
@@ -31,13 +31,15 @@ pub spec fn has_grouping(node: Node, part: Part) -> Bool {
 }
 
 // Every group holds its parts, and each part ends before any later one begins.
-pub spec fn is_arranged(node: Node) -> Bool {
+pub spec fn is_arranged(node: Node, direction: Direction) -> Bool {
   match node {
     :sign(placed) => geometry.contains(placed.area, placed.box)
     :group(kind, area, nodes) => every j in 0..nodes.size {
-      is_arranged(nodes[j]) and geometry.contains(area, nodes[j].area()) and every i in 0..j {
-        geometry.is_before(nodes[i].area(), nodes[j].area(), axis_of(kind))
-      }
+      is_arranged(nodes[j], direction)
+        and geometry.contains(area, nodes[j].area())
+        and every i in 0..j {
+          geometry.is_before(nodes[i].area(), nodes[j].area(), axis_of(kind), direction)
+        }
     }
   }
 }
@@ -59,6 +61,34 @@ pub fn Node.signs(self) -> List<Placed> {
   }
 }
 
+// The two have the same groups and signs in the same order, and every box is reflected.
+pub spec fn are_mirrored(a: Node, b: Node, wall_width: Int) -> Bool {
+  geometry.are_mirrored(a.area(), b.area(), wall_width) and match a {
+    :sign(placed) => b is :sign(other)
+      and placed.sign == other.sign
+      and geometry.are_mirrored(placed.box, other.box, wall_width)
+    :group(kind, _, nodes) => b is :group(other_kind, _, others)
+      and kind == other_kind
+      and nodes.size == others.size
+      and every i in 0..nodes.size { are_mirrored(nodes[i], others[i], wall_width) }
+  }
+}
+
+pub fn Node.mirrored(self, wall_width: Offset) -> Node {
+  claim are_mirrored(self, result, wall_width)
+
+  match self {
+    :sign(placed) => :sign(Placed {
+      sign: placed.sign,
+      area: placed.area.mirrored(wall_width),
+      box: placed.box.mirrored(wall_width),
+    })
+    :group(kind, area, nodes) => {
+      :group(kind, area.mirrored(wall_width), nodes.map(node => node.mirrored(wall_width)))
+    }
+  }
+}
+
 // Each sign stays inside its own share of the wall, and no two shares overlap.
 pub spec fn are_apart(signs: [Placed]) -> Bool {
   every j in 0..signs.size {
@@ -67,8 +97,8 @@ pub spec fn are_apart(signs: [Placed]) -> Bool {
   }
 }
 
-pub proof fn arranged_signs_are_apart(node: Node) {
-  require is_arranged(node)
+pub proof fn arranged_signs_are_apart(node: Node, direction: Direction) {
+  require is_arranged(node, direction)
   claim are_apart(placed_in(node))
   claim every placed in placed_in(node) { geometry.contains(node.area(), placed.area) }
 
@@ -77,7 +107,7 @@ pub proof fn arranged_signs_are_apart(node: Node) {
       are_apart(placed_in(inner))
         and every placed in placed_in(inner) { geometry.contains(inner.area(), placed.area) }
     } by {
-      arranged_signs_are_apart(inner)
+      arranged_signs_are_apart(inner, direction)
     }
 
     parts_stay_apart(nodes)
@@ -129,5 +159,18 @@ proof fn parts_keep_signs(nodes: [Node], parts: [Part]) {
 
   if nodes.size > 0 {
     parts_keep_signs(nodes[..nodes.size - 1], parts[..parts.size - 1])
+  }
+}
+
+pub proof fn mirror_keeps_layout(a: Node, b: Node, wall_width: Int, part: Part) {
+  require are_mirrored(a, b, wall_width), has_grouping(a, part), is_arranged(a, :left_to_right)
+  claim has_grouping(b, part) and is_arranged(b, :right_to_left)
+
+  if a is :group(_, _, nodes) and b is :group(_, _, others) and part is :group(_, parts) {
+    prove every i in 0..nodes.size {
+      has_grouping(others[i], parts[i]) and is_arranged(others[i], :right_to_left)
+    } by {
+      mirror_keeps_layout(nodes[i], others[i], wall_width, parts[i])
+    }
   }
 }

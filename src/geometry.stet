@@ -3,6 +3,7 @@
 pub type Offset = Int where it >= 0
 pub type Positive = Int where it >= 1
 pub type Axis = across | down
+pub type Direction = left_to_right | right_to_left
 
 pub data Extent { width: Positive, height: Positive }
 
@@ -29,6 +30,20 @@ pub fn Rect.left_part(self, width: Offset) -> Rect {
   Rect { ..self, right: @left + width }
 }
 
+// Each is as far from one end of the wall as the other is from the other end.
+pub spec fn are_mirrored(a: Rect, b: Rect, wall_width: Int) -> Bool {
+  a.left + b.right == wall_width
+    and a.right + b.left == wall_width
+    and a.top == b.top
+    and a.bottom == b.bottom
+}
+
+pub fn Rect.mirrored(self, wall_width: Offset) -> Rect {
+  require @right <= wall_width
+
+  Rect { ..self, left: wall_width - @right, right: wall_width - @left }
+}
+
 // Returns `part / whole` of a length, rounded down.
 fn share(length: Offset, part: Offset, whole: Positive) -> Offset {
   require part <= whole
@@ -48,9 +63,10 @@ pub fn Extent.no_taller_than(self, height: Positive) -> Extent {
   Extent { width: @width.mul_div(height, @height, :ceiling) else never, height }
 }
 
-pub spec fn is_before(first: Rect, second: Rect, axis: Axis) -> Bool {
+pub spec fn is_before(first: Rect, second: Rect, axis: Axis, direction: Direction) -> Bool {
   match axis {
-    :across => first.right <= second.left
+    :across if direction is :left_to_right => first.right <= second.left
+    :across => second.right <= first.left
     :down => first.bottom <= second.top
   }
 }
@@ -60,7 +76,7 @@ pub fn Rect.cut(self, axis: Axis, weights: [Positive]) -> List<Rect> {
   claim result.size == weights.size
   claim every strip in result { contains(self, strip) }
   claim every j in 0..result.size {
-    every i in 0..j { is_before(result[i], result[j], axis) }
+    every i in 0..j { is_before(result[i], result[j], axis, :left_to_right) }
   }
 
   length = if axis is :across { @width() } else { @height() }

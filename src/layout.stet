@@ -2,7 +2,7 @@
 // divided from the top down, so no rounding in a size can make two boxes overlap.
 import ./boxes { Node, Placed }
 import ./damage { Sign }
-import ./geometry { Extent, Rect }
+import ./geometry { Direction, Extent, Rect }
 import ./grouping { Kind, Part }
 import ./proportions { Proportions }
 import ./reading { Reading }
@@ -12,8 +12,8 @@ pub const sign_height = 10_000
 const margin = 500
 pub const line_height = sign_height + 2 * margin
 
-pub type Layout { pub readonly root: Node }
-  claim boxes.is_arranged(@root)
+pub type Layout { pub readonly root: Node, pub readonly direction: Direction }
+  claim boxes.is_arranged(@root, @direction)
   claim boxes.are_apart(boxes.placed_in(@root))
 
 pub data TooSmall { number: Text }
@@ -70,7 +70,7 @@ fn place_sign(sign: Sign, area: Rect, supplied: Proportions) -> Placed {
 
 fn place(part: Part, room: Rect, supplied: Proportions) -> Node {
   claim if succeeds {
-    boxes.has_grouping(result, part) and boxes.is_arranged(result)
+    boxes.has_grouping(result, part) and boxes.is_arranged(result, :left_to_right)
   }
 
   claim if succeeds { geometry.contains(room, result.area()) }
@@ -91,7 +91,8 @@ fn place(part: Part, room: Rect, supplied: Proportions) -> Node {
   }
 }
 
-pub fn Layout.of(inscription: Reading, supplied: Proportions) -> Layout {
+pub fn Layout.of(inscription: Reading, supplied: Proportions, direction: Direction) -> Layout {
+  claim if succeeds { result.direction == direction }
   claim if succeeds { boxes.has_grouping(result.root, inscription.root) }
   claim if succeeds {
     boxes.placed_in(result.root).map(placed => placed.sign) == grouping.signs_of(inscription.root)
@@ -99,8 +100,25 @@ pub fn Layout.of(inscription: Reading, supplied: Proportions) -> Layout {
 
   size = natural_size(inscription.root, supplied)
   wall = Rect { left: 0, top: 0, right: size.width, bottom: size.height }
-  root = place(inscription.root, wall, supplied)
-  proof boxes.arranged_signs_are_apart(root)
+  forward = place(inscription.root, wall, supplied)
+  root = match direction {
+    :left_to_right => forward
+    :right_to_left => {
+      backward = forward.mirrored(forward.area().right)
+      proof boxes.mirror_keeps_layout(forward, backward, forward.area().right, inscription.root)
+      backward
+    }
+  }
+
+  proof boxes.arranged_signs_are_apart(root, direction)
   proof boxes.grouping_keeps_signs(root, inscription.root)
-  Layout { root }
+  Layout { root, direction }
+}
+
+pub proof fn directions_mirror(inscription: Reading, supplied: Proportions) {
+  claim if Layout.of(inscription, supplied, :left_to_right) returns forward {
+    if Layout.of(inscription, supplied, :right_to_left) returns backward {
+      boxes.are_mirrored(forward.root, backward.root, forward.root.area().right)
+    }
+  }
 }

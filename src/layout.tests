@@ -1,6 +1,8 @@
 import ./samples { Wall }
 
-fn lay_out(code: Str) -> Layout { Layout.of(Reading.of(code), samples.supplied()) }
+fn lay_out(code: Str, direction: Direction = :left_to_right) -> Layout {
+  Layout.of(Reading.of(code), samples.supplied(), direction)
+}
 
 // Each sign's box, as left, top, width and height.
 fn sign_boxes(code: Str) -> Text {
@@ -48,4 +50,17 @@ test "all lines are as high, and start at the same edge" (wall: Wall) {
     expect line.area().left == 0
     expect line.area().top == at * line_height and line.area().height() == line_height
   }
+}
+
+test "right to left, the first sign is at the right, and so is a short line" {
+  signs = lay_out("M17-A1!M17", :right_to_left).root.signs()
+  expect signs.map(placed => (placed.box.left, placed.box.top))
+    == [(11_500, 500), (500, 500), (11_500, 11_500)]
+}
+
+test "mirroring the right-to-left layout gives the other one back" (wall: Wall) {
+  forward = lay_out(samples.code_of(wall), :left_to_right).root
+  backward = lay_out(samples.code_of(wall), :right_to_left).root
+  expect backward.area() == forward.area()
+  expect backward.mirrored(backward.area().width()) == forward
 }
