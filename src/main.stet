@@ -1,8 +1,13 @@
 // tomb check ARCHIVE
+// tomb layout ARCHIVE NAME --signs FILE [--direction DIRECTION]
 import cli
 import io
 import system
+import ./geometry { Direction }
+import ./layout { Layout }
 import ./old_reader { Entry, OldReader }
+import ./outline
+import ./proportions { Proportions }
 import ./reading { Reading }
 
 // Reads a mission's hieroglyph codes.
@@ -10,8 +15,15 @@ data Options { command: Command }
 
 type Command =
   | check(archive: cli.File)  // read every inscription, and compare it with the old reader
+  | layout(archive: cli.File, name: Text, LayoutOptions)  // print one inscription's layout
+
+data LayoutOptions {
+  signs: cli.File,  // a CSV file with the columns sign, width and height
+  direction: Direction = :left_to_right,
+}
 
 Options is cli.Cli { command as "COMMAND" }
+LayoutOptions is cli.Cli { signs as "--signs FILE", direction as "--direction" }
 
 table Cause   | exit_code: u8 {
   refused     | 1
@@ -21,14 +33,22 @@ table Cause   | exit_code: u8 {
 
 data Failure { cause: Cause, message: Text }
 
-fn load_archive(file: cli.File) -> List<Entry> {
-  contents = io.read(file.path()) catch e {
-    fail Failure { cause: :bad_input, message: e.unquoted() }
-  }
+fn unusable(file: cli.File, why: Str) -> Failure {
+  Failure { cause: :bad_input, message: "{file.text()}: {why}" }
+}
 
-  OldReader.entries(contents) catch e {
-    fail Failure { cause: :bad_input, message: "{file.text()}: {e.message}" }
-  }
+fn read_file(file: cli.File) -> List<u8> {
+  io.read(file.path()) catch e { fail Failure { cause: :bad_input, message: e.unquoted() } }
+}
+
+fn load_archive(file: cli.File) -> List<Entry> {
+  contents = read_file(file)
+  OldReader.entries(contents) catch e { fail unusable(file, e.message) }
+}
+
+fn load_proportions(file: cli.File) -> Proportions {
+  text = read_file(file).into_text() else fail unusable(file, "it isn't UTF-8")
+  proportions.parse(text) catch e { fail unusable(file, "{e}") }
 }
 
 fn print(output: Str) {
@@ -63,9 +83,22 @@ fn check(archive: cli.File) {
   }
 }
 
+fn lay_out(archive: cli.File, name: Str, options: LayoutOptions) {
+  entries = load_archive(archive)
+  entry = entries.first_where(each => each.name == name)
+    else fail unusable(archive, "there's no inscription named {name}")
+  supplied = load_proportions(options.signs)
+  laid_out = Layout.of(Reading.of(entry.code), supplied, options.direction) catch e {
+    fail Failure { cause: :refused, message: "{name}: {e}" }
+  }
+
+  print(outline.write(laid_out))
+}
+
 fn run(command: Command) {
   match command {
     :check(archive) => check(archive)
+    :layout(archive, name, options) => lay_out(archive, name, options)
   }
 }
 

@@ -6,6 +6,8 @@ fn with_tool(scene: fn()) {
     ("tomb.json", `{"sky": "Q3*[X1:N1]", "reed": "[#M17#]"}`),
     ("typo.json", `{"west": "A1:[B1", "east": "A1"}`),
     ("twice.json", `{"west": "A1", "west": "B1"}`),
+    ("signs.csv", "sign,width,height\nQ3,0.4,0.4\nX1,0.4,0.3\nN1,1,0.3\n"),
+    ("flat.csv", "sign,width,height\nQ3,0.4,0\n"),
   ]
 
   scenarios.run(main, autostart: false, files: files, scene)
@@ -43,5 +45,50 @@ test "an archive that can't be used exits with 2" with scenarios {
       == CommandResult { exit_code: 2, stderr: "tomb: none.json: no such file or folder\n" }
     expect run_command("check twice.json")
       == CommandResult { exit_code: 2, stderr: "tomb: twice.json: the name 'west' is used twice\n" }
+  })
+}
+
+test "layout prints the nested boxes, in either direction" with scenarios {
+  with_tool(() => {
+    expect run_command("layout tomb.json sky --signs signs.csv") == CommandResult {
+      stdout: """
+        inscription at 0,0 size 1.1x1.1
+          line at 0,0 size 1.1x1.1
+            stack at 0,0 size 1.1x1.1
+              row at 0,0 size 1.1x0.6111
+                Q3 intact at 0.075,0.1055 size 0.4x0.4
+                [X1] restored at 0.625,0.1555 size 0.4x0.3
+              [N1] restored at 0.05,0.7055 size 1x0.3
+
+        """,
+    }
+
+    backward = run_command("layout tomb.json sky --signs signs.csv --direction right-to-left")
+    expect backward.stdout.lines()[4..6] == [
+      "        Q3 intact at 0.625,0.1055 size 0.4x0.4",
+      "        [X1] restored at 0.075,0.1555 size 0.4x0.3",
+    ]
+  })
+}
+
+test "layout prints nothing but the reason when it can't go on" with scenarios {
+  with_tool(() => {
+    for (arguments, exit_code, reason) in [
+      (
+        "typo.json west --signs signs.csv",
+        u8(1),
+        "west: character 4: this bracket is never closed",
+      ),
+      ("tomb.json reed --signs signs.csv", 1, "reed: no proportions were supplied for M17"),
+      ("tomb.json roof --signs signs.csv", 2, "tomb.json: there's no inscription named roof"),
+      (
+        "tomb.json sky --signs flat.csv",
+        2,
+        "flat.csv: height: must be more than 0 and at most 100, on line 2",
+      ),
+    ] {
+      expect run_command("layout {arguments}")
+        == CommandResult { exit_code, stderr: "tomb: {reason}\n" }
+    }
   })
 }

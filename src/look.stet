@@ -1,0 +1,23 @@
+// How a sign is shown, in every kind of output.
+import ./damage { Sign }
+
+// Hatching is for a damaged surface, and cross-hatching for one that's gone.
+pub type Shading = clear | hatched | cross_hatched
+
+// A solid sign is one that can be seen on the wall.
+pub data Look { label: Text, is_solid: Bool, shading: Shading }
+
+pub fn of(sign: Sign) -> Look {
+  // A restored sign never passes for one that survives, nor the other way around.
+  claim result.is_solid == (sign.condition != :restored)
+  claim result.label == if result.is_solid { sign.number } else { "[{sign.number}]" }
+
+  // Damage is always shaded, and nothing else is.
+  claim (result.shading == :clear) == (sign.condition == :intact)
+
+  match sign.condition {
+    :intact => Look { label: sign.number, is_solid: true, shading: :clear }
+    :damaged => Look { label: sign.number, is_solid: true, shading: :hatched }
+    :restored => Look { label: "[{sign.number}]", is_solid: false, shading: :cross_hatched }
+  }
+}

@@ -1,0 +1,34 @@
+// Writes a layout as indented text, with a line for each box.
+import ./boxes { Node }
+import ./geometry { Rect }
+import ./layout { Layout }
+import ./look
+
+// Lengths are written in the unit that the proportions were supplied in.
+type SignHeights = Decimal(4)
+
+fn length(units: Int) -> Text { SignHeights.units(units).text().without_trailing_zeros() }
+
+fn position(rect: Rect) -> Text {
+  "at {length(rect.left)},{length(rect.top)} size {length(rect.width())}x{length(rect.height())}"
+}
+
+fn add_node(edit text: Text, node: Node, depth: Size) {
+  text.add("  ".repeat(depth))
+  match node {
+    :sign(placed) => {
+      label = look.of(placed.sign).label
+      text.add("{label} {placed.sign.condition.name} {position(placed.box)}\n")
+    }
+    :group(kind, area, nodes) => {
+      text.add("{kind.name} {position(area)}\n")
+      for inner in nodes { add_node(edit text, inner, depth + 1) }
+    }
+  }
+}
+
+pub fn write(laid_out: Layout) -> Text {
+  var text = ""
+  add_node(edit text, laid_out.root, 0)
+  text
+}
