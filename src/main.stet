@@ -1,5 +1,5 @@
 // tomb check ARCHIVE
-// tomb layout ARCHIVE NAME --signs FILE [--direction DIRECTION]
+// tomb layout ARCHIVE NAME --signs FILE [--direction DIRECTION] [--format FORMAT]
 import cli
 import io
 import system
@@ -9,6 +9,7 @@ import ./old_reader { Entry, OldReader }
 import ./outline
 import ./proportions { Proportions }
 import ./reading { Reading }
+import ./svg
 
 // Reads a mission's hieroglyph codes.
 data Options { command: Command }
@@ -18,12 +19,18 @@ type Command =
   | layout(archive: cli.File, name: Text, LayoutOptions)  // print one inscription's layout
 
 data LayoutOptions {
-  signs: cli.File,  // a CSV file with the columns sign, width and height
-  direction: Direction = :left_to_right,
+  signs: cli.File,                        // a CSV file with the columns sign, width and height
+  direction: Direction = :left_to_right,  // the way that the lines are read
+  format: Format = :text,                 // an outline of the boxes, or a picture
 }
 
+type Format = text | svg
+
 Options is cli.Cli { command as "COMMAND" }
-LayoutOptions is cli.Cli { signs as "--signs FILE", direction as "--direction" }
+
+LayoutOptions is cli.Cli {
+  signs as "--signs FILE", direction as "--direction", format as "--format"
+}
 
 table Cause   | exit_code: u8 {
   refused     | 1
@@ -92,7 +99,10 @@ fn lay_out(archive: cli.File, name: Str, options: LayoutOptions) {
     fail Failure { cause: :refused, message: "{name}: {e}" }
   }
 
-  print(outline.write(laid_out))
+  print(match options.format {
+    :text => outline.write(laid_out)
+    :svg => svg.draw(name, laid_out)
+  })
 }
 
 fn run(command: Command) {

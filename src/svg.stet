@@ -1,0 +1,160 @@
+// Draws a layout as an SVG picture, with a heading above the wall and a key below it.
+// Coordinates are in the layout's own units.
+import markup
+import ./boxes { Node, Placed }
+import ./damage { Condition, Sign }
+import ./geometry { Direction, Rect }
+import ./layout { Layout }
+import ./look { Shading }
+
+const units_per_pixel = 80
+const border = 2_000
+const caption_height = 4_000
+const caption_size = 1_200
+const largest_label = 1_600
+const key_entry_width = 15_000
+
+// A character of a monospace font is about this wide, as a percentage of the font's size.
+const character_width = 62
+
+const patterns: Html = """
+  <defs>
+  <pattern id="hatched" width="700" height="700" patternUnits="userSpaceOnUse">
+  <rect width="700" height="700" fill="#e3d3b0"/>
+  <path d="M0 700L700 0" stroke="#8a7650" stroke-width="70"/>
+  </pattern>
+  <pattern id="cross-hatched" width="700" height="700" patternUnits="userSpaceOnUse">
+  <rect width="700" height="700" fill="#dcdcdc"/>
+  <path d="M0 700L700 0M0 0L700 700" stroke="#b4b4b4" stroke-width="60"/>
+  </pattern>
+  </defs>
+  """
+
+table paint(shading: Shading) -> Str {
+  :clear         => "#f6eedb"
+  :hatched       => "url(#hatched)"
+  :cross_hatched => "url(#cross-hatched)"
+}
+
+fn draw_area(area: Rect, shading: Shading) -> Html {
+  """
+    <rect x="{area.left}" y="{area.top}" width="{area.width()}" height="{area.height()}" fill="{paint(shading)}" shape-rendering="crispEdges"/>
+    """
+}
+
+fn draw_box(box: Rect, is_solid: Bool) -> Html {
+  (fill, stroke, dashes) = if is_solid {
+    ("#fffdf7", "#2b2118", "none")
+  } else {
+    ("none", "#a31515", "350 250")
+  }
+
+  stroke_width = min(100, min(box.width(), box.height()).ceil_div(10))
+  """
+    <rect x="{box.left}" y="{box.top}" width="{box.width()}" height="{box.height()}" fill="{fill}" fill-opacity="0.55" stroke="{stroke}" stroke-width="{stroke_width}" stroke-dasharray="{dashes}"/>
+    """
+}
+
+// The largest font in which a label fits inside a box.
+fn label_size(label: Str, along: Int, across: Int) -> Int {
+  min(largest_label, min(along * 90 / (label.size * character_width), across * 7 / 10))
+}
+
+// A label is turned on its side if it can then be much larger, as on a tall, thin sign.
+fn draw_label(label: Str, box: Rect, is_solid: Bool) -> Html {
+  level = label_size(label, box.width(), box.height())
+  turned = label_size(label, box.height(), box.width())
+  (size, angle) = if 2 * turned > 3 * level { (turned, -90) } else { (level, 0) }
+  x = box.left + box.width() / 2
+  y = box.top + box.height() / 2
+  color = if is_solid { "#2b2118" } else { "#a31515" }
+  """
+    <text transform="translate({x} {y}) rotate({angle})" y="{size / 3}" font-size="{size}" text-anchor="middle" fill="{color}">{label}</text>
+    """
+}
+
+fn draw_sign(placed: Placed, ordinal: Int) -> Html {
+  shown = look.of(placed.sign)
+  area = draw_area(placed.area, shown.shading)
+  box = draw_box(placed.box, shown.is_solid)
+  label = draw_label("{ordinal} {shown.label}", placed.box, shown.is_solid)
+  "<g class=\"{placed.sign.condition.name}\">{area}{box}{label}</g>\n"
+}
+
+fn draw_frame(area: Rect, stroke: Str, stroke_width: Int) -> Html {
+  """
+    <rect x="{area.left}" y="{area.top}" width="{area.width()}" height="{area.height()}" fill="none" stroke="{stroke}" stroke-width="{stroke_width}"/>
+
+    """
+}
+
+// Inner groups come first, so that the heavier frames of outer ones cover theirs.
+fn draw_groups(edit drawn: List<Html>, node: Node) {
+  :group(kind, area, nodes) = node else return
+  for inner in nodes { draw_groups(edit drawn, inner) }
+  match kind {
+    :inscription => {}
+    :line => {
+      for block in nodes { drawn.push(draw_frame(block.area(), "#8a7650", 90)) }
+      drawn.push(draw_frame(area, "#5c4a2e", 180))
+    }
+    :stack | :row => drawn.push(draw_frame(area, "#3d7ea6", 60))
+  }
+}
+
+table meaning(condition: Condition) -> Str {
+  :intact   => "intact"
+  :damaged  => "damaged"
+  :restored => "lost, restored"
+}
+
+fn draw_key_entry(condition: Condition) -> Html {
+  shown = look.of(Sign { number: "", condition })
+  left = Int(condition) * key_entry_width
+  area = draw_area(Rect { left, top: 0, right: left + 3_000, bottom: 2_400 }, shown.shading)
+  box = draw_box(
+    Rect { left: left + 500, top: 500, right: left + 2_500, bottom: 1_900 },
+    shown.is_solid,
+  )
+  "{area}{box}<text x=\"{left + 3_800}\" y=\"1600\">{meaning(condition)}</text>\n"
+}
+
+table described(direction: Direction) -> Str {
+  :left_to_right => "read left to right →"
+  :right_to_left => "← read right to left"
+}
+
+pub fn draw(name: Str, laid_out: Layout) -> Text {
+  var drawn = List<Html>()
+  for index, placed in laid_out.root.signs() { drawn.push(draw_sign(placed, index + 1)) }
+  draw_groups(edit drawn, laid_out.root)
+  key = Condition.all.map(condition => draw_key_entry(condition))
+
+  heading = "{name} ({described(laid_out.direction)})"
+  heading_width = heading.char_count() * caption_size * character_width / 100
+  wall = laid_out.root.area()
+  inner_width = max(wall.width(), max(heading_width, key.size * key_entry_width))
+  width = inner_width + 2 * border
+  height = wall.height() + 2 * caption_height + 2 * border
+
+  // The heading and the wall both begin at the side where the reading does.
+  (heading_x, anchor, wall_x) = match laid_out.direction {
+    :left_to_right => (border, "start", border)
+    :right_to_left => (width - border, "end", width - border - wall.width())
+  }
+
+  picture: Html = """
+    <svg xmlns="http://www.w3.org/2000/svg" width="{width / units_per_pixel}" height="{height / units_per_pixel}" viewBox="0 0 {width} {height}" font-family="monospace" font-size="{caption_size}">
+    {patterns}
+    <rect width="{width}" height="{height}" fill="#ffffff"/>
+    <text x="{heading_x}" y="{border + caption_height / 2}" text-anchor="{anchor}">{heading}</text>
+    <g id="wall" transform="translate({wall_x} {border + caption_height})">
+    {drawn}</g>
+    <g id="key" transform="translate({border} {height - border - 2_400})">
+    {key}</g>
+    </svg>
+
+    """
+
+  picture.xml()
+}
