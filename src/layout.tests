@@ -1,3 +1,4 @@
+import ./mistakes
 import ./samples { Wall }
 
 fn lay_out(code: Str, direction: Direction = :left_to_right) -> Layout {
@@ -63,4 +64,37 @@ test "mirroring the right-to-left layout gives the other one back" (wall: Wall) 
   backward = lay_out(samples.code_of(wall), :right_to_left).root
   expect backward.area() == forward.area()
   expect backward.mirrored(backward.area().width()) == forward
+}
+
+const notation = ascii_set("!-:*()[]#")
+
+// A slip while typing: one character of a good code is replaced, or left out.
+table Slip        | typed: Str {
+  nothing         | ""
+  colon           | ":"
+  star            | "*"
+  dash            | "-"
+  opening         | "("
+  closing         | ")"
+  opening_bracket | "["
+  closing_bracket | "]"
+  hash            | "#"
+  letter          | "A"
+  accent          | "é"
+}
+
+test "a mistyped code is laid out with the signs it has, or refused with a reason" (
+  wall: Wall,
+  position: u16,
+  slip: Slip,
+) {
+  good = samples.code_of(wall)
+  at = Int(position) % good.size
+  code = "{good[..at]}{slip.typed}{good[at + 1..]}"
+  laid_out = lay_out(code) catch e {
+    expect e is mistakes.Mistake(_) | proportions.Unlisted(_)
+    return
+  }
+
+  expect laid_out.root.signs().size == code.split_in(notation).count(word => not word.is_empty())
 }

@@ -66,8 +66,8 @@ fn print(output: Str) {
 
 fn summary(inscription: Reading) -> Text {
   signs = inscription.root.signs()
-  damaged = signs.count(sign => sign.condition == :damaged)
-  restored = signs.count(sign => sign.condition == :restored)
+  damaged = signs.count(sign => sign.condition == :damaged).with_commas()
+  restored = signs.count(sign => sign.condition == :restored).with_commas()
   "{signs.size.with_noun("sign", "signs")}, {damaged} damaged, {restored} restored"
 }
 
@@ -86,7 +86,7 @@ fn check(archive: cli.File) {
   print(report)
   if refused > 0 {
     total = entries.size.with_noun("inscription", "inscriptions")
-    fail Failure { cause: :refused, message: "refused {refused} of {total}" }
+    fail Failure { cause: :refused, message: "refused {refused.with_commas()} of {total}" }
   }
 }
 

@@ -1,0 +1,82 @@
+#!/usr/bin/env python3
+"""Runs the built program, $PROGRAM, on archives that the Python module wrote."""
+
+import itertools
+import os
+import subprocess
+import sys
+import unittest
+from pathlib import Path
+from xml.etree import ElementTree
+
+PROJECT = Path(__file__).resolve().parent.parent
+sys.dont_write_bytecode = True
+sys.path.insert(0, str(PROJECT / "mission"))
+import inscriptions
+
+EXAMPLE = PROJECT / "examples" / "tomb.json"
+SIGNS = PROJECT / "examples" / "signs.csv"
+
+
+def run(*words):
+    return subprocess.run([os.environ["PROGRAM"], *words], capture_output=True, encoding="utf-8")
+
+
+def layout(archive, name, *options):
+    return run("layout", archive, name, "--signs", SIGNS, *options)
+
+
+def edges(rect):
+    x, y, width, height = (int(rect.get(name)) for name in ("x", "y", "width", "height"))
+    return x, y, x + width, y + height
+
+
+def drawn_signs(archive, name, direction):
+    """Returns the label, the condition and the box of each sign in a picture."""
+    picture = layout(archive, name, "--format", "svg", "--direction", direction).stdout
+    groups = ElementTree.fromstring(picture).iterfind("{*}g[@id='wall']/{*}g")
+    return [(label.text, g.get("class"), edges(box)) for g in groups for _, box, label in [g]]
+
+
+class Tests(unittest.TestCase):
+    def test_the_example_in_both_directions(self):
+        forward = drawn_signs(EXAMPLE, "lintel", "left-to-right")
+        backward = drawn_signs(EXAMPLE, "lintel", "right-to-left")
+
+        numbers = [label.split()[1].strip("[]") for label, _, _ in forward]
+        self.assertEqual(numbers, inscriptions.read_signs(inscriptions.load(EXAMPLE)["lintel"]))
+        conditions = "".join(condition[0] for _, condition, _ in forward)
+        self.assertEqual(conditions, "iiiiiddiirrri" + "iiidddiirii")
+
+        for (_, _, a), (_, _, b) in itertools.combinations(forward, 2):
+            self.assertTrue(a[2] <= b[0] or a[3] <= b[1], f"{a} isn't left of or above {b}")
+
+        width = forward[0][2][0] + backward[0][2][2]
+        mirrored = [(label, condition, (width - right, top, width - left, bottom))
+                    for label, condition, (left, top, right, bottom) in forward]
+        self.assertEqual(backward, mirrored)
+
+    def test_a_hundred_thousand_signs(self):
+        line = "-".join(["Q3*[X1:N1-M17]*(Y5:[#N35#])-G17-D21:X1*Aa1"] * 100)
+        inscriptions.put("large.json", "wall", "!".join([line] * 100))
+        self.assertEqual(run("check", "large.json").stdout,
+                         "wall: ok: 100,000 signs, 10,000 damaged, 30,000 restored\n")
+        self.assertEqual(len(drawn_signs("large.json", "wall", "right-to-left")), 100_000)
+
+    def test_the_deepest_nesting(self):
+        inscriptions.put("deep.json", "rows", "G17*(" * 100 + "G17" + ")" * 100)
+        self.assertEqual(layout("deep.json", "rows").stdout.count("G17 intact"), 101)
+
+        inscriptions.put("deep.json", "spiral", "G17:G17*(" * 100 + "G17" + ")" * 100)
+        spiral = layout("deep.json", "spiral")
+        self.assertEqual((spiral.returncode, spiral.stdout, spiral.stderr),
+                         (1, "", "tomb: spiral: G17 would shrink to nothing in its group\n"))
+
+    def test_output_that_is_lost_exits_with_3(self):
+        with open(EXAMPLE) as unwritable:
+            result = subprocess.run([os.environ["PROGRAM"], "check", EXAMPLE],
+                                    stdout=unwritable, stderr=subprocess.DEVNULL)
+        self.assertEqual(result.returncode, 3)
+
+
+unittest.main()
