@@ -65,6 +65,7 @@ pub fn attach(typed: [Token]) -> List<Item> {
 
   var items = List<Item>(), damage: Opening? = none, restoration: Opening? = none
   for at, token in typed {
+    // The signs so far are right, and each variable is set just while its bracket is open.
     invariant signs_among(items) == recorded_signs(typed[..at])
     invariant depth(typed[..at], :damage) == if damage is none { 0 } else { 1 }
     invariant depth(typed[..at], :restoration) == if restoration is none { 0 } else { 1 }

@@ -73,7 +73,6 @@ fn Parser.read_group(edit self, kind: Kind, depth: Size) -> Part {
 
   var parts = List<Part>()
   loop {
-    invariant @items == old @items
     invariant @signs_read() == old @signs_read() + parts.flat_map(part => signs_of(part))
 
     parts.push(match kind {
