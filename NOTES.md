@@ -17,3 +17,19 @@
 4. A sign restored by an editor is never shown as surviving on the wall.
 5. The boxes of two signs never overlap, and a damaged sign's shading never covers another sign.
 6. Changing the writing direction mirrors the layout without changing any grouping.
+
+## Other rules
+- Sign numbers are case-sensitive, and a variant such as N35a needs its own proportions.
+- The two kinds of bracket may overlap, and a sign inside both is restored.
+- A bracket is refused if it's unpaired, has no sign inside, or opens inside another of its kind.
+- Parentheses can't hold a `-` or a `!`. They nest at most 100 deep, which protects the stack.
+- A sign has a margin of 0.05 all around, so a line is 1.1 high. A short line ends early.
+- A part that's wider than 1.1 shrinks to that before it's stacked, and a part of a row or a line
+  that's taller shrinks to that height. A stack or a row spreads out to fill the room it's given.
+- A sign is centered in its share of the wall, and never enlarged. Shading covers that whole share.
+- Boxes are rounded to 0.0001. If a sign would shrink to less than that, its inscription is refused.
+- `check` doesn't look at proportions, so `layout` can refuse an inscription that `check` passes.
+- An archive is refused whole if it repeats a name, or has one that's empty or can't be printed.
+  So is a file of proportions that lists a sign twice.
+- The Python module stores a code as it's typed, even a wrong one, and `put` replaces any code that
+  has the same name.
