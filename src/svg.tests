@@ -1,3 +1,4 @@
+import ./picture { Bounds, Element, elements_of }
 import ./reading { Reading }
 import ./samples { Wall }
 
@@ -53,4 +54,161 @@ test "only a thin sign's label is turned" {
 test "the heading is escaped, and says which way to read" {
   picture = draw("<north> & east", lay_out("A1", :right_to_left))
   expect picture.contains(">&lt;north&gt; &amp; east (← read right to left)</text>")
+  expect draw("east", lay_out("A1")).contains(">east (read left to right →)</text>")
+}
+
+// The three elements that a sign, or an entry of the key, is drawn with.
+data Figure { area: Element, box: Element, label: Element }
+
+fn figures_in(elements: [Element], section: Str) -> List<Figure> {
+  inside = elements.filter(element => element.section == section)
+  var figures = List<Figure>()
+  for at, label in inside {
+    if label.name == "text" {
+      figures.push(Figure { area: inside[at - 2], box: inside[at - 1], label })
+    }
+  }
+
+  figures
+}
+
+// What a reader matches against the key.
+fn Figure.colors(self) -> (Text, Text, Text) {
+  (@area.get("fill"), @box.get("fill"), @box.get("stroke"))
+}
+
+// The outline shows at least two dashes, with gaps that are wider than its line.
+fn is_dashed(box: Element) -> Bool {
+  if box.get("stroke-dasharray") == "none" { return false }
+  [dash, gap] = box.numbers("stroke-dasharray") else return false
+  perimeter = 2 * (box.number("width") + box.number("height"))
+  dash > 0 and gap >= box.number("stroke-width") > 0 and 2 * (dash + gap) <= perimeter
+}
+
+// In how many directions a surface is hatched, which is 0 for a plain color.
+fn hatching(elements: [Element], area: Element) -> Int {
+  reference = area.get("fill").strip_prefix("url(#") else return 0
+  id = reference.trim_suffix(")")
+  expect elements.count(each => each.name == "pattern" and each.get("id") == id) == 1
+  [ground, lines] = elements.filter(each => each.section == id) else panic("{id} is incomplete")
+  expect lines.get("stroke") != ground.get("fill") and lines.number("stroke-width") > 0
+  lines.get("d").count("L")
+}
+
+test "the key says what the README does" (direction: Direction) {
+  elements = elements_of(draw("wall", lay_out("A1", direction)))
+  key = figures_in(elements, "key")
+  expect key.map(entry => (entry.label.text, hatching(elements, entry.area), is_dashed(entry.box)))
+    == [("intact", 0, false), ("damaged", 1, false), ("lost, restored", 2, true)]
+  expect key[2].box.get("stroke") != key[0].box.get("stroke")
+
+  // Each word is beside its own sample, and ends before the next one.
+  for at, entry in key {
+    (sample, word) = (entry.area.bounds(), entry.label.bounds())
+    expect sample.holds(entry.box.bounds())
+    expect sample.right < word.left < sample.right + 1_000 and sample.top < word.top < sample.bottom
+    if key.get(at + 1) is some(next) {
+      expect word.left + text_width(elements, entry.label) < next.area.bounds().left
+    }
+  }
+}
+
+test "a reader who looks a sign up in the key finds what was typed" (
+  wall: Wall,
+  direction: Direction,
+) {
+  elements = elements_of(draw("wall", lay_out(samples.code_of(wall), direction)))
+  key = figures_in(elements, "key")
+  figures = figures_in(elements, "wall")
+  typed = samples.grouping_of(wall).signs()
+  expect figures.size == typed.size
+
+  for at, figure in figures {
+    found = key.filter(entry => entry.colors() == figure.colors()).map(entry => entry.label.text)
+    expect found == match typed[at].condition {
+      :intact => ["intact"]
+      :damaged => ["damaged"]
+      :restored => ["lost, restored"]
+    }
+
+    expect figure.label.get("fill") == figure.box.get("stroke")
+  }
+}
+
+// A monospace character is about six tenths as wide as its font is high.
+fn text_width(elements: [Element], text: Element) -> Int {
+  font = if text.attributes.has("font-size") { text } else { elements[0] }
+  text.text.char_count() * font.number("font-size") * 6 / 10
+}
+
+fn size_of_page(elements: [Element]) -> Bounds {
+  [0, 0, right, bottom] = elements[0].numbers("viewBox") else panic("the view is moved")
+  Bounds { left: 0, top: 0, right, bottom }
+}
+
+test "the heading, the wall and the key are all in the picture, one below the other" (
+  wall: Wall,
+  direction: Direction,
+) {
+  name = each("a", "the lintel of the second door in the north wall of the offering chapel")
+  elements = elements_of(draw(name, lay_out(samples.code_of(wall), direction)))
+  page = size_of_page(elements)
+  heading = elements.first_where(each => each.name == "text") else panic("there's no heading")
+  anchor = heading.bounds()
+  width = text_width(elements, heading)
+  left = if heading.get("text-anchor") == "end" { anchor.left - width } else { anchor.left }
+  top = anchor.top - elements[0].number("font-size")
+  expect page.holds(Bounds { left, top, right: left + width, bottom: anchor.bottom })
+
+  key = figures_in(elements, "key")
+  for entry in key {
+    word = entry.label.bounds()
+    expect page.holds(entry.area.bounds())
+    expect page.holds(Bounds { ..word, right: word.left + text_width(elements, entry.label) })
+  }
+
+  for rect in elements.filter(each => each.section == "wall" and each.name == "rect") {
+    bounds = rect.bounds()
+    expect page.holds(bounds)
+    expect anchor.bottom < bounds.top and bounds.bottom < key[0].area.bounds().top
+  }
+}
+
+test "the two directions' walls mirror each other across the whole picture" (wall: Wall) {
+  forward = elements_of(draw("wall", lay_out(samples.code_of(wall), :left_to_right)))
+  backward = elements_of(draw("wall", lay_out(samples.code_of(wall), :right_to_left)))
+  page = size_of_page(forward)
+  expect size_of_page(backward) == page and backward.size == forward.size
+
+  for at, element in forward {
+    if element.section != "wall" or element.name != "rect" { continue }
+    bounds = element.bounds()
+    expect backward[at].bounds()
+      == Bounds { ..bounds, left: page.right - bounds.right, right: page.right - bounds.left }
+  }
+}
+
+test "each label is inside its own sign's box" (wall: Wall, direction: Direction) {
+  elements = elements_of(draw("wall", lay_out(samples.code_of(wall), direction)))
+  for figure in figures_in(elements, "wall") {
+    label = figure.label
+    (along, across) = (text_width(elements, label) / 2, label.number("font-size") / 2)
+    is_turned = label.get("transform").ends_with("rotate(-90)")
+    (half_width, half_height) = if is_turned { (across, along) } else { (along, across) }
+    expect figure.box.bounds().holds(Bounds {
+      left: label.origin.x - half_width,
+      top: label.origin.y - half_height,
+      right: label.origin.x + half_width,
+      bottom: label.origin.y + half_height,
+    })
+  }
+}
+
+// This notices what the tests above don't look at, such as an opacity. If the picture is meant to
+// change, look at the new one in a viewer before you save it here.
+const approved_picture: [u8] = embed "golden/right-to-left.svg"
+
+test "a small picture is just as it was when someone last looked at it" {
+  picture = draw("sample", lay_out("M17*([#X1:N35#])-[A1:X1*X1!N35]-A1", :right_to_left))
+  expect picture.lines() == approved_picture.utf8_lossy().lines()
 }
