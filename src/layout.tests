@@ -1,20 +1,21 @@
 import ./mistakes
-import ./samples { Wall }
+import ./samples { DrawnProportions, Wall }
 
 fn lay_out(code: Str, direction: Direction = :left_to_right) -> Layout {
   Layout.of(Reading.of(code), samples.supplied(), direction)
 }
 
 // Each sign's box, as left, top, width and height.
-fn sign_boxes(code: Str) -> Text {
-  lay_out(code).root
-    .signs()
+fn described(laid_out: Layout) -> Text {
+  laid_out.root.signs()
     .map(placed => {
       box = placed.box
       "{box.left},{box.top} {box.width()}x{box.height()}"
     })
     .join("; ")
 }
+
+fn sign_boxes(code: Str) -> Text { described(lay_out(code)) }
 
 // These were worked out by hand.
 test sign_boxes {
@@ -64,6 +65,75 @@ test "mirroring the right-to-left layout gives the other one back" (wall: Wall) 
   backward = lay_out(samples.code_of(wall), :right_to_left).root
   expect backward.area() == forward.area()
   expect backward.mirrored(backward.area().width()) == forward
+}
+
+fn outcome_with(proportion: Str, code: Str) -> Text {
+  supplied = proportions.parse("sign,width,height\nA1,{proportion}")
+  laid_out = Layout.of(Reading.of(code), supplied, :left_to_right) catch e { return "{e}" }
+  described(laid_out)
+}
+
+// These were worked out by hand too. A sign that's 100 high shrinks by 1.1 / 100.1, which is 1
+// / 91.
+test outcome_with {
+  "0.0001,0.0001", "A1-A1" => "500,5499 1x1; 1501,5499 1x1"
+  "100,100", "A1-A1"       => "5,5 10989x10989; 11005,5 10989x10989"
+  "100,100", "A1:A1"       => "3,3 5494x5494; 3,5503 5494x5494"
+  "100,0.0001", "A1"       => "500,5499 1000000x1"
+  "0.0001,1", "A1"         => "500,500 1x10000"
+  "0.0091,100", "A1"       => "5,5 1x10989"
+  "0.009,100", "A1"        => "A1 would shrink to nothing in its group"
+  "0.0001,1.0001", "A1"    => "A1 would shrink to nothing in its group"
+  "100,0.0091", "A1:A1"    => "5,2749 10989x1; 5,8249 10989x1"
+  "100,0.009", "A1:A1"     => "A1 would shrink to nothing in its group"
+}
+
+// The parts of a group leave no gap, so no stretch of a damaged wall goes unshaded.
+fn expect_filled(node: Node) {
+  :group(kind, area, nodes) = node else return
+  for inner in nodes { expect_filled(inner) }
+  (widths, heights) =
+    (nodes.map(each => each.area().width()), nodes.map(each => each.area().height()))
+  match kind {
+    :inscription => expect widths.max() == area.width() and heights.all(each => each == 11_000)
+    :stack => expect heights.sum() == area.height() and widths.all(each => each == area.width())
+    :line | :row => {
+      expect widths.sum() == area.width() and heights.all(each => each == area.height())
+    }
+  }
+}
+
+fn expect_fitted(placed: Placed, shape: proportions.Proportion) {
+  (area, box) = (placed.area, placed.box)
+  expect (area.right - box.right) - (box.left - area.left) is 0 | 1
+  expect (area.bottom - box.bottom) - (box.top - area.top) is 0 | 1
+
+  // Each side is the longest that it can be, if the sign and its margins shrink together.
+  (width, height) = (shape.width.units, shape.height.units)
+  for (drawn, full) in [(box.width(), width), (box.height(), height)] {
+    across = full * area.width() / (width + 1_000)
+    down = full * area.height() / (height + 1_000)
+    expect drawn == min(full, min(across, down)) and drawn > 0
+  }
+}
+
+test "with any proportions, signs fill the wall and fit their shares, in both directions or neither" (
+  wall: Wall,
+  drawn: DrawnProportions,
+) {
+  supplied = samples.supplied_as(drawn)
+  inscription = Reading.of(samples.code_of(wall))
+  forward = Layout.of(inscription, supplied, :left_to_right) catch e {
+    expect e is TooSmall(_)
+    expect Layout.of(inscription, supplied, :right_to_left) fails TooSmall { .. }
+    return
+  }
+
+  expect_filled(forward.root)
+  for placed in forward.root.signs() { expect_fitted(placed, supplied.of_sign(placed.sign.number)) }
+
+  backward = Layout.of(inscription, supplied, :right_to_left).root
+  expect backward.mirrored(backward.area().width()) == forward.root
 }
 
 const notation = ascii_set("!-:*()[]#")

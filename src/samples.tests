@@ -1,7 +1,7 @@
 // Generates inscriptions for tests, and types them out as the mission would.
 import ./damage { Condition, Sign }
 import ./grouping { Kind, Part }
-import ./proportions { Proportions }
+import ./proportions { Length, Proportions }
 
 pub table Glyph | number: Str {
   square        | "A1"
@@ -21,6 +21,40 @@ pub const proportions_csv = """
   """
 
 pub fn supplied() -> Proportions { proportions.parse(proportions_csv) }
+
+// Lengths at and near the limits, and on each side of the size at which a sign starts to shrink.
+pub table Edge | length: Length {
+  least        | 0.0001
+  next_least   | 0.0002
+  speck        | 0.008
+  full         | 1
+  over_full    | 1.0001
+  large        | 20
+  next_largest | 99.9999
+  largest      | 100
+}
+
+pub type DrawnLength = edge(Edge) | any_length(Length)
+pub type DrawnProportion = square(DrawnLength) | oblong(DrawnLength, DrawnLength)
+
+// A proportion for each Glyph, in place of its usual one.
+pub type DrawnProportions = [DrawnProportion; 5]
+
+fn DrawnLength.length(self) -> Length {
+  match self {
+    :edge(edge) => edge.length
+    :any_length(length) => length
+  }
+}
+
+pub fn supplied_as(drawn: DrawnProportions) -> Proportions {
+  rows = Glyph.all.map(glyph => match drawn[Int(glyph)] {
+    :square(side) => "{glyph.number},{side.length()},{side.length()}"
+    :oblong(width, height) => "{glyph.number},{width.length()},{height.length()}"
+  })
+
+  proportions.parse("sign,width,height\n{rows.join("\n")}")
+}
 
 pub type Shape = sign(Glyph, Condition) | stack(Shapes) | row(Shapes)
 pub data Shapes { first: Shape, second: Shape, third: Shape? }

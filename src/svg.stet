@@ -42,16 +42,32 @@ fn draw_area(area: Rect, shading: Shading) -> Html {
     """
 }
 
-fn draw_box(box: Rect, is_solid: Bool) -> Html {
-  (fill, stroke, dashes) = if is_solid {
-    ("#fffdf7", "#2b2118", "none")
-  } else {
-    ("none", "#a31515", "350 250")
+data Dashes { length: Int, gap: Int }
+data Pen { width: Int, dashes: Dashes? }
+
+// A small box gets a finer line and shorter dashes, or one dash could go all the way around it.
+fn pen_for(box: Rect, is_solid: Bool) -> Pen {
+  claim (result.dashes is none) == is_solid
+
+  // A dashed outline is broken at least twice, by gaps that are as wide as its line or wider.
+  claim if box.left < box.right and box.top < box.bottom and result.dashes is some(dashes) {
+    dashes.length > 0
+      and dashes.gap >= result.width > 0
+      and dashes.length + dashes.gap <= (box.right - box.left) + (box.bottom - box.top)
   }
 
-  stroke_width = min(100, min(box.width(), box.height()).ceil_div(10))
+  width = min(100, min(box.width(), box.height()).ceil_div(10))
+  longest = (box.width() + box.height()).ceil_div(4)
+  dashes = Dashes { length: min(350, longest), gap: min(250, longest) }
+  Pen { width, dashes: if is_solid { none } else { dashes } }
+}
+
+fn draw_box(box: Rect, is_solid: Bool) -> Html {
+  (fill, stroke) = if is_solid { ("#fffdf7", "#2b2118") } else { ("none", "#a31515") }
+  pen = pen_for(box, is_solid)
+  dashes = pen.dashes.map(each => "{each.length} {each.gap}") else "none"
   """
-    <rect x="{box.left}" y="{box.top}" width="{box.width()}" height="{box.height()}" fill="{fill}" fill-opacity="0.55" stroke="{stroke}" stroke-width="{stroke_width}" stroke-dasharray="{dashes}"/>
+    <rect x="{box.left}" y="{box.top}" width="{box.width()}" height="{box.height()}" fill="{fill}" fill-opacity="0.55" stroke="{stroke}" stroke-width="{pen.width}" stroke-dasharray="{dashes}"/>
     """
 }
 

@@ -1,6 +1,7 @@
 import ./picture { Bounds, Element, elements_of }
 import ./reading { Reading }
-import ./samples { Wall }
+import ./proportions
+import ./samples { DrawnProportions, Wall }
 
 fn lay_out(code: Str, direction: Direction = :left_to_right) -> Layout {
   Layout.of(Reading.of(code), samples.supplied(), direction)
@@ -133,6 +134,37 @@ test "a reader who looks a sign up in the key finds what was typed" (
 
     expect figure.label.get("fill") == figure.box.get("stroke")
   }
+}
+
+fn drawn_with(proportion: Str, code: Str) -> List<Element> {
+  supplied = proportions.parse("sign,width,height\nA1,{proportion}")
+  elements_of(draw("wall", Layout.of(Reading.of(code), supplied, :left_to_right)))
+}
+
+test "a restored sign that's smaller than one dash still has a broken outline" {
+  elements = drawn_with(each("0.0001,0.0001", "0.008,0.008", "0.0001,0.02"), "[A1]")
+  expect is_dashed(figures_in(elements, "wall")[0].box)
+}
+
+test "with any proportions, just the restored signs are dashed, and all are in the picture" (
+  wall: Wall,
+  drawn: DrawnProportions,
+  direction: Direction,
+) {
+  inscription = Reading.of(samples.code_of(wall))
+  laid_out = Layout.of(
+    inscription,
+    samples.supplied_as(drawn),
+    direction,
+  ) catch layout.TooSmall(_) {
+    return
+  }
+
+  elements = elements_of(draw("wall", laid_out))
+  figures = figures_in(elements, "wall")
+  expect figures.map(figure => is_dashed(figure.box))
+    == samples.grouping_of(wall).signs().map(sign => sign.condition == :restored)
+  expect figures.all(figure => size_of_page(elements).holds(figure.area.bounds()))
 }
 
 // A monospace character is about six tenths as wide as its font is high.
