@@ -29,6 +29,7 @@
 - A sign is centered in its share of the wall, and never enlarged. Shading covers that whole share.
 - Boxes are rounded to 0.0001. If a sign would shrink to less than that, its inscription is refused.
 - In a picture, a sign's label, line and dashes shrink with its box, so a tiny sign's can't be read.
+- A restored sign's dashes are painted on top of any frame or outline that touches them.
 - `check` doesn't look at proportions, so `layout` can refuse an inscription that `check` passes.
 - An archive is refused whole if it repeats a name, or has one that's empty or can't be printed.
   So is a file of proportions that lists a sign twice.

@@ -13,6 +13,8 @@ const caption_height = 4_000
 const caption_size = 1_200
 const largest_label = 1_600
 const key_entry_width = 15_000
+const widest_outline = 100
+const widest_frame = 180
 
 // A character of a monospace font is about this wide, as a percentage of the font's size.
 const character_width = 62
@@ -56,7 +58,7 @@ fn pen_for(box: Rect, is_solid: Bool) -> Pen {
       and dashes.length + dashes.gap <= (box.right - box.left) + (box.bottom - box.top)
   }
 
-  width = min(100, min(box.width(), box.height()).ceil_div(10))
+  width = min(widest_outline, min(box.width(), box.height()).ceil_div(10))
   longest = (box.width() + box.height()).ceil_div(4)
   dashes = Dashes { length: min(350, longest), gap: min(250, longest) }
   Pen { width, dashes: if is_solid { none } else { dashes } }
@@ -112,10 +114,34 @@ fn draw_groups(edit drawn: List<Html>, node: Node) {
     :inscription => {}
     :line => {
       for block in nodes { drawn.push(draw_frame(block.area(), "#8a7650", 90)) }
-      drawn.push(draw_frame(area, "#5c4a2e", 180))
+      drawn.push(draw_frame(area, "#5c4a2e", widest_frame))
     }
     :stack | :row => drawn.push(draw_frame(area, "#3d7ea6", 60))
   }
+}
+
+// Whether a sign has so little margin that a frame, or a neighbor's outline, could reach its own.
+fn is_crowded(placed: Placed) -> Bool {
+  (area, box) = (placed.area, placed.box)
+  across = min(box.left - area.left, area.right - box.right)
+  down = min(box.top - area.top, area.bottom - box.bottom)
+  2 * min(across, down) < widest_outline + widest_frame
+}
+
+fn draw_wall(root: Node) -> List<Html> {
+  signs = root.signs()
+  var drawn = List<Html>()
+  for index, placed in signs { drawn.push(draw_sign(placed, index + 1)) }
+  draw_groups(edit drawn, root)
+
+  // A solid line on top of a restored sign's dashes would outline it as if it survived.
+  for placed in signs {
+    if is_crowded(placed) and not look.of(placed.sign).is_solid {
+      drawn.push("{draw_box(placed.box, false)}\n")
+    }
+  }
+
+  drawn
 }
 
 table meaning(condition: Condition) -> Str {
@@ -141,9 +167,7 @@ table described(direction: Direction) -> Str {
 }
 
 pub fn draw(name: Str, laid_out: Layout) -> Text {
-  var drawn = List<Html>()
-  for index, placed in laid_out.root.signs() { drawn.push(draw_sign(placed, index + 1)) }
-  draw_groups(edit drawn, laid_out.root)
+  drawn = draw_wall(laid_out.root)
   key = Condition.all.map(condition => draw_key_entry(condition))
 
   heading = "{name} ({described(laid_out.direction)})"

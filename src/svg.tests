@@ -146,6 +146,42 @@ test "a restored sign that's smaller than one dash still has a broken outline" {
   expect is_dashed(figures_in(elements, "wall")[0].box)
 }
 
+// What a rectangle's line covers, if `outward`, or else the hole inside that. It's in half units.
+fn edge_of_line(rect: Element, outward: Bool) -> Bounds {
+  reach = if outward { rect.number("stroke-width") } else { -rect.number("stroke-width") }
+  Bounds { left, top, right, bottom } = rect.bounds()
+  Bounds {
+    left: 2 * left - reach,
+    top: 2 * top - reach,
+    right: 2 * right + reach,
+    bottom: 2 * bottom + reach,
+  }
+}
+
+fn paints_over(later: Element, box: Element) -> Bool {
+  (a, b) = (edge_of_line(later, true), edge_of_line(box, true))
+  meets =
+    max(a.left, b.left) < min(a.right, b.right) and max(a.top, b.top) < min(a.bottom, b.bottom)
+  meets and not (later.get("fill") == "none" and edge_of_line(later, false).holds(b))
+}
+
+// Nothing but other dashes is painted over a dashed box, after the last time that it's drawn.
+fn expect_dashes_on_top(elements: [Element]) {
+  rects = elements.filter(each => each.section == "wall" and each.name == "rect")
+  dashed = rects.map(rect => rect.attributes.has("stroke-dasharray") and is_dashed(rect))
+  for at, box in rects {
+    if not dashed[at] or rects[at + 1..].any(again => again.attributes == box.attributes) {
+      continue
+    }
+
+    for later in at + 1..rects.size { expect dashed[later] or not paints_over(rects[later], box) }
+  }
+}
+
+test "a restored sign with next to no margin isn't outlined by a frame or by its neighbor" {
+  expect_dashes_on_top(drawn_with(each("100,100", "20,20"), each("[A1]", "A1*[A1]*A1")))
+}
+
 test "with any proportions, just the restored signs are dashed, and all are in the picture" (
   wall: Wall,
   drawn: DrawnProportions,
@@ -165,6 +201,7 @@ test "with any proportions, just the restored signs are dashed, and all are in t
   expect figures.map(figure => is_dashed(figure.box))
     == samples.grouping_of(wall).signs().map(sign => sign.condition == :restored)
   expect figures.all(figure => size_of_page(elements).holds(figure.area.bounds()))
+  expect_dashes_on_top(elements)
 }
 
 // A monospace character is about six tenths as wide as its font is high.
