@@ -3,7 +3,7 @@
 import markup
 import ./boxes { Node, Placed }
 import ./damage { Condition, Sign }
-import ./geometry { Direction, Rect }
+import ./geometry { Direction, Offset, Rect }
 import ./layout { Layout }
 import ./look { Shading }
 
@@ -13,6 +13,7 @@ const caption_height = 4_000
 const caption_size = 1_200
 const largest_label = 1_600
 const key_entry_width = 15_000
+const key_height = 2_400
 const widest_outline = 100
 const widest_frame = 180
 
@@ -153,7 +154,7 @@ table meaning(condition: Condition) -> Str {
 fn draw_key_entry(condition: Condition) -> Html {
   shown = look.of(Sign { number: "", condition })
   left = Int(condition) * key_entry_width
-  area = draw_area(Rect { left, top: 0, right: left + 3_000, bottom: 2_400 }, shown.shading)
+  area = draw_area(Rect { left, top: 0, right: left + 3_000, bottom: key_height }, shown.shading)
   box = draw_box(
     Rect { left: left + 500, top: 500, right: left + 2_500, bottom: 1_900 },
     shown.is_solid,
@@ -166,31 +167,74 @@ table described(direction: Direction) -> Str {
   :right_to_left => "← read right to left"
 }
 
+// The room for each part of the picture.
+data Page { whole: Rect, heading: Rect, wall: Rect, key: Rect }
+
+fn lay_out_page(
+  wall: Rect,
+  heading_width: Offset,
+  key_width: Offset,
+  direction: Direction,
+) -> Page {
+  // Each part gets all the room that it needs, inside the picture and clear of the others.
+  claim result.whole.left == 0 and result.whole.top == 0
+  claim result.wall.width() == wall.width() and result.wall.height() == wall.height()
+  claim result.heading.width() >= heading_width and result.key.width() >= key_width
+  claim every part in [result.heading, result.wall, result.key] {
+    geometry.contains(result.whole, part)
+  }
+
+  claim result.heading.bottom <= result.wall.top and result.wall.bottom <= result.key.top
+
+  // The wall begins at the side where the reading does.
+  claim if direction is :left_to_right {
+    result.wall.left == result.heading.left
+  } else {
+    result.wall.right == result.heading.right
+  }
+
+  right = border + max(wall.width(), max(heading_width, key_width))
+  wall_top = border + caption_height
+  wall_bottom = wall_top + wall.height()
+  bottom = wall_bottom + caption_height
+  wall_left = if direction is :left_to_right { border } else { right - wall.width() }
+  Page {
+    whole: Rect { left: 0, top: 0, right: right + border, bottom: bottom + border },
+    heading: Rect { left: border, top: border, right, bottom: wall_top },
+    wall: Rect {
+      left: wall_left,
+      top: wall_top,
+      right: wall_left + wall.width(),
+      bottom: wall_bottom,
+    },
+    key: Rect { left: border, top: bottom - key_height, right, bottom },
+  }
+}
+
 pub fn draw(name: Str, laid_out: Layout) -> Text {
   drawn = draw_wall(laid_out.root)
   key = Condition.all.map(condition => draw_key_entry(condition))
 
   heading = "{name} ({described(laid_out.direction)})"
   heading_width = heading.char_count() * caption_size * character_width / 100
-  wall = laid_out.root.area()
-  inner_width = max(wall.width(), max(heading_width, key.size * key_entry_width))
-  width = inner_width + 2 * border
-  height = wall.height() + 2 * caption_height + 2 * border
+  key_width = key.size * key_entry_width
+  page = lay_out_page(laid_out.root.area(), heading_width, key_width, laid_out.direction)
+  (width, height) = (page.whole.width(), page.whole.height())
 
-  // The heading and the wall both begin at the side where the reading does.
-  (heading_x, anchor, wall_x) = match laid_out.direction {
-    :left_to_right => (border, "start", border)
-    :right_to_left => (width - border, "end", width - border - wall.width())
+  // Like the wall, the heading begins at the side where the reading does.
+  (heading_x, anchor) = match laid_out.direction {
+    :left_to_right => (page.heading.left, "start")
+    :right_to_left => (page.heading.right, "end")
   }
 
   picture: Html = """
     <svg xmlns="http://www.w3.org/2000/svg" width="{width / units_per_pixel}" height="{height / units_per_pixel}" viewBox="0 0 {width} {height}" font-family="monospace" font-size="{caption_size}">
     {patterns}
     <rect width="{width}" height="{height}" fill="#ffffff"/>
-    <text x="{heading_x}" y="{border + caption_height / 2}" text-anchor="{anchor}">{heading}</text>
-    <g id="wall" transform="translate({wall_x} {border + caption_height})">
+    <text x="{heading_x}" y="{page.heading.top + caption_height / 2}" text-anchor="{anchor}">{heading}</text>
+    <g id="wall" transform="translate({page.wall.left} {page.wall.top})">
     {drawn}</g>
-    <g id="key" transform="translate({border} {height - border - 2_400})">
+    <g id="key" transform="translate({page.key.left} {page.key.top})">
     {key}</g>
     </svg>
 
