@@ -2,6 +2,7 @@
 import ./damage { Sign }
 import ./geometry { Axis, Direction, Offset, Rect }
 import ./grouping { Kind, Part }
+import ./proportions { Proportion, Proportions }
 
 // `area` is the sign's share of the wall, and `box` is the sign itself, inside that.
 pub data Placed { sign: Sign, area: Rect, box: Rect }
@@ -30,6 +31,11 @@ pub spec fn has_grouping(node: Node, part: Part) -> Bool {
   }
 }
 
+// The layout goes by `axis_of`. The claims go by this, so that a slip there can't change them too.
+pub spec fn reading_axis(kind: Kind) -> Axis {
+  if kind is :line | :row { :across } else { :down }
+}
+
 // Every group holds its parts, and each part ends before any later one begins.
 pub spec fn is_arranged(node: Node, direction: Direction) -> Bool {
   match node {
@@ -38,9 +44,26 @@ pub spec fn is_arranged(node: Node, direction: Direction) -> Bool {
       is_arranged(nodes[j], direction)
         and geometry.contains(area, nodes[j].area())
         and every i in 0..j {
-          geometry.is_before(nodes[i].area(), nodes[j].area(), axis_of(kind), direction)
+          geometry.is_before(nodes[i].area(), nodes[j].area(), reading_axis(kind), direction)
         }
     }
+  }
+}
+
+// The box can be seen, and is the supplied shape to within a unit, at its full size or smaller.
+pub spec fn has_shape(box: Rect, shape: Proportion) -> Bool {
+  (width, height) = (box.right - box.left, box.bottom - box.top)
+  0 < width <= shape.width.units
+    and 0 < height <= shape.height.units
+    and width * shape.height.units < (height + 1) * shape.width.units
+    and height * shape.width.units < (width + 1) * shape.height.units
+}
+
+pub spec fn has_shapes(node: Node, supplied: Proportions) -> Bool {
+  match node {
+    :sign(placed) =>
+      supplied.by_sign.get(placed.sign.number) is some(shape) and has_shape(placed.box, shape)
+    :group(_, _, nodes) => every inner in nodes { has_shapes(inner, supplied) }
   }
 }
 
@@ -75,7 +98,11 @@ pub spec fn are_mirrored(a: Node, b: Node, wall_width: Int) -> Bool {
 }
 
 pub fn Node.mirrored(self, wall_width: Offset) -> Node {
+  proved require is_arranged(self, :left_to_right) and @area().right <= wall_width
   claim are_mirrored(self, result, wall_width)
+
+  // A panic here would stop one direction and not the other.
+  claim never panics except ["deep recursion"]
 
   match self {
     :sign(placed) => :sign(Placed {
@@ -171,6 +198,17 @@ pub proof fn mirror_keeps_layout(a: Node, b: Node, wall_width: Int, part: Part) 
       has_grouping(others[i], parts[i]) and is_arranged(others[i], :right_to_left)
     } by {
       mirror_keeps_layout(nodes[i], others[i], wall_width, parts[i])
+    }
+  }
+}
+
+pub proof fn mirror_keeps_shapes(a: Node, b: Node, wall_width: Int, supplied: Proportions) {
+  require are_mirrored(a, b, wall_width), has_shapes(a, supplied)
+  claim has_shapes(b, supplied)
+
+  if a is :group(_, _, nodes) and b is :group(_, _, others) {
+    prove every i in 0..nodes.size { has_shapes(others[i], supplied) } by {
+      mirror_keeps_shapes(nodes[i], others[i], wall_width, supplied)
     }
   }
 }

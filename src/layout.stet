@@ -15,6 +15,7 @@ pub const line_height = sign_height + 2 * margin
 pub type Layout { pub readonly root: Node, pub readonly direction: Direction }
   claim boxes.is_arranged(@root, @direction)
   claim boxes.are_apart(boxes.placed_in(@root))
+  claim @root.area().left == 0 and @root.area().top == 0
 
 pub data TooSmall { number: Text }
 
@@ -73,7 +74,11 @@ fn place(part: Part, room: Rect, supplied: Proportions) -> Node {
     boxes.has_grouping(result, part) and boxes.is_arranged(result, :left_to_right)
   }
 
+  claim if succeeds { boxes.has_shapes(result, supplied) }
   claim if succeeds { geometry.contains(room, result.area()) }
+  claim if succeeds {
+    result.area().left == room.left and result.area().top == room.top
+  }
 
   match part {
     :sign(sign) => :sign(place_sign(sign, room, supplied))
@@ -94,6 +99,7 @@ fn place(part: Part, room: Rect, supplied: Proportions) -> Node {
 pub fn Layout.of(inscription: Reading, supplied: Proportions, direction: Direction) -> Layout {
   claim if succeeds { result.direction == direction }
   claim if succeeds { boxes.has_grouping(result.root, inscription.root) }
+  claim if succeeds { boxes.has_shapes(result.root, supplied) }
   claim if succeeds {
     boxes.placed_in(result.root).map(placed => placed.sign) == grouping.signs_of(inscription.root)
   }
@@ -106,6 +112,7 @@ pub fn Layout.of(inscription: Reading, supplied: Proportions, direction: Directi
     :right_to_left => {
       backward = forward.mirrored(forward.area().right)
       proof boxes.mirror_keeps_layout(forward, backward, forward.area().right, inscription.root)
+      proof boxes.mirror_keeps_shapes(forward, backward, forward.area().right, supplied)
       backward
     }
   }
@@ -120,5 +127,17 @@ pub proof fn directions_mirror(inscription: Reading, supplied: Proportions) {
     if Layout.of(inscription, supplied, :right_to_left) returns backward {
       boxes.are_mirrored(forward.root, backward.root, forward.root.area().right)
     }
+  }
+}
+
+// One direction is refused just when the other is, and for the same reason.
+pub proof fn directions_are_refused_alike(
+  inscription: Reading,
+  supplied: Proportions,
+  one: Direction,
+  other: Direction,
+) {
+  claim if Layout.of(inscription, supplied, one) fails reason {
+    Layout.of(inscription, supplied, other) fails other_reason and other_reason == reason
   }
 }

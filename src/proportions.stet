@@ -5,7 +5,7 @@ import ./tokens
 // A fraction of the height of a full-size sign.
 pub type Length = Decimal(4) where 0 < it <= 100, "must be more than 0 and at most 100"
 pub data Proportion { width: Length, height: Length }
-pub type Proportions { by_sign: Map<Text, Proportion> }
+pub type Proportions { pub readonly by_sign: Map<Text, Proportion> }
 
 data Row { sign: Text, width: Length, height: Length }
 Row is csv.Csv
