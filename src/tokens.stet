@@ -1,6 +1,7 @@
 // Splits a typed code into sign numbers, grouping marks and damage brackets.
 import scan
 import ./mistakes { Mistake }
+import ./spelling
 
 pub table Mark | text: Str {
   next_line    | "!"
@@ -21,6 +22,8 @@ const letters_and_digits = ascii_set_where(c => c is 'A'..='Z' | 'a'..='z' | '0'
 
 // A sign number is a category that starts with a capital, then digits, then any variant letters.
 pub fn is_sign_number(word: Str) -> Bool {
+  claim result == spelling.is_sign_number(word)
+
   category_end = word.bytes.skip(0, letters)
   digits_end = word.bytes.skip(category_end, digits)
   word.get(0) is some('A'..='Z')
@@ -29,6 +32,20 @@ pub fn is_sign_number(word: Str) -> Bool {
 }
 
 fn read_symbol(edit input: scan.Scanner) -> Symbol {
+  proved require input.rest == input.text.bytes[input.offset()..]
+  claim input.text == old input.text
+  claim input.rest == input.text.bytes[input.offset()..]
+  claim if succeeds { spelling.is_typed_at(input.text, result, old input.offset()) }
+  claim if succeeds {
+    input.offset() == old input.offset() + spelling.text_of(result).size
+  }
+
+  claim every symbol: Symbol {
+    if spelling.is_typed_at(input.text, symbol, old input.offset()) {
+      succeeds and result == symbol
+    }
+  }
+
   if input.eat("[#") { return :open(:damage) }
   if input.eat("#]") { return :close(:damage) }
   if input.eat("[") { return :open(:restoration) }
@@ -45,9 +62,31 @@ fn read_symbol(edit input: scan.Scanner) -> Symbol {
 }
 
 pub fn split(code: Str) -> List<Token> {
+  claim if succeeds { spelling.spells(code, result) }
+
+  // A code that's spelled correctly is never refused, and there's only one way to split it.
+  claim every typed: List<Token> {
+    if spelling.spells(code, typed) { succeeds and result == typed }
+  }
+
   var input = scan.new(code), tokens = List<Token>()
   while input.skip_to_token() is not none {
+    invariant input.text == code and input.rest == code.bytes[input.offset()..]
+    invariant spelling.starts_with(code, tokens)
+      and input.offset() == spelling.end_of(tokens, tokens.size)
+    invariant every typed: List<Token> {
+      if spelling.spells(code, typed) { tokens.is_prefix_of(typed) }
+    }
+
     offset = input.offset()
+    prove every typed: List<Token> {
+      if spelling.spells(code, typed) {
+        tokens.size < typed.size
+          and typed[tokens.size].offset == offset
+          and spelling.is_typed_at(code, typed[tokens.size].symbol, offset)
+      }
+    }
+
     tokens.push(Token { symbol: read_symbol(edit input), offset })
   }
 
