@@ -3,7 +3,7 @@
 // Brackets follow the reading order and can cut across groups, so they have no place in a tree.
 // They're removed here, before anything is grouped, and so they can't affect a grouping.
 import ./mistakes { Mistake }
-import ./tokens { Bracket, Mark, Token }
+import ./tokens { Bracket, Mark, Symbol, Token }
 
 pub type Condition = intact | damaged | restored
 pub data Sign { number: Text, condition: Condition }
@@ -38,6 +38,41 @@ pub spec fn signs_among(items: [Item]) -> [Sign] {
   items.flat_map(item => if item.content is :sign(sign) { [sign] } else { [] })
 }
 
+// What was typed, with the brackets left out.
+pub spec fn without_brackets(typed: [Token]) -> [Symbol] {
+  typed.flat_map(token => if token.symbol is :open(_) | :close(_) { [] } else { [token.symbol] })
+}
+
+pub spec fn symbols_of(items: [Item]) -> [Symbol] {
+  items.map(item => match item.content {
+    :sign(sign) => Symbol.sign(sign.number)
+    :mark(mark) => Symbol.mark(mark)
+  })
+}
+
+// A bracket of this kind has opened, and no sign has been typed since.
+pub spec fn awaits_sign(typed: [Token], bracket: Bracket) -> Bool {
+  last = typed.last() else return false
+  last.symbol == :open(bracket)
+    or (last.symbol is not :sign(_) and awaits_sign(typed[..typed.size - 1], bracket))
+}
+
+// A bracket opens only if none of its kind is open, and closes only if one is, with a sign in it.
+pub spec fn may_follow(earlier: [Token], symbol: Symbol) -> Bool {
+  match symbol {
+    :open(bracket) => depth(earlier, bracket) == 0
+    :close(bracket) => depth(earlier, bracket) == 1 and not awaits_sign(earlier, bracket)
+    :sign(_) | :mark(_) => true
+  }
+}
+
+// This asks nothing about the marks, so brackets can cut across groups, and across each other.
+pub spec fn are_brackets_paired(typed: [Token]) -> Bool {
+  depth(typed, :damage) == 0
+    and depth(typed, :restoration) == 0
+    and every at in 0..typed.size { may_follow(typed[..at], typed[at].symbol) }
+}
+
 // A bracket that's waiting to be closed.
 data Opening { offset: Size, has_sign: Bool = false }
 
@@ -62,6 +97,8 @@ fn close(edit opening: Opening?, offset: Size) {
 
 pub fn attach(typed: [Token]) -> List<Item> {
   claim if succeeds { signs_among(result) == recorded_signs(typed) }
+  claim if succeeds { symbols_of(result) == without_brackets(typed) }
+  claim succeeds == are_brackets_paired(typed)
 
   var items = List<Item>(), damage: Opening? = none, restoration: Opening? = none
   for at, token in typed {
@@ -69,6 +106,12 @@ pub fn attach(typed: [Token]) -> List<Item> {
     invariant signs_among(items) == recorded_signs(typed[..at])
     invariant depth(typed[..at], :damage) == if damage is none { 0 } else { 1 }
     invariant depth(typed[..at], :restoration) == if restoration is none { 0 } else { 1 }
+    invariant symbols_of(items) == without_brackets(typed[..at])
+    invariant every i in 0..at { may_follow(typed[..i], typed[i].symbol) }
+    invariant if damage is some(opening) { opening.has_sign != awaits_sign(typed[..at], :damage) }
+    invariant if restoration is some(opening) {
+      opening.has_sign != awaits_sign(typed[..at], :restoration)
+    }
 
     offset = token.offset
     match token.symbol {
