@@ -38,15 +38,21 @@ pub spec fn signs_among(items: [Item]) -> [Sign] {
   items.flat_map(item => if item.content is :sign(sign) { [sign] } else { [] })
 }
 
-// What was typed, with the brackets left out.
-pub spec fn without_brackets(typed: [Token]) -> [Symbol] {
-  typed.flat_map(token => if token.symbol is :open(_) | :close(_) { [] } else { [token.symbol] })
+// A sign or a mark, with no trace of any bracket.
+pub spec type Piece = sign(Text) | mark(Mark)
+
+pub spec fn without_brackets(typed: [Token]) -> [Piece] {
+  typed.flat_map(token => match token.symbol {
+    :sign(number) => [Piece.sign(number)]
+    :mark(mark) => [Piece.mark(mark)]
+    :open(_) | :close(_) => []
+  })
 }
 
-pub spec fn symbols_of(items: [Item]) -> [Symbol] {
+pub spec fn pieces_of(items: [Item]) -> [Piece] {
   items.map(item => match item.content {
-    :sign(sign) => Symbol.sign(sign.number)
-    :mark(mark) => Symbol.mark(mark)
+    :sign(sign) => Piece.sign(sign.number)
+    :mark(mark) => Piece.mark(mark)
   })
 }
 
@@ -97,7 +103,7 @@ fn close(edit opening: Opening?, offset: Size) {
 
 pub fn attach(typed: [Token]) -> List<Item> {
   claim if succeeds { signs_among(result) == recorded_signs(typed) }
-  claim if succeeds { symbols_of(result) == without_brackets(typed) }
+  claim if succeeds { pieces_of(result) == without_brackets(typed) }
   claim succeeds == are_brackets_paired(typed)
 
   var items = List<Item>(), damage: Opening? = none, restoration: Opening? = none
@@ -106,7 +112,7 @@ pub fn attach(typed: [Token]) -> List<Item> {
     invariant signs_among(items) == recorded_signs(typed[..at])
     invariant depth(typed[..at], :damage) == if damage is none { 0 } else { 1 }
     invariant depth(typed[..at], :restoration) == if restoration is none { 0 } else { 1 }
-    invariant symbols_of(items) == without_brackets(typed[..at])
+    invariant pieces_of(items) == without_brackets(typed[..at])
     invariant every i in 0..at { may_follow(typed[..i], typed[i].symbol) }
     invariant if damage is some(opening) { opening.has_sign != awaits_sign(typed[..at], :damage) }
     invariant if restoration is some(opening) {

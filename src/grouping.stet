@@ -1,7 +1,10 @@
 // Rebuilds the groups of signs from the marks between them.
-import ./damage { Item, Sign }
+import ./damage { Item, Piece, Sign }
+import ./grammar { Phrase }
 import ./mistakes { Mistake }
-import ./tokens { Mark }
+import ./phrasing { Found }
+import ./spelling
+import ./tokens { Mark, Token }
 
 // No wall comes near this. It keeps a runaway code from overflowing the stack.
 const max_nesting = 100
@@ -39,10 +42,19 @@ type Parser { items: [Item], end: Size, at: Size = 0 } where at <= items.size
 
 spec fn Parser.signs_read(self) -> [Sign] { damage.signs_among(@items[..@at]) }
 
+spec fn Parser.rest(self) -> [Piece] { damage.pieces_of(@items)[@at..] }
+
+// The reader returned the groups of the phrase that was found, and stopped at its end.
+spec fn Parser.has_read(self, found: Found?, part: Part) -> Bool {
+  found is some(it) and grammar.groups_of(part) == grammar.meaning(it.phrase) and @rest() == it.rest
+}
+
 fn Parser.offset(self) -> Size { @items.get(@at)?.offset else @end }
 
 fn Parser.eat(edit self, mark: Mark) -> Bool {
   claim @items == old @items and @signs_read() == old @signs_read()
+  claim result == ((old @rest()).first() == some(Piece.mark(mark)))
+  claim @rest() == if result { (old @rest())[1..] } else { old @rest() }
 
   is_next = @items.get(@at)?.content == some(:mark(mark))
   if is_next { @at += 1 }
@@ -53,6 +65,8 @@ fn Parser.eat(edit self, mark: Mark) -> Bool {
 fn Parser.read_operand(edit self, depth: Size) -> Part {
   claim @items == old @items
   claim if succeeds { @signs_read() == old @signs_read() + signs_of(result) }
+  spec found = phrasing.find_part(old @rest(), :row, depth)
+  claim if succeeds { @has_read(found, result) } else { found is none }
 
   offset = @offset()
   if @items.get(@at)?.content is some(:sign(sign)) {
@@ -70,11 +84,22 @@ fn Parser.read_operand(edit self, depth: Size) -> Part {
 fn Parser.read_group(edit self, kind: Kind, depth: Size) -> Part {
   claim @items == old @items
   claim if succeeds { @signs_read() == old @signs_read() + signs_of(result) }
+  spec found = phrasing.find_group(old @rest(), kind, depth)
+  claim if succeeds { @has_read(found, result) } else { found is none }
 
   var parts = List<Part>()
+  spec var phrases = List<Phrase>()
   loop {
     invariant @signs_read() == old @signs_read() + parts.flat_map(part => signs_of(part))
+    invariant parts.map(part => grammar.groups_of(part))
+      == phrases.map(phrase => grammar.meaning(phrase))
+    invariant if phrasing.find_parts(@rest(), kind, depth) is some(others) {
+      found == some(Found { phrase: :joined(kind, phrases + others.parts), rest: others.rest })
+    } else {
+      found is none
+    }
 
+    spec next = phrasing.find_part(@rest(), kind, depth)
     parts.push(match kind {
       :inscription => @read_group(:line, depth)
       :line => @read_group(:stack, depth)
@@ -82,6 +107,7 @@ fn Parser.read_group(edit self, kind: Kind, depth: Size) -> Part {
       :row => @read_operand(depth)
     })
 
+    spec phrases = phrases + if next is some(it) { [it.phrase] } else { [] }
     if not @eat(kind.joined_by) { break }
   }
 
@@ -93,6 +119,24 @@ fn Parser.read_group(edit self, kind: Kind, depth: Size) -> Part {
 // Returns the whole inscription, as a group of lines.
 fn parse(items: [Item], end: Size) -> Part {
   claim if succeeds { signs_of(result) == damage.signs_among(items) }
+  claim if succeeds {
+    any phrase: Phrase { grammar.is_typed_as(phrase, damage.pieces_of(items)) }
+  }
+
+  claim every phrase: Phrase {
+    if grammar.is_typed_as(phrase, damage.pieces_of(items)) {
+      succeeds and grammar.groups_of(result) == grammar.meaning(phrase)
+    }
+  }
+
+  prove every phrase: Phrase {
+    if grammar.is_typed_as(phrase, damage.pieces_of(items)) {
+      phrasing.find_group(damage.pieces_of(items), :inscription, 0)
+        == some(Found { phrase, rest: [] })
+    }
+  } by {
+    phrasing.finds_group(phrase, :inscription, 0, [])
+  }
 
   var parser = Parser { items, end }
   inscription = parser.read_group(:inscription, 0)
@@ -109,5 +153,36 @@ pub fn read(code: Str) -> Part {
     signs_of(result) == damage.recorded_signs(tokens.split(code))
   }
 
+  // Only a correct code is read.
+  claim if succeeds {
+    typed = tokens.split(code)
+    spelling.spells(code, typed)
+      and damage.are_brackets_paired(typed)
+      and any phrase: Phrase { grammar.is_typed_as(phrase, damage.without_brackets(typed)) }
+  }
+
+  // Every correct code is read, with the groups that its marks give and the damage that its
+  // brackets give.
+  claim every typed: List<Token> {
+    every phrase: Phrase {
+      if spelling.spells(code, typed)
+          and damage.are_brackets_paired(typed)
+          and grammar.is_typed_as(phrase, damage.without_brackets(typed)) {
+        succeeds
+          and grammar.groups_of(result) == grammar.meaning(phrase)
+          and signs_of(result) == damage.recorded_signs(typed)
+      }
+    }
+  }
+
   parse(damage.attach(tokens.split(code)), code.size)
+}
+
+// Adding, moving or removing brackets never changes a grouping.
+pub proof fn brackets_keep_groups(one: Str, other: Str) {
+  claim if read(one) returns first and read(other) returns second {
+    if damage.without_brackets(tokens.split(one)) == damage.without_brackets(tokens.split(other)) {
+      grammar.groups_of(first) == grammar.groups_of(second)
+    }
+  }
 }

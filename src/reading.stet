@@ -31,6 +31,7 @@ fn first_difference(ours: [Text], theirs: [Text]) -> Disagreement? {
 }
 
 pub fn Reading.of(code: Str) -> Reading {
+  claim if succeeds { result.root == grouping.read(code) }
   claim if succeeds {
     grouping.signs_of(result.root) == damage.recorded_signs(tokens.split(code))
   }
@@ -38,6 +39,13 @@ pub fn Reading.of(code: Str) -> Reading {
   claim if succeeds {
     any OldReader.flat_signs(asked) returned numbers {
       asked == code and numbers == grouping.signs_of(result.root).map(sign => sign.number)
+    }
+  }
+
+  // A code that can be read is refused only if the old reader disagrees.
+  claim if fails and grouping.read(code) returns readable {
+    any OldReader.flat_signs(asked) returned numbers {
+      asked == code and numbers != grouping.signs_of(readable).map(sign => sign.number)
     }
   }
 

@@ -1,0 +1,75 @@
+// Says which codes are correct and what groups they have, for the claims about `grouping.read`.
+// It goes from the groups to the marks, which is the opposite way to the reader, and it has no
+// damage brackets in it at all.
+import ./damage { Piece }
+import ./grouping { Kind, Part }
+
+// A code as its author thinks of it. `enclosed` is in parentheses.
+pub spec type Phrase = sign(Text) | enclosed(Phrase) | joined(Kind, List<Phrase>)
+
+pub spec fn mark_between(kind: Kind) -> Piece {
+  match kind {
+    :inscription => :mark(:next_line)
+    :line => :mark(:next_block)
+    :stack => :mark(:above)
+    :row => :mark(:beside)
+  }
+}
+
+pub spec fn written(phrase: Phrase) -> [Piece] {
+  match phrase {
+    :sign(number) => [:sign(number)]
+    :enclosed(inner) => [Piece.mark(:open_group)] + written(inner) + [Piece.mark(:close_group)]
+    :joined(kind, parts) => written_parts(kind, parts)
+  }
+}
+
+pub spec fn written_parts(kind: Kind, parts: [Phrase]) -> [Piece] {
+  if parts.size == 0 { return [] }
+  if parts.size == 1 { return written(parts[0]) }
+  written(parts[0]) + [mark_between(kind)] + written_parts(kind, parts[1..])
+}
+
+// `depth` is how many parentheses are open around the phrase.
+pub spec fn is_group(phrase: Phrase, kind: Kind, depth: Int) -> Bool {
+  phrase is :joined(joined_as, parts)
+    and joined_as == kind
+    and parts.size > 0
+    and every part in parts { is_part_of(part, kind, depth) }
+}
+
+// This is what makes one mark bind more tightly than another.
+pub spec fn is_part_of(phrase: Phrase, kind: Kind, depth: Int) -> Bool {
+  match kind {
+    :inscription => is_group(phrase, :line, depth)
+    :line => is_group(phrase, :stack, depth)
+    :stack => is_group(phrase, :row, depth)
+    :row => phrase is :sign(_)
+      or (phrase is :enclosed(inner) and depth < 100 and is_group(inner, :stack, depth + 1))
+  }
+}
+
+// The phrase is a correct inscription, and is typed as just these signs and marks.
+pub spec fn is_typed_as(phrase: Phrase, pieces: [Piece]) -> Bool {
+  is_group(phrase, :inscription, 0) and written(phrase) == pieces
+}
+
+// A Part without its damage.
+pub spec type Groups = sign(Text) | group(Kind, List<Groups>)
+
+pub spec fn groups_of(part: Part) -> Groups {
+  match part {
+    :sign(sign) => :sign(sign.number)
+    :group(kind, parts) => :group(kind, parts.map(inner => groups_of(inner)))
+  }
+}
+
+// Parentheses make no group of their own, and nor does a stack or a row of one part.
+pub spec fn meaning(phrase: Phrase) -> Groups {
+  match phrase {
+    :sign(number) => :sign(number)
+    :enclosed(inner) => meaning(inner)
+    :joined(:stack | :row, [only]) => meaning(only)
+    :joined(kind, parts) => :group(kind, parts.map(part => meaning(part)))
+  }
+}

@@ -1,0 +1,103 @@
+// Finds the phrase that some signs and marks were written from, and proves that there's only one.
+// The reader's proof goes through this, but what's claimed of `grouping.read` doesn't depend on it.
+import ./damage { Piece }
+import ./grammar { Phrase, is_group, is_part_of, mark_between, written, written_parts }
+import ./grouping { Kind }
+
+// What's at the start of some pieces, and what's left after it.
+pub spec data Found { phrase: Phrase, rest: List<Piece> }
+pub spec data FoundParts { parts: List<Phrase>, rest: List<Piece> }
+
+pub spec fn find_part(pieces: [Piece], kind: Kind, depth: Int) -> Found? {
+  decreases (pieces.size, 3 - Int(kind), 0)
+  claim if result is some(found) {
+    is_part_of(found.phrase, kind, depth) and written(found.phrase) + found.rest == pieces
+  }
+
+  match kind {
+    :inscription => find_group(pieces, :line, depth)
+    :line => find_group(pieces, :stack, depth)
+    :stack => find_group(pieces, :row, depth)
+    :row => {
+      first = try pieces.first()
+      if first is :sign(number) { return Found { phrase: :sign(number), rest: pieces[1..] } }
+      if first != :mark(:open_group) or depth >= 100 { return none }
+      inside = try find_group(pieces[1..], :stack, depth + 1)
+      if inside.rest.first() != some(:mark(:close_group)) { return none }
+      Found { phrase: :enclosed(inside.phrase), rest: inside.rest[1..] }
+    }
+  }
+}
+
+pub spec fn find_parts(pieces: [Piece], kind: Kind, depth: Int) -> FoundParts? {
+  decreases (pieces.size, 3 - Int(kind), 1)
+  claim if result is some(found) {
+    found.parts.size > 0
+      and (every part in found.parts { is_part_of(part, kind, depth) })
+      and written_parts(kind, found.parts) + found.rest == pieces
+  }
+
+  first = try find_part(pieces, kind, depth)
+  if first.rest.first() != some(mark_between(kind)) {
+    return FoundParts { parts: [first.phrase], rest: first.rest }
+  }
+
+  others = try find_parts(first.rest[1..], kind, depth)
+  FoundParts { parts: [first.phrase] + others.parts, rest: others.rest }
+}
+
+pub spec fn find_group(pieces: [Piece], kind: Kind, depth: Int) -> Found? {
+  decreases (pieces.size, 3 - Int(kind), 2)
+  claim if result is some(found) {
+    is_group(found.phrase, kind, depth) and written(found.phrase) + found.rest == pieces
+  }
+
+  found = try find_parts(pieces, kind, depth)
+  Found { phrase: :joined(kind, found.parts), rest: found.rest }
+}
+
+// The rest doesn't begin with the mark of this kind of group, or with one that binds more tightly.
+spec fn ends_group(rest: [Piece], kind: Kind) -> Bool {
+  every inner: Kind {
+    if Int(inner) >= Int(kind) { rest.first() != some(mark_between(inner)) }
+  }
+}
+
+proof fn finds_part(phrase: Phrase, kind: Kind, depth: Int, rest: [Piece]) {
+  require is_part_of(phrase, kind, depth)
+  require every inner: Kind {
+    if Int(inner) > Int(kind) { rest.first() != some(mark_between(inner)) }
+  }
+
+  decreases (written(phrase).size, 3 - Int(kind), 0)
+  claim find_part(written(phrase) + rest, kind, depth) == some(Found { phrase, rest })
+
+  match phrase {
+    :sign(_) => {}
+    :enclosed(inner) => finds_group(inner, :stack, depth + 1, [Piece.mark(:close_group)] + rest)
+    :joined(inner, _) => finds_group(phrase, inner, depth, rest)
+  }
+}
+
+proof fn finds_parts(parts: [Phrase], kind: Kind, depth: Int, rest: [Piece]) {
+  require parts.size > 0, every part in parts { is_part_of(part, kind, depth) }
+  require ends_group(rest, kind)
+  decreases (written_parts(kind, parts).size, 3 - Int(kind), 1)
+  claim find_parts(written_parts(kind, parts) + rest, kind, depth)
+    == some(FoundParts { parts, rest })
+
+  if parts.size == 1 {
+    finds_part(parts[0], kind, depth, rest)
+  } else {
+    finds_part(parts[0], kind, depth, [mark_between(kind)] + written_parts(kind, parts[1..]) + rest)
+    finds_parts(parts[1..], kind, depth, rest)
+  }
+}
+
+pub proof fn finds_group(phrase: Phrase, kind: Kind, depth: Int, rest: [Piece]) {
+  require is_group(phrase, kind, depth), ends_group(rest, kind)
+  decreases (written(phrase).size, 3 - Int(kind), 2)
+  claim find_group(written(phrase) + rest, kind, depth) == some(Found { phrase, rest })
+
+  if phrase is :joined(_, parts) { finds_parts(parts, kind, depth, rest) }
+}
