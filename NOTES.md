@@ -21,6 +21,7 @@
 ## Other rules
 - Sign numbers are case-sensitive, and a variant such as N35a needs its own proportions.
 - The two kinds of bracket may overlap, and a sign inside both is restored.
+- `[#]` is read as `[#` and then `]`. To start a restoration where damage ends, type `#][`.
 - A bracket is refused if it's unpaired, has no sign inside, or opens inside another of its kind.
 - Parentheses can't hold a `-` or a `!`. They nest at most 100 deep, which protects the stack.
 - A sign has a margin of 0.05 all around, so a line is 1.1 high. A short line ends early.

@@ -33,3 +33,14 @@ test "a bracket that would vanish from the layout is refused" {
   expect conditions("A1[-]A2") fails Mistake { problem: :marks_nothing, offset: 2 }
   expect conditions("[A1[##]]") fails Mistake { problem: :marks_nothing, offset: 3 }
 }
+
+test "a bracket can be on either side of a mark or a parenthesis" {
+  expect conditions("A1[:A2]:A3") == [:intact, :restored, :intact]
+  expect conditions("[(A1:]A2[#)*(A3#]:A4)") == [:restored, :intact, :damaged, :intact]
+}
+
+test "[#] is always read as [# and then ]" {
+  expect conditions("[A1[#]-A2#]") == [:restored, :damaged]
+  expect conditions("[#A1[#]-A2]") fails Mistake { problem: :opened_twice, offset: 4 }
+  expect conditions("[#A1[ #]-A2]") == [:damaged, :restored]
+}

@@ -1,4 +1,4 @@
-import ./samples { Wall }
+import ./samples { Insertions, Wall }
 
 fn outline(part: Part) -> Text {
   match part {
@@ -38,4 +38,14 @@ test "nesting stops at its limit" {
 
 test "an inscription that's typed out reads back with the same groups and damage" (wall: Wall) {
   expect read(samples.code_of(wall)) == samples.grouping_of(wall)
+}
+
+test "brackets mark just the signs inside them and change no group, wherever they're typed" (
+  wall: Wall,
+  insertions: Insertions,
+) {
+  typed = samples.annotated(wall, insertions)
+  inscription = read(typed.code)
+  expect outline(inscription) == outline(samples.grouping_of(wall))
+  expect inscription.signs().map(sign => sign.condition) == typed.conditions
 }

@@ -1,5 +1,5 @@
 import ./mistakes
-import ./samples { DrawnProportions, Wall }
+import ./samples { DrawnProportions, Insertions, Wall }
 
 fn lay_out(code: Str, direction: Direction = :left_to_right) -> Layout {
   Layout.of(Reading.of(code), samples.supplied(), direction)
@@ -134,6 +134,17 @@ test "with any proportions, signs fill the wall and fit their shares, in both di
 
   backward = Layout.of(inscription, supplied, :right_to_left).root
   expect backward.mirrored(backward.area().width()) == forward.root
+}
+
+test "brackets move no box, and the old reader isn't put off by them" (
+  wall: Wall,
+  insertions: Insertions,
+) {
+  typed = samples.annotated(wall, insertions)
+  signs = lay_out(typed.code).root.signs()
+  bare = lay_out(samples.bare_code_of(wall)).root.signs()
+  expect signs.map(each => (each.area, each.box)) == bare.map(each => (each.area, each.box))
+  expect signs.map(each => each.sign.condition) == typed.conditions
 }
 
 const notation = ascii_set("!-:*()[]#")

@@ -118,3 +118,72 @@ pub fn code_of(wall: Wall) -> Text {
   type_out(grouping_of(wall), edit code, edit current)
   code + brackets(current).1
 }
+
+// What may be typed between any two signs or marks. A bracket closes if one of its kind is open.
+pub type Insertion = restoration | damage | space
+pub type Insertions = List<(u8, Insertion)> where it.size <= 24
+
+// A code, and the condition that its author meant each sign to have.
+pub data Annotated { code: Text = "", conditions: List<Condition> = [] }
+
+// `opened_at` is how many signs had been typed when the bracket opened.
+data Pair { opening: Str, closing: Str, opened_at: Int? = none }
+
+// Does nothing if that would leave a bracket with no sign inside it.
+fn Annotated.open_or_close(edit self, edit pair: Pair, sign_count: Int) {
+  typed = @conditions.size
+  if pair.opened_at is some(start) {
+    if start == typed { return }
+
+    // Without the space, this would be typing `[#` and then `]`.
+    if @code.ends_with("[") and pair.closing == "#]" { @code.add(" ") }
+    @code.add(pair.closing)
+    pair.opened_at = none
+  } else if typed < sign_count {
+    @code.add(pair.opening)
+    pair.opened_at = typed
+  }
+}
+
+const marks = ascii_set("!-:*()")
+const bracket_characters = ascii_set("[]#")
+
+// The wall's code with no brackets in it.
+pub fn bare_code_of(wall: Wall) -> Text { code_of(wall).split_in(bracket_characters).join("") }
+
+// Types brackets on either side of any sign, mark or parenthesis, with the two kinds overlapping.
+pub fn annotated(wall: Wall, insertions: Insertions) -> Annotated {
+  var spaced = ""
+  for c in bare_code_of(wall).bytes {
+    spaced.add(if marks.has(c) { " {Char(c)} " } else { "{Char(c)}" })
+  }
+
+  words = spaced.words().list()
+  sign_count = grouping_of(wall).signs().size
+
+  var typed = Annotated {}
+  var lost = Pair { opening: "[", closing: "]" }, damaged = Pair { opening: "[#", closing: "#]" }
+  for gap in 0..=words.size {
+    for (position, insertion) in insertions {
+      if Int(position) % (words.size + 1) != gap { continue }
+      match insertion {
+        :restoration => typed.open_or_close(edit lost, sign_count)
+        :damage => typed.open_or_close(edit damaged, sign_count)
+        :space => typed.code.add(" ")
+      }
+    }
+
+    word = words.get(gap) else break
+    typed.code.add(word)
+    if marks.has(word[0]) { continue }
+    typed.conditions.push(match (lost.opened_at, damaged.opened_at) {
+      (some(_), _) => :restored
+      (none, some(_)) => :damaged
+      (none, none) => :intact
+    })
+  }
+
+  if damaged.opened_at is not none { typed.open_or_close(edit damaged, sign_count) }
+  if lost.opened_at is not none { typed.open_or_close(edit lost, sign_count) }
+  typed
+}
