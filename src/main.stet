@@ -91,6 +91,22 @@ fn check(archive: cli.File) {
 }
 
 fn lay_out(archive: cli.File, name: Str, options: LayoutOptions) {
+  // All that's printed is the layout of the inscription that was named, in the direction and the
+  // format that were asked for.
+  claim never uses Stdout except [print]
+  claim print.calls.size <= 1 and if succeeds { print returned _ }
+  claim before print(output) {
+    any Layout.of(inscription, _, direction) returned shown {
+      direction == options.direction
+        and output
+          == if options.format is :svg { svg.draw(name, shown) } else { outline.write(shown) }
+        and any Reading.of(code) returned checked {
+          checked.root == inscription.root
+            and any load_archive(_) returned stored { stored.has(Entry { name, code }) }
+        }
+    }
+  }
+
   entries = load_archive(archive)
   entry = entries.first_where(each => each.name == name)
     else fail unusable(archive, "there's no inscription named {name}")

@@ -8,6 +8,8 @@ fn with_tool(scene: fn()) {
     ("twice.json", `{"west": "A1", "west": "B1"}`),
     ("signs.csv", "sign,width,height\nQ3,0.4,0.4\nX1,0.4,0.3\nN1,1,0.3\n"),
     ("flat.csv", "sign,width,height\nQ3,0.4,0\n"),
+    ("latin.csv", [0xe9]),
+    ("thin.csv", "sign,width,height\nM17,0.0001,2\n"),
   ]
 
   scenarios.run(main, autostart: false, files: files, scene)
@@ -80,6 +82,8 @@ test "layout prints nothing but the reason when it can't go on" with scenarios {
         "west: character 4: this bracket is never closed",
       ),
       ("tomb.json reed --signs signs.csv", 1, "reed: no proportions were supplied for M17"),
+      ("tomb.json reed --signs thin.csv", 1, "reed: M17 would shrink to nothing in its group"),
+      ("tomb.json sky --signs latin.csv", 2, "latin.csv: it isn't UTF-8"),
       ("tomb.json roof --signs signs.csv", 2, "tomb.json: there's no inscription named roof"),
       (
         "tomb.json sky --signs flat.csv",
@@ -89,6 +93,29 @@ test "layout prints nothing but the reason when it can't go on" with scenarios {
     ] {
       expect run_command("layout {arguments}")
         == CommandResult { exit_code, stderr: "tomb: {reason}\n" }
+    }
+  })
+}
+
+test "a direction that isn't known is refused, and not taken for the default" with scenarios {
+  with_tool(() => {
+    outcome = run_command("layout tomb.json sky --signs signs.csv --direction up")
+    expect outcome.exit_code == 2 and outcome.stdout == ""
+  })
+}
+
+test "neither command accepts an inscription that the old reader reads differently" with scenarios {
+  with_tool(() => {
+    reason = "sign 2 is X1, but the old reader has N1"
+    OldReader.flat_signs.answer_next(["Q3", "N1", "X1"])
+    expect run_command("layout tomb.json sky --signs signs.csv --format {each("text", "svg")}")
+      == CommandResult { exit_code: 1, stderr: "tomb: sky: {reason}\n" }
+
+    OldReader.flat_signs.answer_next(["Q3", "N1", "X1"])
+    expect run_command("check tomb.json") == CommandResult {
+      exit_code: 1,
+      stdout: "sky: refused: {reason}\nreed: ok: 1 sign, 1 damaged, 0 restored\n",
+      stderr: "tomb: refused 1 of 2 inscriptions\n",
     }
   })
 }

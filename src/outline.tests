@@ -1,0 +1,61 @@
+import ./geometry { Direction }
+import ./reading { Reading }
+import ./samples { DrawnProportions, Wall }
+
+// A line of the outline, as a reader takes it. Lengths are in the layout's units.
+data Line { indent: Int, title: Text, numbers: List<Int> }
+
+fn units_in(length: Str) -> Int {
+  (whole, places) = length.cut('.')
+  "{whole}{(places else "").pad_end(4, '0')}".to_int() else panic("{length} isn't a length")
+}
+
+const separators = ascii_set(",x")
+
+fn read_line(line: Str) -> Line {
+  (title, some(position)) = line.trim_start().cut_text(" at ") else panic("no position in {line}")
+  Line {
+    indent: line.size - line.trim_start().size,
+    title,
+    numbers: position.replace(" size ", ",").split_in(separators).map(each => units_in(each)),
+  }
+}
+
+fn numbers_of(rect: Rect) -> List<Int> {
+  [rect.left, rect.top, rect.right - rect.left, rect.bottom - rect.top]
+}
+
+fn expected_lines(node: Node, indent: Int) -> List<Line> {
+  match node {
+    :sign(placed) => {
+      title = match placed.sign.condition {
+        :intact => "{placed.sign.number} intact"
+        :damaged => "{placed.sign.number} damaged"
+        :restored => "[{placed.sign.number}] restored"
+      }
+
+      [Line { indent, title, numbers: numbers_of(placed.box) }]
+    }
+    :group(kind, area, nodes) => {
+      heading: List<Line> = [Line { indent, title: kind.name, numbers: numbers_of(area) }]
+      heading + nodes.flat_map(inner => expected_lines(inner, indent + 2))
+    }
+  }
+}
+
+test "the outline reads back as the same groups, signs, damage and boxes" (
+  wall: Wall,
+  drawn: DrawnProportions,
+  direction: Direction,
+) {
+  inscription = Reading.of(samples.code_of(wall))
+  laid_out = Layout.of(
+    inscription,
+    samples.supplied_as(drawn),
+    direction,
+  ) catch layout.TooSmall(_) {
+    return
+  }
+
+  expect write(laid_out).lines().map(line => read_line(line)) == expected_lines(laid_out.root, 0)
+}
