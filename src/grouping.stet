@@ -3,6 +3,7 @@ import ./damage { Item, Piece, Sign }
 import ./grammar { Phrase }
 import ./mistakes { Mistake }
 import ./phrasing { Found }
+import ./restoration
 import ./spelling
 import ./tokens { Mark, Token }
 
@@ -153,6 +154,11 @@ pub fn read(code: Str) -> Part {
     signs_of(result) == damage.recorded_signs(tokens.split(code))
   }
 
+  // A sign between a typed `[` and its `]` never passes for one that survives.
+  claim if succeeds {
+    restoration.shows_restorations(code, tokens.split(code), signs_of(result))
+  }
+
   // Only a correct code is read.
   claim if succeeds {
     typed = tokens.split(code)
@@ -175,7 +181,10 @@ pub fn read(code: Str) -> Part {
     }
   }
 
-  parse(damage.attach(tokens.split(code)), code.size)
+  split_code = tokens.split(code)
+  items = damage.attach(split_code)
+  proof restoration.recorded_signs_show_restorations(code, split_code)
+  parse(items, code.size)
 }
 
 // Adding, moving or removing brackets never changes a grouping.
