@@ -24,6 +24,8 @@ test sign_boxes {
   "A1-A1!M17"   => "500,500 10000x10000; 11500,500 10000x10000; 500,11500 3000x10000"
   "N35:N35"     => "500,1750 10000x2000; 500,7250 10000x2000"
   "A1:A1"       => "250,250 5000x5000; 250,5750 5000x5000"
+  "X1:N35"      => "3500,1642 4000x3000; 500,7642 10000x2000"
+  "X1*A1:N35"   => "344,2906 2749x2062; 3781,500 6875x6875; 500,8437 10000x2000"
   "A1*A1:N35"   => "250,1058 5000x5000; 5750,1058 5000x5000; 500,8058 10000x2000"
   "M17*(A1:A1)" => "500,500 3000x10000; 4250,250 5000x5000; 4250,5750 5000x5000"
 }

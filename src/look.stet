@@ -15,6 +15,9 @@ pub fn of(sign: Sign) -> Look {
   // Damage is always shaded, and nothing else is.
   claim (result.shading == :clear) == (sign.condition == :intact)
 
+  // A lost surface is never shaded like one that's only damaged, nor the other way around.
+  claim (result.shading == :cross_hatched) == (sign.condition == :restored)
+
   match sign.condition {
     :intact => Look { label: sign.number, is_solid: true, shading: :clear }
     :damaged => Look { label: sign.number, is_solid: true, shading: :hatched }

@@ -1,3 +1,4 @@
+import ./grouping { Kind }
 import ./picture { Bounds, Element, elements_of }
 import ./reading { Reading }
 import ./proportions
@@ -45,6 +46,38 @@ test "each line, block and inner group has a frame" {
   expect picture.count(`fill="none" stroke="#5c4a2e"`) == 1
   expect picture.count(`fill="none" stroke="#8a7650"`) == 2
   expect picture.count(`fill="none" stroke="#3d7ea6"`) == 2
+}
+
+// The area of each group of these kinds, with inner groups first.
+fn areas_of(node: Node, kinds: [Kind]) -> List<Rect> {
+  :group(kind, area, nodes) = node else return []
+  var areas = nodes.flat_map(inner => areas_of(inner, kinds))
+  if kinds.has(kind) { areas.push(area) }
+  areas
+}
+
+test "the frames are around just the layout's lines, blocks and inner groups" (
+  wall: Wall,
+  direction: Direction,
+) {
+  laid_out = lay_out(samples.code_of(wall), direction)
+  :group(_, _, lines) = laid_out.root else panic("the root is a group")
+  blocks = lines.flat_map(line => if line is :group(_, _, parts) {
+    parts.map(part => part.area())
+  } else {
+    []
+  })
+
+  drawn = draw("wall", laid_out).lines()
+  for (color, areas) in [
+    ("#5c4a2e", areas_of(laid_out.root, [:line])),
+    ("#8a7650", blocks),
+    ("#3d7ea6", areas_of(laid_out.root, [:stack, :row])),
+  ] {
+    frames = drawn.filter(line => line.contains("fill=\"none\" stroke=\"{color}\""))
+    expect frames.size == areas.size
+    for at, area in areas { expect frames[at].contains(rect_at(area)) }
+  }
 }
 
 test "only a thin sign's label is turned" {
@@ -202,6 +235,14 @@ test "with any proportions, just the restored signs are dashed, and all are in t
     == samples.grouping_of(wall).signs().map(sign => sign.condition == :restored)
   expect figures.all(figure => size_of_page(elements).holds(figure.area.bounds()))
   expect_dashes_on_top(elements)
+
+  // No dashes are drawn anywhere else.
+  restored = figures.filter(figure => is_dashed(figure.box)).map(figure => figure.box.bounds())
+  for rect in elements.filter(
+    each => each.section == "wall" and each.attributes.has("stroke-dasharray")
+  ) {
+    expect is_dashed(rect) == restored.has(rect.bounds())
+  }
 }
 
 // A monospace character is about six tenths as wide as its font is high.
@@ -235,6 +276,10 @@ test "the heading, the wall and the key are all in the picture, one below the ot
     expect page.holds(entry.area.bounds())
     expect page.holds(Bounds { ..word, right: word.left + text_width(elements, entry.label) })
   }
+
+  // The heading begins where the first line does.
+  first = figures_in(elements, "wall")[0].area.bounds()
+  expect anchor.left == if direction is :left_to_right { first.left } else { first.right }
 
   for rect in elements.filter(each => each.section == "wall" and each.name == "rect") {
     bounds = rect.bounds()
