@@ -6,6 +6,7 @@ import sys
 import tempfile
 import unittest
 from pathlib import Path
+from unittest import mock
 
 sys.dont_write_bytecode = True
 sys.path.insert(0, str(Path(__file__).resolve().parent.parent / "mission"))
@@ -37,6 +38,36 @@ class Tests(unittest.TestCase):
                 with self.assertRaises(inscriptions.ArchiveError):
                     inscriptions.put(self.archive, "west", "A1")
                 self.assertEqual(self.archive.read_bytes(), contents)
+
+    def test_a_code_is_stored_just_as_it_was_typed(self):
+        for code in ["", " A1 - [B1\n", "a1\t#é", '"\\']:
+            inscriptions.put(self.archive, "west", code)
+            self.assertEqual(inscriptions.load(self.archive), {"west": code})
+
+    def test_an_entry_that_would_spoil_the_archive_is_refused(self):
+        inscriptions.put(self.archive, "west", "A1")
+        for name, code in [("", "B1"), ("a\n", "B1"), ("east", None), ("east", "\ud800")]:
+            with self.subTest(name), self.assertRaises(inscriptions.ArchiveError):
+                inscriptions.put(self.archive, name, code)
+        self.assertEqual(inscriptions.load(self.archive), {"west": "A1"})
+
+    def test_a_save_that_fails_leaves_the_old_archive(self):
+        inscriptions.put(self.archive, "west", "A1")
+        with mock.patch("os.fsync", side_effect=OSError), self.assertRaises(OSError):
+            inscriptions.put(self.archive, "east", "B1")
+        self.assertEqual(inscriptions.load(self.archive), {"west": "A1"})
+
+    def test_a_save_follows_a_link_and_keeps_the_permissions(self):
+        inscriptions.put(self.archive, "west", "A1")
+        self.archive.chmod(0o660)
+        link = self.archive.with_name("link.json")
+        link.symlink_to(self.archive)
+        inscriptions.put(link, "east", "B1")
+        self.assertEqual(inscriptions.load(self.archive), {"west": "A1", "east": "B1"})
+        self.assertEqual(self.archive.stat().st_mode & 0o777, 0o660)
+
+    def test_a_byte_order_mark_is_ignored(self):
+        self.assertEqual(inscriptions.decode(b'\xef\xbb\xbf{"west": "A1"}'), {"west": "A1"})
 
     def test_writers_at_the_same_time_lose_nothing(self):
         expected = {f"wall-{n}": f"A{n}" for n in range(1, 13)}
