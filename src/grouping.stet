@@ -92,6 +92,8 @@ fn Parser.read_group(edit self, kind: Kind, depth: Size) -> Part {
   spec var phrases = List<Phrase>()
   loop {
     invariant @signs_read() == old @signs_read() + parts.flat_map(part => signs_of(part))
+
+    // The parts so far, and those that are still to be found, make up the whole phrase.
     invariant parts.map(part => grammar.groups_of(part))
       == phrases.map(phrase => grammar.meaning(phrase))
     invariant if phrasing.find_parts(@rest(), kind, depth) is some(others) {
@@ -130,6 +132,7 @@ fn parse(items: [Item], end: Size) -> Part {
     }
   }
 
+  // Whatever phrase these items were written from, it's the one that's found.
   prove every phrase: Phrase {
     if grammar.is_typed_as(phrase, damage.pieces_of(items)) {
       phrasing.find_group(damage.pieces_of(items), :inscription, 0)

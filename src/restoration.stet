@@ -40,7 +40,6 @@ pub proof fn recorded_signs_show_restorations(code: [u8], typed: [Token]) {
   } by {
     stays_open(code, typed, opening, at)
     earlier_signs_come_first(typed, at + 1)
-    earlier_signs_come_first(typed, at)
   }
 }
 

@@ -79,6 +79,8 @@ pub fn split(code: Str) -> List<Token> {
     }
 
     offset = input.offset()
+
+    // If there's a correct way to split the code, its next token starts here.
     prove every typed: List<Token> {
       if spelling.spells(code, typed) {
         tokens.size < typed.size
