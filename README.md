@@ -53,20 +53,45 @@ The grouping marks are listed from the tightest to the loosest. White space arou
 Brackets follow the reading order, so they can cut across groups, as in `O29:[V30-Q3*X1]:N1`.
 
 ## What's proved
-These hold whenever an inscription is laid out.
-- The layout has exactly the code's signs, in order, and each is damaged or restored just as the
-  brackets around it say.
-- The old Python reader gave the same signs in the same order. They're compared on every run.
+**Reading a code,** starting from the characters that were typed:
+- A code is read if and only if it's correct: it's spelled in the notation (src/spelling.stet), its
+  brackets pair up (src/damage.stet), and its marks make groups (src/grammar.stet).
+- It's read as exactly its signs, in order, and each is damaged or restored just as the brackets
+  around it say. So a sign between a `[` and its `]` is always restored.
+- It gets the groups that its marks give. Two codes that are read, and have the same signs and marks,
+  get the same groups, wherever their brackets are.
+
+**Laying it out,** for any proportions, whenever the inscription isn't refused:
+- The layout has the same groups and signs, in the same order and condition.
 - Each group holds its parts, in order: downward in a stack, and in the writing direction in a row or
-  a line. Each sign's box is inside its own share of the wall, which is what gets shaded, and no two
-  shares overlap.
-- The two directions have the same groups and signs, and every box of one mirrors the other's.
-- The look chosen for a restored sign is never solid, and its label is in brackets. A sign's look is
-  shaded if and only if it's damaged or restored.
+  a line. Each sign's box is inside its own share of the wall, and no two shares overlap.
+- No sign's box is empty or enlarged, and each has its supplied shape to within 0.0001.
+- Every box of one direction mirrors the other's. If one direction is refused, so is the other, and
+  for the same reason.
+
+**Showing it:**
+- `layout` prints at most one layout, which is that of the named inscription, in the direction and the
+  format that were asked for.
+- The look chosen for a restored sign is cross-hatched and not solid, with its label in brackets, and
+  no other sign gets any of that. A damaged sign's look is hatched, and an intact one's is clear.
+- The dashes chosen for a box that isn't solid always have gaps, however small the box is.
+- The places chosen for the wall, the heading and the key are inside the picture, and don't overlap.
+
+These proofs stop at the boxes, looks and places. They don't cover the text or SVG that's written from
+those, and they don't rule out a crash, such as running out of memory.
+
+## What's checked on every run
+- The old Python reader gives the same signs in the same order. It's proved that no inscription is
+  accepted without that check, and that a correct code is refused by it only if the two differ.
 
 ## What's only tested
-- Splitting the typed text into sign numbers and marks, where the proofs start.
-- That the marks give the right groups, and that a correct code is accepted.
-- Reading the proportions, and the size that each sign gets.
-- Writing the boxes and looks out as text or SVG, and the command line.
+- The SVG. Tests read it back, and check that each sign matches the right entry in the key, that the
+  hatching is defined, that just the restored signs are dashed and nothing solid covers their dashes,
+  and that everything lands in the picture. The width of text is an estimate, and no test runs a
+  viewer. One small picture, in src/golden/, has been looked at and is compared line by line.
+- The outline, which tests also read back, and the report that `check` prints.
+- How large each share and each sign is, and that `layout` refuses a correct code only for a sign that
+  has no proportions or would shrink to nothing. Tests draw proportions from 0.0001 to 100.
+- Which mistake is reported for a wrong code, and where.
+- Reading the archive, the proportions and the command line, and the exit codes.
 - All of the Python, including several people storing inscriptions at once.
