@@ -55,7 +55,8 @@ Brackets follow the reading order, so they can cut across groups, as in `O29:[V3
 ## What's proved
 **Reading a code,** starting from the characters that were typed:
 - A code is read if and only if it's correct: it's spelled in the notation (src/spelling.stet), its
-  brackets pair up (src/damage.stet), and its marks make groups (src/grammar.stet).
+  brackets pair up (src/damage.stet), and its marks make groups, with parentheses at most 100 deep
+  (src/grammar.stet).
 - It's read as exactly its signs, in order, and each is damaged or restored just as the brackets
   around it say. So a sign between a `[` and its `]` is always restored.
 - It gets the groups that its marks give. Two codes that are read, and have the same signs and marks,

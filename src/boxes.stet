@@ -9,6 +9,9 @@ pub data Placed { sign: Sign, area: Rect, box: Rect }
 pub type Node = sign(Placed) | group(Kind, Rect, List<Node>)
 
 pub fn Node.area(self) -> Rect {
+  claim if self is :sign(placed) { result == placed.area }
+  claim if self is :group(_, area, _) { result == area }
+
   match self {
     :sign(placed) => placed.area
     :group(_, area, _) => area

@@ -10,8 +10,18 @@ pub data Extent { width: Positive, height: Positive }
 pub data Rect { left: Offset, top: Offset, right: Offset, bottom: Offset }
   where left <= right, top <= bottom
 
-pub fn Rect.width(self) -> Offset { @right - @left }
-pub fn Rect.height(self) -> Offset { @bottom - @top }
+// Other claims are stated in terms of these two, so they have claims of their own.
+pub fn Rect.width(self) -> Offset {
+  claim @left + result == @right
+
+  @right - @left
+}
+
+pub fn Rect.height(self) -> Offset {
+  claim @top + result == @bottom
+
+  @bottom - @top
+}
 
 pub spec fn contains(outer: Rect, inner: Rect) -> Bool {
   outer.left <= inner.left

@@ -59,6 +59,8 @@ fn load_proportions(file: cli.File) -> Proportions {
 }
 
 fn print(output: Str) {
+  claim if succeeds { io.printed() == output.bytes }
+
   io.write_stdout(output) catch e {
     fail Failure { cause: :lost_output, message: "the output is incomplete: {e}" }
   }
