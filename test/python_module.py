@@ -1,6 +1,8 @@
 #!/usr/bin/env python3
 """Tests the mission's Python module by itself."""
 
+import contextlib
+import errno
 import subprocess
 import sys
 import tempfile
@@ -56,6 +58,13 @@ class Tests(unittest.TestCase):
         with mock.patch("os.fsync", side_effect=OSError), self.assertRaises(OSError):
             inscriptions.put(self.archive, "east", "B1")
         self.assertEqual(inscriptions.load(self.archive), {"west": "A1"})
+
+    def test_an_archive_that_cant_be_looked_up_isnt_taken_for_missing(self):
+        inscriptions.put(self.archive, "west", "A1")
+        with mock.patch("os.stat", side_effect=OSError(errno.EIO, "the disk failed")):
+            with contextlib.suppress(OSError):
+                inscriptions.put(self.archive, "east", "B1")
+        self.assertIn("west", inscriptions.load(self.archive))
 
     def test_a_save_follows_a_link_and_keeps_the_permissions(self):
         inscriptions.put(self.archive, "west", "A1")
