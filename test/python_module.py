@@ -3,6 +3,9 @@
 
 import contextlib
 import errno
+import io
+import itertools
+import json
 import subprocess
 import sys
 import tempfile
@@ -13,6 +16,31 @@ from unittest import mock
 sys.dont_write_bytecode = True
 sys.path.insert(0, str(Path(__file__).resolve().parent.parent / "mission"))
 import inscriptions
+
+
+def put_with_failure(step, failure, *arguments):
+    """Runs put, and fails the call to the system that has this number, counting from 0.
+
+    Returns whether put got as far as that call, and whether it reported success.
+    """
+    calls = itertools.count()
+
+    def on_call(_frame, event, function):
+        if event != "c_call" or function.__name__ == "close":
+            return
+        is_system_call = function.__module__ in ("posix", "fcntl", "io", "_io")
+        if (is_system_call or isinstance(function.__self__, io.IOBase)) and next(calls) == step:
+            raise failure
+
+    succeeded = False
+    with contextlib.suppress(type(failure)):
+        sys.setprofile(on_call)
+        try:
+            inscriptions.put(*arguments)
+            succeeded = True
+        finally:
+            sys.setprofile(None)
+    return next(calls) > step, succeeded
 
 
 class Tests(unittest.TestCase):
@@ -65,6 +93,22 @@ class Tests(unittest.TestCase):
             with contextlib.suppress(OSError):
                 inscriptions.put(self.archive, "east", "B1")
         self.assertIn("west", inscriptions.load(self.archive))
+
+    def test_no_inscription_is_lost_whichever_step_of_a_save_fails(self):
+        before, after = {"west": "A1"}, {"west": "A1", "east": "B1"}
+        link = self.archive.with_name("link.json")
+        link.symlink_to(self.archive)
+        for failure in [OSError(errno.EIO, "the disk failed"), KeyboardInterrupt()]:
+            for step in itertools.count():
+                self.archive.write_text(json.dumps(before))
+                was_reached, succeeded = put_with_failure(step, failure, link, "east", "B1")
+                allowed = [after] if succeeded else [before, after]
+                self.assertIn(inscriptions.load(self.archive), allowed, f"step {step}")
+                self.assertTrue(link.is_symlink(), f"step {step}")
+                if not was_reached:
+                    break
+            self.assertTrue(succeeded)
+            self.assertGreater(step, 10, "too few calls were seen for this to be a test")
 
     def test_a_save_follows_a_link_and_keeps_the_permissions(self):
         inscriptions.put(self.archive, "west", "A1")
