@@ -59,6 +59,17 @@ def load(path):
         return decode(file.read())
 
 
+def load_to_replace(path):
+    """Returns the codes in an archive that's about to be replaced, or None if it's missing."""
+    try:
+        # A link is left here only if realpath hid a failure, and it mustn't be replaced.
+        descriptor = os.open(path, os.O_RDONLY | os.O_NOFOLLOW)
+    except FileNotFoundError:
+        return None
+    with open(descriptor, "rb") as file:
+        return decode(file.read())
+
+
 def put(path, name, code):
     """Stores a code, in place of any that has this name. Creates the archive if it's missing.
 
@@ -72,13 +83,12 @@ def put(path, name, code):
     try:
         # The lock is on the folder, since the file itself is about to be replaced.
         fcntl.flock(folder, fcntl.LOCK_EX)
-        exists = os.path.exists(path)
-        entries = load(path) if exists else {}
-        entries[name] = code
+        stored = load_to_replace(path)
+        entries = {**(stored or {}), name: code}
 
         draft = f"{path}.{os.getpid()}.draft"
         with open(draft, "w", encoding="utf-8") as file:
-            if exists:
+            if stored is not None:
                 shutil.copymode(path, draft)
             file.write(json.dumps(entries, indent=2, ensure_ascii=False) + "\n")
             file.flush()
