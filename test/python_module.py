@@ -6,6 +6,7 @@ import errno
 import io
 import itertools
 import json
+import os
 import subprocess
 import sys
 import tempfile
@@ -86,6 +87,7 @@ class Tests(unittest.TestCase):
         with mock.patch("os.fsync", side_effect=OSError), self.assertRaises(OSError):
             inscriptions.put(self.archive, "east", "B1")
         self.assertEqual(inscriptions.load(self.archive), {"west": "A1"})
+        self.assertEqual(os.listdir(self.archive.parent), ["tomb.json"])
 
     def test_an_archive_that_cant_be_looked_up_isnt_taken_for_missing(self):
         inscriptions.put(self.archive, "west", "A1")
@@ -109,6 +111,13 @@ class Tests(unittest.TestCase):
                     break
             self.assertTrue(succeeded)
             self.assertGreater(step, 10, "too few calls were seen for this to be a test")
+
+    def test_a_link_named_like_a_draft_isnt_written_through(self):
+        diary = self.archive.with_name("diary.txt")
+        diary.write_text("day one")
+        Path(f"{self.archive}.{os.getpid()}.draft").symlink_to(diary)
+        inscriptions.put(self.archive, "west", "A1")
+        self.assertEqual(diary.read_text(), "day one")
 
     def test_a_save_follows_a_link_and_keeps_the_permissions(self):
         inscriptions.put(self.archive, "west", "A1")
