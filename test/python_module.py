@@ -96,7 +96,7 @@ class Tests(unittest.TestCase):
                 inscriptions.put(self.archive, "east", "B1")
         self.assertIn("west", inscriptions.load(self.archive))
 
-    def test_no_inscription_is_lost_whichever_step_of_a_save_fails(self):
+    def test_nothing_is_lost_or_left_behind_whichever_step_of_a_save_fails(self):
         before, after = {"west": "A1"}, {"west": "A1", "east": "B1"}
         link = self.archive.with_name("link.json")
         link.symlink_to(self.archive)
@@ -107,6 +107,7 @@ class Tests(unittest.TestCase):
                 allowed = [after] if succeeded else [before, after]
                 self.assertIn(inscriptions.load(self.archive), allowed, f"step {step}")
                 self.assertTrue(link.is_symlink(), f"step {step}")
+                self.assertCountEqual(link.parent.iterdir(), [link, self.archive], f"step {step}")
                 if not was_reached:
                     break
             self.assertTrue(succeeded)
@@ -118,6 +119,26 @@ class Tests(unittest.TestCase):
         Path(f"{self.archive}.{os.getpid()}.draft").symlink_to(diary)
         inscriptions.put(self.archive, "west", "A1")
         self.assertEqual(diary.read_text(), "day one")
+
+    def test_no_other_file_is_changed_whatever_name_the_draft_has(self):
+        inscriptions.put(self.archive, "west", "A1")
+        diary = self.archive.with_name("diary.txt")
+        diary.write_text("day one")
+        planted = []
+
+        def plant_link(event, arguments):
+            """Gets in first, as another user could, at the first new file that's opened."""
+            if event == "open" and not planted and isinstance(arguments[0], (str, Path)):
+                path = Path(arguments[0])
+                if path.parent == diary.parent.resolve() and not path.exists():
+                    planted.append(path)
+                    path.symlink_to(diary)
+
+        sys.addaudithook(plant_link)
+        with contextlib.suppress(FileExistsError):
+            inscriptions.put(self.archive, "east", "B1")
+        self.assertEqual(diary.read_text(), "day one")
+        self.assertEqual([path.readlink() for path in planted], [diary])
 
     def test_a_save_follows_a_link_and_keeps_the_permissions(self):
         inscriptions.put(self.archive, "west", "A1")
