@@ -8,6 +8,7 @@ were typed, whether or not they make sense.
 """
 
 import argparse
+import contextlib
 import json
 import os
 import re
@@ -70,6 +71,24 @@ def load_to_replace(path):
         return decode(file.read())
 
 
+def save(path, entries, is_new):
+    """Writes a draft, and then puts it in the archive's place."""
+    draft = f"{path}.{os.urandom(8).hex()}.draft"
+    file = open(draft, "x", encoding="utf-8")
+    try:
+        with file:
+            if not is_new:
+                shutil.copymode(path, draft)
+            file.write(json.dumps(entries, indent=2, ensure_ascii=False) + "\n")
+            file.flush()
+            os.fsync(file.fileno())
+        os.replace(draft, path)
+    except BaseException:
+        with contextlib.suppress(FileNotFoundError):
+            os.remove(draft)
+        raise
+
+
 def put(path, name, code):
     """Stores a code, in place of any that has this name. Creates the archive if it's missing.
 
@@ -84,16 +103,7 @@ def put(path, name, code):
         # The lock is on the folder, since the file itself is about to be replaced.
         fcntl.flock(folder, fcntl.LOCK_EX)
         stored = load_to_replace(path)
-        entries = {**(stored or {}), name: code}
-
-        draft = f"{path}.{os.getpid()}.draft"
-        with open(draft, "w", encoding="utf-8") as file:
-            if stored is not None:
-                shutil.copymode(path, draft)
-            file.write(json.dumps(entries, indent=2, ensure_ascii=False) + "\n")
-            file.flush()
-            os.fsync(file.fileno())
-        os.replace(draft, path)
+        save(path, {**(stored or {}), name: code}, is_new=stored is None)
         os.fsync(folder)
     finally:
         os.close(folder)
