@@ -7,6 +7,7 @@ import io
 import itertools
 import json
 import os
+import shutil
 import subprocess
 import sys
 import tempfile
@@ -44,12 +45,26 @@ def put_with_failure(step, failure, *arguments):
     return next(calls) > step, succeeded
 
 
+IS_ROOT = os.geteuid() == 0
+needs_root = unittest.skipUnless(IS_ROOT, "only root can give a file away")
+
+# Put before a command, this makes permissions apply to root as they do to anyone.
+WITHOUT_PRIVILEGES = ["setpriv", "--bounding-set=-all"] if IS_ROOT else []
+SOMEONE_ELSE = 4321
+
+
 class Tests(unittest.TestCase):
     def setUp(self):
         self.archive = Path(self.enterContext(tempfile.TemporaryDirectory())) / "tomb.json"
 
     def command(self, verb, *words):
         return [sys.executable, inscriptions.__file__, verb, self.archive, *words]
+
+    def put_without_privileges(self, name, code):
+        if IS_ROOT and not shutil.which("setpriv"):
+            self.skipTest("root can't give up its privileges here")
+        command = WITHOUT_PRIVILEGES + self.command("put", name, code)
+        return subprocess.run(command, capture_output=True, encoding="utf-8")
 
     def test_signs_are_read_flat(self):
         signs = inscriptions.read_signs("M23-[#X1:(Aa15#]*[N35a)] ! Z1")
@@ -148,6 +163,21 @@ class Tests(unittest.TestCase):
         inscriptions.put(link, "east", "B1")
         self.assertEqual(inscriptions.load(self.archive), {"west": "A1", "east": "B1"})
         self.assertEqual(self.archive.stat().st_mode & 0o777, 0o660)
+
+    @needs_root
+    def test_a_shared_archive_keeps_its_group(self):
+        inscriptions.put(self.archive, "west", "A1")
+        os.chown(self.archive, -1, SOMEONE_ELSE)
+        inscriptions.put(self.archive, "east", "B1")
+        self.assertEqual(self.archive.stat().st_gid, SOMEONE_ELSE)
+
+    def test_a_read_only_archive_is_left_alone(self):
+        inscriptions.put(self.archive, "west", "A1")
+        self.archive.chmod(0o444)
+        result = self.put_without_privileges("west", "B1")
+        self.assertEqual(inscriptions.load(self.archive), {"west": "A1"})
+        self.assertEqual(result.returncode, 1)
+        self.assertIn("Permission denied", result.stderr)
 
     def test_a_byte_order_mark_is_ignored(self):
         self.assertEqual(inscriptions.decode(b'\xef\xbb\xbf{"west": "A1"}'), {"west": "A1"})
