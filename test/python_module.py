@@ -8,6 +8,7 @@ import itertools
 import json
 import os
 import shutil
+import struct
 import subprocess
 import sys
 import tempfile
@@ -51,6 +52,11 @@ needs_root = unittest.skipUnless(IS_ROOT, "only root can give a file away")
 # Put before a command, this makes permissions apply to root as they do to anyone.
 WITHOUT_PRIVILEGES = ["setpriv", "--bounding-set=-all"] if IS_ROOT else []
 SOMEONE_ELSE = 4321
+
+
+def access_to(path):
+    status = path.stat()
+    return status.st_uid, status.st_gid, status.st_mode & 0o777
 
 
 class Tests(unittest.TestCase):
@@ -178,6 +184,55 @@ class Tests(unittest.TestCase):
         self.assertEqual(inscriptions.load(self.archive), {"west": "A1"})
         self.assertEqual(result.returncode, 1)
         self.assertIn("Permission denied", result.stderr)
+
+    @needs_root
+    def test_a_save_obeys_the_permissions_and_keeps_them_whoever_owns_the_archive(self):
+        # A new file starts in a group that isn't ours, so that keeping ours takes a change too.
+        os.chown(self.archive.parent, -1, SOMEONE_ELSE + 1)
+        self.archive.parent.chmod(0o2700)
+        me, my_group = os.geteuid(), os.getegid()
+        modes = [0o444, 0o600, 0o640, 0o644, 0o660, 0o664, 0o666]
+        for access in itertools.product([me, SOMEONE_ELSE], [my_group, SOMEONE_ELSE], modes):
+            owner, group, mode = access
+            with self.subTest(owner=owner, group=group, mode=oct(mode)):
+                self.archive.write_text("{}")
+                os.chown(self.archive, owner, group)
+                self.archive.chmod(mode)
+                result = self.put_without_privileges("west", "A1")
+
+                for_owner, for_group, for_others = mode >> 6, mode >> 3 & 7, mode & 7
+                mine = for_owner if owner == me else for_group if group == my_group else for_others
+                would_harm_group = group != my_group and for_group != for_others
+                if mine != 6 or would_harm_group:
+                    self.assertEqual((result.returncode, inscriptions.load(self.archive)), (1, {}))
+                    self.assertEqual(access_to(self.archive), access)
+                else:
+                    self.assertEqual(result.returncode, 0)
+                    self.assertEqual(inscriptions.load(self.archive), {"west": "A1"})
+                    kept_group = my_group if group == my_group else SOMEONE_ELSE + 1
+                    self.assertEqual(access_to(self.archive), (me, kept_group, mode))
+
+                # With its privileges, root changes nothing about who may use it.
+                os.chown(self.archive, owner, group)
+                inscriptions.put(self.archive, "east", "B1")
+                self.assertEqual(access_to(self.archive), access)
+
+    def test_a_save_keeps_an_access_list_but_not_the_time_of_the_last_change(self):
+        inscriptions.put(self.archive, "west", "A1")
+
+        # Linux's form of the list that `setfacl -m u:4321:rw` gives a private file.
+        rules = [(0x01, 6, -1), (0x02, 6, SOMEONE_ELSE), (0x04, 0, -1), (0x10, 6, -1), (0x20, 0, -1)]
+        access_list = struct.pack("<I", 2) + b"".join(struct.pack("<HHi", *rule) for rule in rules)
+        try:
+            os.setxattr(self.archive, "system.posix_acl_access", access_list)
+        except (AttributeError, OSError):
+            self.skipTest("this system has no such lists")
+
+        os.utime(self.archive, (0, 0))
+        inscriptions.put(self.archive, "east", "B1")
+        self.assertIn("system.posix_acl_access", os.listxattr(self.archive))
+        self.assertEqual(os.getxattr(self.archive, "system.posix_acl_access"), access_list)
+        self.assertGreater(self.archive.stat().st_mtime, 0)
 
     def test_a_byte_order_mark_is_ignored(self):
         self.assertEqual(inscriptions.decode(b'\xef\xbb\xbf{"west": "A1"}'), {"west": "A1"})
