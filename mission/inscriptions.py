@@ -63,12 +63,26 @@ def load(path):
 def load_to_replace(path):
     """Returns the codes in an archive that's about to be replaced, or None if it's missing."""
     try:
+        # Replacing a file takes no right to write it, so that right is asked for here.
         # A link is left here only if realpath hid a failure, and it mustn't be replaced.
-        descriptor = os.open(path, os.O_RDONLY | os.O_NOFOLLOW)
+        descriptor = os.open(path, os.O_RDWR | os.O_NOFOLLOW)
     except FileNotFoundError:
         return None
     with open(descriptor, "rb") as file:
         return decode(file.read())
+
+
+def copy_access(path, draft):
+    """Gives a draft the archive's group and permissions, and its owner too if root is saving."""
+    archive = os.stat(path)
+    with contextlib.suppress(OSError):  # Not every writer may, and some disks have no owners.
+        os.chown(draft, -1, archive.st_gid)
+        os.chown(draft, archive.st_uid, -1)
+
+    group_matters = (archive.st_mode >> 3) & 0o7 != archive.st_mode & 0o7
+    if group_matters and os.stat(draft).st_gid != archive.st_gid:
+        raise ArchiveError("its group would lose its rights, since a new copy can't be given to it")
+    shutil.copystat(path, draft)
 
 
 def save(path, entries, is_new):
@@ -78,7 +92,7 @@ def save(path, entries, is_new):
     try:
         with file:
             if not is_new:
-                shutil.copymode(path, draft)
+                copy_access(path, draft)
             file.write(json.dumps(entries, indent=2, ensure_ascii=False) + "\n")
             file.flush()
             os.fsync(file.fileno())
