@@ -234,6 +234,11 @@ class Tests(unittest.TestCase):
         self.assertEqual(os.getxattr(self.archive, "system.posix_acl_access"), access_list)
         self.assertGreater(self.archive.stat().st_mtime, 0)
 
+    def test_a_name_that_a_later_python_stored_doesnt_spoil_the_archive(self):
+        # This hieroglyph came with Unicode 15, so Python 3.12 knows it and 3.11 doesn't.
+        entries = {"west": "A1", "cartouche \U0001342f": "B1"}
+        self.assertEqual(inscriptions.decode(json.dumps(entries).encode()), entries)
+
     def test_a_byte_order_mark_is_ignored(self):
         self.assertEqual(inscriptions.decode(b'\xef\xbb\xbf{"west": "A1"}'), {"west": "A1"})
 
