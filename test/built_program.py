@@ -2,6 +2,7 @@
 """Runs the built program, $PROGRAM, on archives that the Python module wrote."""
 
 import itertools
+import json
 import os
 import subprocess
 import sys
@@ -55,6 +56,14 @@ class Tests(unittest.TestCase):
         mirrored = [(label, condition, (width - right, top, width - left, bottom))
                     for label, condition, (left, top, right, bottom) in forward]
         self.assertEqual(backward, mirrored)
+
+    def test_a_name_from_a_later_unicode_is_checked_and_drawn(self):
+        name = "cartouche \U0001342f\U00050000"
+        Path("later.json").write_text(json.dumps({name: "Q3"}))
+        self.assertEqual(run("check", "later.json").stdout,
+                         f"{name}: ok: 1 sign, 0 damaged, 0 restored\n")
+        picture = ElementTree.fromstring(layout("later.json", name, "--format", "svg").stdout)
+        self.assertEqual(picture.findtext("{*}text"), f"{name} (read left to right →)")
 
     def test_a_hundred_thousand_signs(self):
         line = "-".join(["Q3*[X1:N1-M17]*(Y5:[#N35#])-G17-D21:X1*Aa1"] * 100)

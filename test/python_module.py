@@ -12,6 +12,7 @@ import struct
 import subprocess
 import sys
 import tempfile
+import unicodedata
 import unittest
 from pathlib import Path
 from unittest import mock
@@ -238,6 +239,29 @@ class Tests(unittest.TestCase):
         # This hieroglyph came with Unicode 15, so Python 3.12 knows it and 3.11 doesn't.
         entries = {"west": "A1", "cartouche \U0001342f": "B1"}
         self.assertEqual(inscriptions.decode(json.dumps(entries).encode()), entries)
+
+    def test_every_name_that_any_python_can_store_is_read_and_no_unsafe_one(self):
+        def is_read(name):
+            with contextlib.suppress(inscriptions.ArchiveError):
+                return name in inscriptions.decode(json.dumps({name: "A1"}).encode())
+            return False
+
+        # Unicode has promised never to assign these, and XML can't hold two of them.
+        never = {*range(0xFDD0, 0xFDF0), *range(0xFFFE, 0x110000, 0x10000),
+                 *range(0xFFFF, 0x110000, 0x10000)}
+        known, unknown, unsafe = [], [], []
+        for character in map(chr, range(0x110000)):
+            may_come = unicodedata.category(character) == "Cn" and ord(character) not in never
+            (known if character.isprintable() else unknown if may_come else unsafe).append(character)
+
+        self.assertTrue(is_read("".join(known + unknown)))
+        self.assertEqual([character for character in unsafe if is_read(character)], [])
+
+        # A later Python may find that an unknown character can't be printed, so none is stored.
+        inscriptions.put(self.archive, "".join(known), "A1")
+        for character in unknown[::1000]:
+            with self.assertRaises(inscriptions.ArchiveError):
+                inscriptions.put(self.archive, character, "A1")
 
     def test_a_byte_order_mark_is_ignored(self):
         self.assertEqual(inscriptions.decode(b'\xef\xbb\xbf{"west": "A1"}'), {"west": "A1"})
