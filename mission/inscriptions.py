@@ -14,6 +14,7 @@ import os
 import re
 import shutil
 import sys
+import unicodedata
 
 
 class ArchiveError(Exception):
@@ -25,8 +26,15 @@ def read_signs(code):
     return re.findall(r"[A-Za-z0-9]+", code)
 
 
-def check_entry(name, code):
-    if not name or not name.isprintable():
+def may_be_printable(character):
+    """Whether this Python can print a character, or a later one with a newer Unicode might."""
+    point = ord(character)
+    is_reserved = 0xFDD0 <= point <= 0xFDEF or (point & 0xFFFF) >= 0xFFFE
+    return character.isprintable() or (unicodedata.category(character) == "Cn" and not is_reserved)
+
+
+def check_entry(name, code, is_printable):
+    if not name or not all(map(is_printable, name)):
         raise ArchiveError(f"the name {name!a} is empty or can't be printed")
     if not isinstance(code, str) or re.search("[\ud800-\udfff]", code):
         raise ArchiveError(f"the code of {name} isn't text")
@@ -51,7 +59,7 @@ def decode(contents):
     if not isinstance(entries, dict):
         raise ArchiveError("it isn't a JSON object of names and codes")
     for name, code in entries.items():
-        check_entry(name, code)
+        check_entry(name, code, may_be_printable)
     return entries
 
 
@@ -110,7 +118,7 @@ def put(path, name, code):
     """
     import fcntl  # Only Unix has it, and reading doesn't need it.
 
-    check_entry(name, code)
+    check_entry(name, code, str.isprintable)  # Stricter than reading, so any Python can read it.
     path = os.path.realpath(path)
     folder = os.open(os.path.dirname(path), os.O_RDONLY)
     try:
