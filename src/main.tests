@@ -9,6 +9,8 @@ fn with_tool(scene: fn()) {
     ("signs.csv", "sign,width,height\nQ3,0.4,0.4\nX1,0.4,0.3\nN1,1,0.3\n"),
     ("flat.csv", "sign,width,height\nQ3,0.4,0\n"),
     ("latin.csv", [0xe9]),
+    ("empty.csv", ""),
+    ("headless.csv", "M17,0.3,1\n"),
     ("thin.csv", "sign,width,height\nM17,0.0001,2\n"),
   ]
 
@@ -93,6 +95,16 @@ test "layout prints nothing but the reason when it can't go on" with scenarios {
     ] {
       expect run_command("layout {arguments}")
         == CommandResult { exit_code, stderr: "tomb: {reason}\n" }
+    }
+  })
+}
+
+test "a file of proportions that lists no sign is blamed, and not the inscription" with scenarios {
+  with_tool(() => {
+    file = each("empty.csv", "headless.csv")
+    expect run_command("layout tomb.json reed --signs {file}") == CommandResult {
+      exit_code: 2,
+      stderr: "tomb: {file}: expected the columns sign, width and height, and then a row for each sign\n",
     }
   })
 }
