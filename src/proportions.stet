@@ -6,6 +6,8 @@ import ./tokens
 pub type Length = Decimal(4) where 0 < it <= 100, "must be more than 0 and at most 100"
 pub data Proportion { width: Length, height: Length }
 pub type Proportions { pub readonly by_sign: Map<Text, Proportion> }
+  // Columns are checked as each row is read, so a file with no rows could be anything.
+  claim not @by_sign.is_empty()
 
 data Row { sign: Text, width: Length, height: Length }
 Row is csv.Csv
