@@ -5,6 +5,7 @@ import ./tokens
 // A fraction of the height of a full-size sign.
 pub type Length = Decimal(4) where 0 < it <= 100, "must be more than 0 and at most 100"
 pub data Proportion { width: Length, height: Length }
+
 pub type Proportions { pub readonly by_sign: Map<Text, Proportion> }
   // Columns are checked as each row is read, so a file with no rows could be anything.
   claim not @by_sign.is_empty()
@@ -12,11 +13,15 @@ pub type Proportions { pub readonly by_sign: Map<Text, Proportion> }
 data Row { sign: Text, width: Length, height: Length }
 Row is csv.Csv
 
-pub type BadSign = not_a_sign_number(line: Size) | listed_twice(line: Size, number: Text)
+pub type BadSign =
+  | none_listed
+  | not_a_sign_number(line: Size)
+  | listed_twice(line: Size, number: Text)
 
 pub BadSign is Shown {
   fn text(self) -> Text {
     match self {
+      :none_listed => "expected the columns sign, width and height, and then a row for each sign"
       :not_a_sign_number(line) => "line {line}: expected a sign number, such as A1, Aa15 or N35a"
       :listed_twice(line, number) => "line {line}: {number} is listed twice"
     }
@@ -32,6 +37,7 @@ pub fn parse(text: Str) -> Proportions {
     by_sign[row.sign] = Proportion { width: row.width, height: row.height }
   }
 
+  if by_sign.is_empty() { fail BadSign.none_listed }
   Proportions { by_sign }
 }
 
