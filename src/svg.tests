@@ -288,6 +288,18 @@ test "the heading, the wall and the key are all in the picture, one below the ot
   }
 }
 
+test "a long name in Japanese fits in the picture" (direction: Direction) {
+  name = "ウセルハト墓の前室北壁上段にある供物奉納場面の銘文第一行から第三行まで"
+  elements = elements_of(draw(name, lay_out("A1", direction)))
+  heading = elements.first_where(each => each.name == "text") else panic("there's no heading")
+
+  // Each of these characters is as wide as the font is high, which is four tenths more than most.
+  extra = name.char_count() * elements[0].number("font-size") * 4 / 10
+  anchor = heading.bounds().left
+  room = if direction is :left_to_right { size_of_page(elements).right - anchor } else { anchor }
+  expect text_width(elements, heading) + extra <= room
+}
+
 test "the two directions' walls mirror each other across the whole picture" (wall: Wall) {
   forward = elements_of(draw("wall", lay_out(samples.code_of(wall), :left_to_right)))
   backward = elements_of(draw("wall", lay_out(samples.code_of(wall), :right_to_left)))
