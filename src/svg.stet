@@ -1,6 +1,7 @@
 // Draws a layout as an SVG picture, with a heading above the wall and a key below it.
 // Coordinates are in the layout's own units.
 import markup
+import unicode
 import ./boxes { Node, Placed }
 import ./damage { Condition, Sign }
 import ./geometry { Direction, Offset, Rect }
@@ -216,7 +217,7 @@ pub fn draw(name: Str, laid_out: Layout) -> Text {
   key = Condition.all.map(condition => draw_key_entry(condition))
 
   heading = "{name} ({described(laid_out.direction)})"
-  heading_width = heading.char_count() * caption_size * character_width / 100
+  heading_width = unicode.display_width(heading) * caption_size * character_width / 100
   key_width = key.size * key_entry_width
   page = lay_out_page(laid_out.root.area(), heading_width, key_width, laid_out.direction)
   (width, height) = (page.whole.width(), page.whole.height())
