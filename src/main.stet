@@ -74,9 +74,21 @@ fn summary(inscription: Reading) -> Text {
 }
 
 fn check(archive: cli.File) {
+  // An archive passes only if each of its inscriptions was read, and the old reader agreed.
+  claim if succeeds {
+    any load_archive(loaded) returned stored {
+      loaded == archive and every entry in stored { Reading.of(entry.code) returned _ }
+    }
+  }
+
   entries = load_archive(archive)
   var report = "", refused = 0
-  for entry in entries {
+  for at, entry in entries {
+    invariant refused >= 0
+    invariant if refused == 0 {
+      every earlier in entries[..at] { Reading.of(earlier.code) returned _ }
+    }
+
     verdict = "ok: {summary(Reading.of(entry.code))}" catch e {
       refused += 1
       "refused: {e}"
@@ -93,18 +105,20 @@ fn check(archive: cli.File) {
 }
 
 fn lay_out(archive: cli.File, name: Str, options: LayoutOptions) {
-  // All that's printed is the layout of the inscription that was named, in the direction and the
-  // format that were asked for.
+  // All that's printed is the layout of the inscription that was named, with the proportions and in
+  // the direction and the format that were asked for.
   claim never uses Stdout except [print]
   claim print.calls.size <= 1 and if succeeds { print returned _ }
   claim before print(output) {
-    any Layout.of(inscription, _, direction) returned shown {
+    any Layout.of(inscription, used, direction) returned shown {
       direction == options.direction
+        and load_proportions(options.signs) returned used
         and output
           == if options.format is :svg { svg.draw(name, shown) } else { outline.write(shown) }
         and any Reading.of(code) returned checked {
-          checked.root == inscription.root
-            and any load_archive(_) returned stored { stored.has(Entry { name, code }) }
+          checked.root == inscription.root and any load_archive(loaded) returned stored {
+            loaded == archive and stored.has(Entry { name, code })
+          }
         }
     }
   }
