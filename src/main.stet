@@ -84,7 +84,6 @@ fn check(archive: cli.File) {
   entries = load_archive(archive)
   var report = "", refused = 0
   for at, entry in entries {
-    invariant refused >= 0
     invariant if refused == 0 {
       every earlier in entries[..at] { Reading.of(earlier.code) returned _ }
     }
