@@ -162,6 +162,24 @@ class Tests(unittest.TestCase):
         self.assertEqual(diary.read_text(), "day one")
         self.assertEqual([path.readlink() for path in planted], [diary])
 
+    def test_permissions_arent_passed_to_a_link_that_takes_the_drafts_place(self):
+        inscriptions.put(self.archive, "west", "A1")
+        self.archive.chmod(0o666)
+        diary = self.archive.with_name("diary.txt")
+        diary.touch(0o600)
+        before, swapped = access_to(diary), []
+
+        def swap_draft(event, _arguments):
+            if event in ("os.chown", "os.chmod") and not swapped:
+                swapped.extend(diary.parent.glob("*.draft"))
+                for draft in swapped:
+                    draft.unlink()
+                    draft.symlink_to(diary)
+
+        sys.addaudithook(swap_draft)
+        inscriptions.put(self.archive, "east", "B1")
+        self.assertEqual((len(swapped), access_to(diary)), (1, before))
+
     def test_a_save_follows_a_link_and_keeps_the_permissions(self):
         inscriptions.put(self.archive, "west", "A1")
         self.archive.chmod(0o660)
