@@ -9,12 +9,15 @@ were typed, whether or not they make sense.
 
 import argparse
 import contextlib
+import errno
 import json
 import os
 import re
-import shutil
+import stat
 import sys
 import unicodedata
+
+ACCESS_LIST = "system.posix_acl_access"
 
 
 class ArchiveError(Exception):
@@ -81,7 +84,10 @@ def load_to_replace(path):
 
 
 def copy_access(path, draft):
-    """Gives a draft the archive's group and permissions, and its owner too if root is saving."""
+    """Gives a draft the archive's group and permissions, and its owner too if root is saving.
+
+    The draft is a descriptor, since someone else could put a link in the place of its name.
+    """
     archive = os.stat(path)
     with contextlib.suppress(OSError):  # Not every writer may, and some disks have no owners.
         os.chown(draft, -1, archive.st_gid)
@@ -90,7 +96,14 @@ def copy_access(path, draft):
     group_matters = (archive.st_mode >> 3) & 0o7 != archive.st_mode & 0o7
     if group_matters and os.stat(draft).st_gid != archive.st_gid:
         raise ArchiveError("its group would lose its rights, since a new copy can't be given to it")
-    shutil.copystat(path, draft)
+    os.chmod(draft, stat.S_IMODE(archive.st_mode))
+
+    if hasattr(os, "getxattr"):  # Only Linux has it.
+        try:
+            os.setxattr(draft, ACCESS_LIST, os.getxattr(path, ACCESS_LIST))
+        except OSError as error:
+            if error.errno not in (errno.ENODATA, errno.ENOTSUP):
+                raise
 
 
 def save(path, entries, is_new):
@@ -100,7 +113,7 @@ def save(path, entries, is_new):
     try:
         with file:
             if not is_new:
-                copy_access(path, draft)
+                copy_access(path, file.fileno())
             file.write(json.dumps(entries, indent=2, ensure_ascii=False) + "\n")
             file.flush()
             os.fsync(file.fileno())
