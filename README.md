@@ -5,7 +5,8 @@ mission/inscriptions.py, which still stores the inscriptions, and it checks ever
 that reader.
 
 ## Running it
-Building needs Python 3.11 or later and a C compiler. Keep out/tomb.foreign beside the program.
+Building needs Python 3.11 or later and a C compiler. Keep out/tomb.foreign beside the program. It
+holds a copy of mission/inscriptions.py, so build again after changing that.
 
     stet release -o out/tomb
 
@@ -71,8 +72,8 @@ Brackets follow the reading order, so they can cut across groups, as in `O29:[V3
   for the same reason.
 
 **Showing it:**
-- `layout` prints at most one layout, which is that of the named inscription, in the direction and the
-  format that were asked for.
+- `layout` prints at most one layout, which is that of the named inscription, with the files, the
+  direction and the format that were asked for.
 - The look chosen for a restored sign is cross-hatched and not solid, with its label in brackets, and
   no other sign gets any of that. A damaged sign's look is hatched, and an intact one's is clear.
 - The dashes chosen for a box that isn't solid always have gaps, however small the box is.
@@ -82,8 +83,9 @@ These proofs stop at the boxes, looks and places. They don't cover the text or S
 those, and they don't rule out a crash, such as running out of memory.
 
 ## What's checked on every run
-- The old Python reader gives the same signs in the same order. It's proved that no inscription is
-  accepted without that check, and that a correct code is refused by it only if the two differ.
+- The old Python reader gives the same signs in the same order. It's proved that nothing is laid out
+  without that check, that `check` passes an archive only if every inscription loaded from it passed,
+  and that a correct code is refused by that check only if the two differ.
 
 ## What's only tested
 - The SVG. Tests read it back, and check that each sign matches the right entry in the key, that the
@@ -94,5 +96,7 @@ those, and they don't rule out a crash, such as running out of memory.
 - How large each share and each sign is, and that `layout` refuses a correct code only for a sign that
   has no proportions or would shrink to nothing. Tests draw proportions from 0.0001 to 100.
 - Which mistake is reported for a wrong code, and where.
-- Reading the archive, the proportions and the command line, and the exit codes.
-- All of the Python, including several people storing inscriptions at once.
+- Reading the archive, the proportions and the command line, and the exit codes. It's proved only
+  that a file of proportions with no sign in it is refused.
+- All of the Python, including several people storing inscriptions at once, a failure at each step of
+  a save, and who may write the archive. The tests of owners and groups run only for root.
