@@ -34,6 +34,9 @@ For a picture, in which the signs are numbered in reading order:
 `--signs` names a CSV file with the columns `sign`, `width` and `height`. A full-size sign is 1 high,
 and a length is from 0.0001 to 100, with at most four decimal places. The example's are only rough.
 
+`put` exits with 1, and changes nothing, if the name is already stored with a different code. To
+replace that code, add `--replace`, or from Python call `put(archive, name, code, replace=True)`.
+
 `tomb` writes no file. It exits with 1 if an inscription is refused, 2 for a bad command line or input
 file, and 3 if its output was lost.
 
@@ -98,5 +101,6 @@ those, and they don't rule out a crash, such as running out of memory.
 - Which mistake is reported for a wrong code, and where.
 - Reading the archive, the proportions and the command line, and the exit codes. It's proved only
   that a file of proportions with no sign in it is refused.
-- All of the Python, including several people storing inscriptions at once, a failure at each step of
-  a save, and who may write the archive. The tests of owners and groups run only for root.
+- All of the Python, including what `put` refuses, several people storing inscriptions at once, a
+  failure at each step of a save, and who may write the archive. The tests of owners and groups run
+  only for root.

@@ -3,7 +3,7 @@
 An archive is a JSON object that maps each inscription's name to its code. Codes are stored as they
 were typed, whether or not they make sense.
 
-    python3 inscriptions.py put ARCHIVE NAME CODE
+    python3 inscriptions.py put ARCHIVE NAME CODE [--replace]
     python3 inscriptions.py signs ARCHIVE NAME
 """
 
@@ -124,9 +124,15 @@ def save(path, entries, is_new):
         raise
 
 
-def put(path, name, code):
-    """Stores a code, in place of any that has this name. Creates the archive if it's missing.
+def check_may_store(entries, name, code, replace):
+    if name in entries and entries[name] != code and not replace:
+        raise ArchiveError(f"{name} already has a different code, so --replace is needed")
 
+
+def put(path, name, code, replace=False):
+    """Stores a code, and creates the archive if it's missing.
+
+    A different code that has this name is kept, and the new one refused, unless `replace` is true.
     Writers take turns, and a reader sees either the whole old archive or the whole new one.
     """
     import fcntl  # Only Unix has it, and reading doesn't need it.
@@ -138,7 +144,9 @@ def put(path, name, code):
         # The lock is on the folder, since the file itself is about to be replaced.
         fcntl.flock(folder, fcntl.LOCK_EX)
         stored = load_to_replace(path)
-        save(path, {**(stored or {}), name: code}, is_new=stored is None)
+        entries = stored or {}
+        check_may_store(entries, name, code, replace)
+        save(path, {**entries, name: code}, is_new=stored is None)
         os.fsync(folder)
     finally:
         os.close(folder)
@@ -153,11 +161,13 @@ def main():
         command.add_argument("archive")
         command.add_argument("name")
     put_command.add_argument("code")
+    put_command.add_argument("--replace", action="store_true",
+                             help="replace the code that's stored under this name, if there is one")
     options = parser.parse_args()
 
     try:
         if options.command == "put":
-            put(options.archive, options.name, options.code)
+            put(options.archive, options.name, options.code, replace=options.replace)
             return
         entries = load(options.archive)
         if options.name not in entries:

@@ -12,8 +12,10 @@ import struct
 import subprocess
 import sys
 import tempfile
+import threading
 import unicodedata
 import unittest
+from concurrent.futures import ThreadPoolExecutor
 from pathlib import Path
 from unittest import mock
 
@@ -67,10 +69,13 @@ class Tests(unittest.TestCase):
     def command(self, verb, *words):
         return [sys.executable, inscriptions.__file__, verb, self.archive, *words]
 
-    def put_without_privileges(self, name, code):
+    def run_put(self, *words):
+        return subprocess.run(self.command("put", *words), capture_output=True, encoding="utf-8")
+
+    def put_without_privileges(self, *words):
         if IS_ROOT and not shutil.which("setpriv"):
             self.skipTest("root can't give up its privileges here")
-        command = WITHOUT_PRIVILEGES + self.command("put", name, code)
+        command = WITHOUT_PRIVILEGES + self.command("put", *words)
         return subprocess.run(command, capture_output=True, encoding="utf-8")
 
     def test_signs_are_read_flat(self):
@@ -79,9 +84,34 @@ class Tests(unittest.TestCase):
 
     def test_a_replaced_code_keeps_its_place(self):
         for name, code in [("west", "A1"), ("east", "B1"), ("west", "C1")]:
-            inscriptions.put(self.archive, name, code)
+            inscriptions.put(self.archive, name, code, replace=True)
         entries = inscriptions.load(self.archive)
         self.assertEqual(list(entries.items()), [("west", "C1"), ("east", "B1")])
+
+    def test_the_command_replaces_a_code_only_if_it_is_asked_to(self):
+        contents = b'{"sky":"Q3*[X1:N1]"}'
+        self.archive.write_bytes(contents)
+        refused = self.run_put("sky", "oops(")
+        self.assertEqual((refused.returncode, refused.stdout, refused.stderr), (
+            1, "", f"{self.archive}: sky already has a different code, so --replace is needed\n"))
+        self.assertEqual(self.archive.read_bytes(), contents)
+        self.assertEqual(os.listdir(self.archive.parent), ["tomb.json"])
+
+        self.assertEqual(self.run_put("sky", "Q3*[X1:N1]").returncode, 0)
+        self.assertEqual(self.run_put("sky", "oops(", "--replace").returncode, 0)
+        self.assertEqual(self.run_put("--replace", "reed", "M17").returncode, 0)
+        self.assertEqual(inscriptions.load(self.archive), {"sky": "oops(", "reed": "M17"})
+
+    def test_the_function_refuses_a_code_that_differs_at_all(self):
+        for old, new in itertools.product(["", "A1", "A1 ", "a1", "A1!", "[A1]"], repeat=2):
+            with self.subTest(old=old, new=new):
+                self.archive.write_text(json.dumps({"west": old}))
+                if old == new:
+                    inscriptions.put(self.archive, "west", new)
+                else:
+                    with self.assertRaisesRegex(inscriptions.ArchiveError, "--replace"):
+                        inscriptions.put(self.archive, "west", new)
+                self.assertEqual(inscriptions.load(self.archive), {"west": old})
 
     def test_a_bad_archive_is_refused_and_left_alone(self):
         for contents in [b"", b"\xff", b"[]", b"[" * 100_000, b'{"a": 1}', b'{"": "A1"}',
@@ -94,7 +124,7 @@ class Tests(unittest.TestCase):
 
     def test_a_code_is_stored_just_as_it_was_typed(self):
         for code in ["", " A1 - [B1\n", "a1\t#é", '"\\']:
-            inscriptions.put(self.archive, "west", code)
+            inscriptions.put(self.archive, "west", code, replace=True)
             self.assertEqual(inscriptions.load(self.archive), {"west": code})
 
     def test_an_entry_that_would_spoil_the_archive_is_refused(self):
@@ -199,7 +229,7 @@ class Tests(unittest.TestCase):
     def test_a_read_only_archive_is_left_alone(self):
         inscriptions.put(self.archive, "west", "A1")
         self.archive.chmod(0o444)
-        result = self.put_without_privileges("west", "B1")
+        result = self.put_without_privileges("west", "B1", "--replace")
         self.assertEqual(inscriptions.load(self.archive), {"west": "A1"})
         self.assertEqual(result.returncode, 1)
         self.assertIn("Permission denied", result.stderr)
@@ -289,6 +319,35 @@ class Tests(unittest.TestCase):
         writers = [subprocess.Popen(self.command("put", *entry)) for entry in expected.items()]
         self.assertEqual([writer.wait() for writer in writers], [0] * len(expected))
         self.assertEqual(inscriptions.load(self.archive), expected)
+
+    def race(self, entries):
+        """Stores these at the same time, and returns the entries that weren't refused."""
+        start = threading.Barrier(len(entries))
+
+        def is_stored(entry):
+            start.wait()
+            with contextlib.suppress(inscriptions.ArchiveError):
+                inscriptions.put(self.archive, *entry)
+                return True
+            return False
+
+        with ThreadPoolExecutor(len(entries)) as pool:
+            return list(itertools.compress(entries, pool.map(is_stored, entries)))
+
+    def test_just_one_of_the_calls_that_race_for_a_new_name_succeeds(self):
+        expected = {}
+        for name in ["west", "east", "north", "south"]:  # The first has no archive yet.
+            winners = self.race([(name, f"A{n}") for n in range(1, 13)])
+            self.assertEqual(len(winners), 1)
+            expected.update(winners)
+            self.assertEqual(inscriptions.load(self.archive), expected)
+
+    def test_just_one_of_the_commands_that_race_for_a_new_name_succeeds(self):
+        codes = [f"A{n}" for n in range(1, 13)]
+        with ThreadPoolExecutor(len(codes)) as pool:
+            exits = list(pool.map(lambda code: self.run_put("west", code).returncode, codes))
+        self.assertEqual(sorted(exits), [0] + [1] * 11)
+        self.assertEqual(inscriptions.load(self.archive), {"west": codes[exits.index(0)]})
 
     def test_the_signs_command(self):
         inscriptions.put(self.archive, "west", "Q3*X1:[N1]")
