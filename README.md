@@ -35,7 +35,9 @@ For a picture, in which the signs are numbered in reading order:
 and a length is from 0.0001 to 100, with at most four decimal places. The example's are only rough.
 
 `put` exits with 1, and changes nothing, if the name is already stored with a different code. To
-replace that code, add `--replace`, or from Python call `put(archive, name, code, replace=True)`.
+replace that code, add `--replace`, or from Python call `put(archive, name, code, replace=True)`. It
+also refuses another Unicode spelling of a stored name, such as `Ḥr` with two characters for `Ḥ`, and
+shows the stored one for you to copy.
 
 `tomb` writes no file. It exits with 1 if an inscription is refused, 2 for a bad command line or input
 file, and 3 if its output was lost.

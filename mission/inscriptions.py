@@ -124,15 +124,27 @@ def save(path, entries, is_new):
         raise
 
 
+def spellings_of(name, entries):
+    """Returns the stored names that are canonically equivalent to this one."""
+    decomposed = unicodedata.normalize("NFD", name)
+    return [stored for stored in entries if unicodedata.normalize("NFD", stored) == decomposed]
+
+
 def check_may_store(entries, name, code, replace):
-    if name in entries and entries[name] != code and not replace:
-        raise ArchiveError(f"{name} already has a different code, so --replace is needed")
+    if name in entries:
+        if entries[name] != code and not replace:
+            raise ArchiveError(f"{name} already has a different code, so --replace is needed")
+    elif spellings := spellings_of(name, entries):
+        raise ArchiveError("that name is stored in another Unicode spelling, which you can copy:\n"
+                           + "\n".join(spellings))
 
 
 def put(path, name, code, replace=False):
     """Stores a code, and creates the archive if it's missing.
 
     A different code that has this name is kept, and the new one refused, unless `replace` is true.
+    A new spelling of a stored name is always refused.
+
     Writers take turns, and a reader sees either the whole old archive or the whole new one.
     """
     import fcntl  # Only Unix has it, and reading doesn't need it.

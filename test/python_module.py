@@ -56,6 +56,16 @@ needs_root = unittest.skipUnless(IS_ROOT, "only root can give a file away")
 WITHOUT_PRIVILEGES = ["setpriv", "--bounding-set=-all"] if IS_ROOT else []
 SOMEONE_ELSE = 4321
 
+# The spellings in each list are canonically equivalent, and no two lists' are.
+SPELLINGS = [
+    ["\u1e24r", "H\u0323r"],
+    ["\u1e25r", "h\u0323r"],
+    ["Hr"],
+    ["\uff28r"],  # A full-width H is only a compatibility form.
+    ["\u1e69", "s\u0323\u0307", "s\u0307\u0323", "\u1e61\u0323"],
+    ["\u00c5", "\u212b", "A\u030a"],
+]
+
 
 def access_to(path):
     status = path.stat()
@@ -112,6 +122,41 @@ class Tests(unittest.TestCase):
                     with self.assertRaisesRegex(inscriptions.ArchiveError, "--replace"):
                         inscriptions.put(self.archive, "west", new)
                 self.assertEqual(inscriptions.load(self.archive), {"west": old})
+
+    def test_just_another_spelling_of_a_stored_name_is_refused(self):
+        names = [(name, meaning) for meaning, names in enumerate(SPELLINGS) for name in names]
+        for (old, old_meaning), (new, new_meaning) in itertools.permutations(names, 2):
+            for code, replace in itertools.product(["A1", "B1"], [False, True]):
+                with self.subTest(old=ascii(old), new=ascii(new), code=code, replace=replace):
+                    self.archive.write_text(json.dumps({old: "A1"}))
+                    if old_meaning == new_meaning:
+                        with self.assertRaisesRegex(inscriptions.ArchiveError, f"\n{old}$"):
+                            inscriptions.put(self.archive, new, code, replace=replace)
+                        self.assertEqual(self.archive.read_text(), json.dumps({old: "A1"}))
+                    else:
+                        inscriptions.put(self.archive, new, code, replace=replace)
+                        self.assertEqual(inscriptions.load(self.archive), {old: "A1", new: code})
+
+    def test_the_command_shows_the_stored_spelling_so_that_it_can_be_copied(self):
+        inscriptions.put(self.archive, "H\u0323r", "A1")
+        refused = self.run_put("\u1e24r", "B1", "--replace")
+        shown = refused.stderr.splitlines()[-1]
+        self.assertEqual((refused.returncode, refused.stdout, shown), (1, "", "H\u0323r"))
+        lookup = subprocess.run(self.command("signs", "\u1e24r"), capture_output=True)
+        self.assertEqual(lookup.returncode, 1)
+
+        self.assertEqual(self.run_put(shown, "B1", "--replace").returncode, 0)
+        self.assertEqual(inscriptions.load(self.archive), {"H\u0323r": "B1"})
+
+    def test_an_archive_that_has_two_spellings_keeps_both_and_gets_no_third(self):
+        one, other, third = "\u00c5", "A\u030a", "\u212b"
+        self.archive.write_text(json.dumps({one: "A1", other: "B1"}))
+        inscriptions.put(self.archive, one, "A1")
+        inscriptions.put(self.archive, other, "C1", replace=True)
+        inscriptions.put(self.archive, "west", "D1")
+        with self.assertRaisesRegex(inscriptions.ArchiveError, f"\n{one}\n{other}$"):
+            inscriptions.put(self.archive, third, "E1")
+        self.assertEqual(inscriptions.load(self.archive), {one: "A1", other: "C1", "west": "D1"})
 
     def test_a_bad_archive_is_refused_and_left_alone(self):
         for contents in [b"", b"\xff", b"[]", b"[" * 100_000, b'{"a": 1}', b'{"": "A1"}',
@@ -341,6 +386,12 @@ class Tests(unittest.TestCase):
             self.assertEqual(len(winners), 1)
             expected.update(winners)
             self.assertEqual(inscriptions.load(self.archive), expected)
+
+    def test_just_one_of_the_spellings_that_race_is_stored(self):
+        winners = self.race([(name, "A1") for names in SPELLINGS for name in names])
+        self.assertEqual([sum(name in names for name, _ in winners) for names in SPELLINGS],
+                         [1] * len(SPELLINGS))
+        self.assertEqual(inscriptions.load(self.archive), dict(winners))
 
     def test_just_one_of_the_commands_that_race_for_a_new_name_succeeds(self):
         codes = [f"A{n}" for n in range(1, 13)]
