@@ -52,11 +52,14 @@ The grouping marks are listed from the tightest to the loosest. White space arou
 | `Q3*X1` | side by side |
 | `X1:N1` | one above the other |
 | `A1-B1` | the next block |
-| `A1!B1` | the next line |
+| `A1!B1`, `A1-!B1` | the next line |
 | `[#A1#]` | damaged, but surviving: hatched |
 | `[A1]` | lost, and restored by an editor: cross-hatched, with a dashed box and a bracketed label |
 
 Brackets follow the reading order, so they can cut across groups, as in `O29:[V30-Q3*X1]:N1`.
+One `!` or `-!` may follow the last block, and adds no line.
+
+Columns, gaps with no restoration, partly damaged signs, cartouches and ligatures aren't read.
 
 ## What's proved
 **Reading a code,** starting from the characters that were typed:

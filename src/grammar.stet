@@ -49,9 +49,27 @@ pub spec fn is_part_of(phrase: Phrase, kind: Kind, depth: Int) -> Bool {
   }
 }
 
-// The phrase is a correct inscription, and is typed as just these signs and marks.
-pub spec fn is_typed_as(phrase: Phrase, pieces: [Piece]) -> Bool {
+// The phrase is a correct inscription, and is typed as just these signs and marks, with a plain `!`
+// between its lines and none at the end.
+pub spec fn is_plainly_typed_as(phrase: Phrase, pieces: [Piece]) -> Bool {
   is_group(phrase, :inscription, 0) and written(phrase) == pieces
+}
+
+// A `!` in place of each `-!`. Only one `-` goes, so `--!` is still wrong.
+pub spec fn with_short_line_ends(pieces: [Piece]) -> [Piece] {
+  last = pieces.last() else return []
+  is_long =
+    pieces.size >= 2 and pieces[pieces.size - 2] is :mark(:next_block) and last is :mark(:next_line)
+  with_short_line_ends(pieces[..pieces.size - if is_long { 2 } else { 1 }]) + [last]
+}
+
+pub spec fn without_last_line_end(pieces: [Piece]) -> [Piece] {
+  if pieces.last() is some(:mark(:next_line)) { pieces[..pieces.size - 1] } else { pieces }
+}
+
+// Any line may end in `-!`, and the last may have a line end too.
+pub spec fn is_typed_as(phrase: Phrase, pieces: [Piece]) -> Bool {
+  is_plainly_typed_as(phrase, without_last_line_end(with_short_line_ends(pieces)))
 }
 
 // A Part without its damage.

@@ -1,6 +1,7 @@
 // Rebuilds the groups of signs from the marks between them.
 import ./damage { Item, Piece, Sign }
 import ./grammar { Phrase }
+import ./line_ends
 import ./mistakes { Mistake }
 import ./phrasing { Found }
 import ./restoration
@@ -38,7 +39,8 @@ pub fn Part.signs(self) -> List<Sign> {
   }
 }
 
-// `end` is the size of the code, which is where a mistake is if something is missing at its end.
+// `end` is the offset of the code's last line end, or else its size. That's where a mistake is if
+// something is missing at the end.
 type Parser { items: [Item], end: Size, at: Size = 0 } where at <= items.size
 
 spec fn Parser.signs_read(self) -> [Sign] { damage.signs_among(@items[..@at]) }
@@ -123,18 +125,18 @@ fn Parser.read_group(edit self, kind: Kind, depth: Size) -> Part {
 fn parse(items: [Item], end: Size) -> Part {
   claim if succeeds { signs_of(result) == damage.signs_among(items) }
   claim if succeeds {
-    any phrase: Phrase { grammar.is_typed_as(phrase, damage.pieces_of(items)) }
+    any phrase: Phrase { grammar.is_plainly_typed_as(phrase, damage.pieces_of(items)) }
   }
 
   claim every phrase: Phrase {
-    if grammar.is_typed_as(phrase, damage.pieces_of(items)) {
+    if grammar.is_plainly_typed_as(phrase, damage.pieces_of(items)) {
       succeeds and grammar.groups_of(result) == grammar.meaning(phrase)
     }
   }
 
   // Whatever phrase these items were written from, it's the one that's found.
   prove every phrase: Phrase {
-    if grammar.is_typed_as(phrase, damage.pieces_of(items)) {
+    if grammar.is_plainly_typed_as(phrase, damage.pieces_of(items)) {
       phrasing.find_group(damage.pieces_of(items), :inscription, 0)
         == some(Found { phrase, rest: [] })
     }
@@ -185,9 +187,10 @@ pub fn read(code: Str) -> Part {
   }
 
   split_code = tokens.split(code)
-  items = damage.attach(split_code)
+  var items = line_ends.shorten(damage.attach(split_code))
   proof restoration.recorded_signs_show_restorations(code, split_code)
-  parse(items, code.size)
+  end = line_ends.remove_last(edit items) else code.size
+  parse(items, end)
 }
 
 // Adding, moving or removing brackets never changes a grouping.

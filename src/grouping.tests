@@ -17,6 +17,9 @@ test grouped {
   "A1:(A2:A3)"    => "inscription(line(stack(A1 stack(A2 A3))))"
   "((A1))"        => "inscription(line(A1))"
   "A1:[A2-A3]*A4" => "inscription(line(stack(A1 A2) row(A3 A4)))"
+  "A1-A2-!A3"     => "inscription(line(A1 A2) line(A3))"
+  "A1-!A2!A3-!"   => "inscription(line(A1) line(A2) line(A3))"
+  "(A1:A2)!"      => "inscription(line(stack(A1 A2)))"
 }
 
 test "a broken grouping is refused at its position" {
@@ -29,6 +32,39 @@ test "a broken grouping is refused at its position" {
   expect read("A1)") fails Mistake { problem: :never_opened, offset: 2 }
   expect read("(A1:A2") fails Mistake { problem: :unclosed_group, offset: 6 }
   expect read("(A1-A2)") fails Mistake { problem: :unclosed_group, offset: 3 }
+}
+
+test "a line end that's out of place is refused where it was typed" {
+  for (code, offset) in [
+    ("!", 0),
+    ("-!", 0),
+    ("-A1", 0),
+    ("-!A1", 0),
+    ("A1!!", 3),
+    ("A1-!-!", 4),
+    ("A1!-!A2", 3),
+    ("A1--!", 3),
+    ("A1--!A2", 3),
+    ("A1!-", 3),
+    ("A1-!A2-", 7),
+    ("A1:!", 3),
+    ("A1* - !A2", 4),
+  ] {
+    expect read(code) fails Mistake(mistake)
+      and mistake.problem == :expected_sign
+      and mistake.offset == offset
+  }
+
+  expect read("(A1{each("!", "-!")}{each("", ")", "A2)")}") fails Mistake {
+    problem: :unclosed_group,
+    offset: 3,
+  }
+
+  expect read("A1-[!]A2") fails Mistake { problem: :marks_nothing, offset: 3 }
+}
+
+test "a bracket inside a -! marks the same signs as ever" {
+  expect read("[#A1-#]![A2-]!A3-[!A4-!]") == read("[#A1#]![A2]!A3![A4]")
 }
 
 test "nesting stops at its limit" {

@@ -1,5 +1,5 @@
 import ./mistakes
-import ./samples { DrawnProportions, Insertions, Wall }
+import ./samples { DrawnProportions, Insertions, LineEnds, Wall }
 
 fn lay_out(code: Str, direction: Direction = :left_to_right) -> Layout {
   Layout.of(Reading.of(code), samples.supplied(), direction)
@@ -147,6 +147,35 @@ test "brackets move no box, and the old reader isn't put off by them" (
   bare = lay_out(samples.bare_code_of(wall)).root.signs()
   expect signs.map(each => (each.area, each.box)) == bare.map(each => (each.area, each.box))
   expect signs.map(each => each.sign.condition) == typed.conditions
+}
+
+// Retypes a correct code with a plain `!` between its lines and none at the end. Every bracket
+// stays.
+fn with_plain_line_ends(code: Str) -> Text {
+  lines = code.split('!').map(line => match line.cut_last('-') {
+    (before, some(after)) if not has_sign(after) => "{before} {after}"
+    else => "{line}"
+  })
+
+  last = lines[lines.size - 1]
+  if has_sign(last) { lines.join("!") } else { "{lines[..lines.size - 1].join("!")} {last}" }
+}
+
+fn has_sign(code: Str) -> Bool { code.bytes.any(c => c.is_letter()) }
+
+test "the way that lines end changes no layout, whatever is typed inside a -!" (
+  wall: Wall,
+  insertions: Insertions,
+  ends: LineEnds,
+  direction: Direction,
+) {
+  typed = samples.annotated(wall, insertions, ends)
+  root = lay_out(typed.code, direction).root
+  expect root.signs().map(each => each.sign.condition) == typed.conditions
+
+  plain = with_plain_line_ends(typed.code)
+  expect plain.split_in(ascii_set("[]# ")).join("") == samples.bare_code_of(wall)
+  expect root == lay_out(plain, direction).root
 }
 
 const notation = ascii_set("!-:*()[]#")

@@ -1,5 +1,5 @@
 // These tests run the real main, with the real Python module, on a simulated machine.
-import server/scenarios { CommandResult, run_command }
+import server/scenarios { CommandResult, run_command, write_file }
 
 fn with_tool(scene: fn()) {
   files: List<(Str, [u8])> = [
@@ -12,6 +12,7 @@ fn with_tool(scene: fn()) {
     ("empty.csv", ""),
     ("headless.csv", "M17,0.3,1\n"),
     ("thin.csv", "sign,width,height\nM17,0.0001,2\n"),
+    ("s.csv", "sign,width,height\nA1,1,1\nB1,0.5,1\nW1,100,0.0001\n"),
   ]
 
   scenarios.run(main, autostart: false, files: files, scene)
@@ -39,6 +40,68 @@ test "check goes on past a mistake, and exits with 1" with scenarios {
 
         """,
       stderr: "tomb: refused 1 of 2 inscriptions\n",
+    }
+  })
+}
+
+test "the mission's line ends are read" with scenarios {
+  with_tool(() => {
+    write_file(
+      "w.json",
+      `
+        {"a": "Q3-X1-!N1", "b": "Q3-X1-!N1-!", "c": "Q3!", "d": "Q3 -\n! X1 - !\n",
+         "e": "[#Q3-#]![X1-!]N1"}
+        `,
+    )
+    expect run_command("check w.json") == CommandResult {
+      stdout: """
+        a: ok: 3 signs, 0 damaged, 0 restored
+        b: ok: 3 signs, 0 damaged, 0 restored
+        c: ok: 1 sign, 0 damaged, 0 restored
+        d: ok: 2 signs, 0 damaged, 0 restored
+        e: ok: 3 signs, 1 damaged, 1 restored
+
+        """,
+    }
+
+    write_file("w.json", `{"door": "A1-[#B1-#]![B1-!]"}`)
+    expect run_command("layout w.json door --signs s.csv --direction right-to-left")
+      == CommandResult {
+        stdout: """
+          inscription at 0,0 size 1.7x2.2
+            line at 0,0 size 1.7x1.1
+              A1 intact at 0.65,0.05 size 1x1
+              B1 damaged at 0.05,0.05 size 0.5x1
+            line at 1.1,1.1 size 0.6x1.1
+              [B1] restored at 1.15,1.15 size 0.5x1
+
+          """,
+      }
+  })
+}
+
+test "other marks between blocks and lines are still refused" with scenarios {
+  with_tool(() => {
+    write_file(
+      "w.json",
+      `
+        {"a": "Q3-!!N1", "b": "!Q3", "c": "Q3--X1", "d": "Q3!-X1", "e": "Q3-",
+         "f": "Q3-!X1 N1", "g": "(Q3-!X1)"}
+        `,
+    )
+    expect run_command("check w.json") == CommandResult {
+      exit_code: 1,
+      stdout: """
+        a: refused: character 5: expected a sign or a group
+        b: refused: character 1: expected a sign or a group
+        c: refused: character 4: expected a sign or a group
+        d: refused: character 4: expected a sign or a group
+        e: refused: character 4: expected a sign or a group
+        f: refused: character 8: expected one of the marks - : * !
+        g: refused: character 4: expected : or * or the ) that ends the group
+
+        """,
+      stderr: "tomb: refused 7 of 7 inscriptions\n",
     }
   })
 }

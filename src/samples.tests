@@ -151,10 +151,26 @@ const bracket_characters = ascii_set("[]#")
 // The wall's code with no brackets in it.
 pub fn bare_code_of(wall: Wall) -> Text { code_of(wall).split_in(bracket_characters).join("") }
 
+// Which lines end in `-!`, and whether the last has a line end.
+pub data LineEnds { is_long: [Bool; 3] = [false; 3], has_last: Bool = false }
+
+fn with_line_ends(code: Str, ends: LineEnds) -> Text {
+  lines = code.split('!').list()
+  var typed = ""
+  for at, line in lines {
+    typed.add(line)
+    if at < lines.size - 1 or ends.has_last {
+      typed.add(if ends.is_long[at] { "-!" } else { "!" })
+    }
+  }
+
+  typed
+}
+
 // Types brackets on either side of any sign, mark or parenthesis, with the two kinds overlapping.
-pub fn annotated(wall: Wall, insertions: Insertions) -> Annotated {
+pub fn annotated(wall: Wall, insertions: Insertions, ends: LineEnds = LineEnds {}) -> Annotated {
   var spaced = ""
-  for c in bare_code_of(wall).bytes {
+  for c in with_line_ends(bare_code_of(wall), ends).bytes {
     spaced.add(if marks.has(c) { " {Char(c)} " } else { "{Char(c)}" })
   }
 
