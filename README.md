@@ -70,6 +70,8 @@ Columns, gaps with no restoration, partly damaged signs, cartouches and ligature
   around it say. So a sign between a `[` and its `]` is always restored.
 - It gets the groups that its marks give. Two codes that are read, and have the same signs and marks,
   get the same groups, wherever their brackets are.
+- A code with `-!`, or with a last line end, is read as exactly the same groups and signs as the same
+  code with a plain `!` between its lines and none at the end.
 
 **Laying it out,** for any proportions, whenever the inscription isn't refused:
 - The layout has the same groups and signs, in the same order and condition.

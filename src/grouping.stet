@@ -201,3 +201,55 @@ pub proof fn brackets_keep_groups(one: Str, other: Str) {
     }
   }
 }
+
+// Take a code with a plain `!` between its lines and none at the end. If another differs only in
+// its line ends, and its brackets mark the same signs, the two are read as exactly the same
+// inscription.
+pub proof fn line_ends_keep_reading(plain: Str, other: Str, phrase: Phrase) {
+  claim if read(plain) returns inscription and tokens.split(other) returns typed {
+    if grammar.is_plainly_typed_as(phrase, damage.without_brackets(tokens.split(plain)))
+        and grammar.is_typed_as(phrase, damage.without_brackets(typed))
+        and damage.are_brackets_paired(typed)
+        and damage.recorded_signs(typed) == signs_of(inscription) {
+      read(other) returns same and same == inscription
+    }
+  }
+
+  if grammar.is_plainly_typed_as(phrase, grammar.written(phrase)) {
+    line_ends.plain_codes_are_correct(phrase, grammar.written(phrase))
+  }
+
+  if read(plain) returns first and read(other) returns second {
+    groups_and_signs_settle_part(first, second, [], [])
+  }
+}
+
+// The rests are whatever signs follow each part.
+proof fn groups_and_signs_settle_part(a: Part, b: Part, a_rest: [Sign], b_rest: [Sign]) {
+  claim if grammar.groups_of(a) == grammar.groups_of(b)
+      and signs_of(a) + a_rest == signs_of(b) + b_rest {
+    a == b and a_rest == b_rest
+  }
+
+  if a is :group(_, parts) and b is :group(_, others) {
+    groups_and_signs_settle_parts(parts, others, a_rest, b_rest)
+  }
+}
+
+proof fn groups_and_signs_settle_parts(a: [Part], b: [Part], a_rest: [Sign], b_rest: [Sign]) {
+  claim if a.map(part => grammar.groups_of(part)) == b.map(part => grammar.groups_of(part))
+      and a.flat_map(part => signs_of(part)) + a_rest
+        == b.flat_map(part => signs_of(part)) + b_rest {
+    a == b and a_rest == b_rest
+  }
+
+  if a.size > 0 and b.size > 0 {
+    groups_and_signs_settle_part(
+      a[0],
+      b[0],
+      a[1..].flat_map(part => signs_of(part)) + a_rest,
+      b[1..].flat_map(part => signs_of(part)) + b_rest,
+    )
+    groups_and_signs_settle_parts(a[1..], b[1..], a_rest, b_rest)
+  }
+}

@@ -1,8 +1,9 @@
 // Reads the line ends of the Manuel de Codage, so that the parser sees just a `!` between lines.
 //
 // The brackets are gone by now, so one can stand inside a `-!`.
-import ./damage { Item, pieces_of, signs_among }
-import ./grammar
+import ./damage { Item, Piece, pieces_of, signs_among }
+import ./grammar { Phrase }
+import ./grouping { Kind }
 
 // Turns each `-!` into a `!`, at the offset of its `-`.
 pub fn shorten(take items: List<Item>) -> List<Item> {
@@ -31,4 +32,49 @@ pub fn remove_last(edit items: List<Item>) -> Size? {
 
   if items.last()?.content is not some(:mark(:next_line)) { return none }
   items.pop()?.offset
+}
+
+// No `-` comes just before a `!`, and the last piece is neither of those.
+spec fn is_plain(pieces: [Piece]) -> Bool {
+  pieces.size > 0
+    and pieces[0] is not :mark(:next_line)
+    and pieces[pieces.size - 1] is not :mark(:next_line | :next_block)
+    and every i in 1..pieces.size {
+      not (pieces[i - 1] is :mark(:next_block) and pieces[i] is :mark(:next_line))
+    }
+}
+
+proof fn part_is_plain(phrase: Phrase, kind: Kind, depth: Int) {
+  require grammar.is_part_of(phrase, kind, depth)
+  claim is_plain(grammar.written(phrase))
+
+  match phrase {
+    :sign(_) => {}
+    :enclosed(inner) => part_is_plain(inner, :line, depth + 1)
+    :joined(inner, parts) => parts_are_plain(parts, inner, depth)
+  }
+}
+
+proof fn parts_are_plain(parts: [Phrase], kind: Kind, depth: Int) {
+  require parts.size > 0, every part in parts { grammar.is_part_of(part, kind, depth) }
+  claim is_plain(grammar.written_parts(kind, parts))
+
+  part_is_plain(parts[0], kind, depth)
+  if parts.size > 1 { parts_are_plain(parts[1..], kind, depth) }
+}
+
+proof fn plain_is_already_short(pieces: [Piece], count: Int) {
+  require is_plain(pieces), 0 <= count <= pieces.size
+  claim grammar.with_short_line_ends(pieces[..count]) == pieces[..count]
+
+  if count > 0 { plain_is_already_short(pieces, count - 1) }
+}
+
+// A code with plain line ends is correct just as it's typed, so none of its marks is dropped.
+pub proof fn plain_codes_are_correct(phrase: Phrase, pieces: [Piece]) {
+  require grammar.is_plainly_typed_as(phrase, pieces)
+  claim grammar.is_typed_as(phrase, pieces)
+
+  if phrase is :joined(_, lines) { parts_are_plain(lines, :inscription, 0) }
+  plain_is_already_short(pieces, pieces.size)
 }
