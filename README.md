@@ -81,6 +81,9 @@ Columns, gaps with no restoration, partly damaged signs, cartouches and ligature
 - Every box of one direction mirrors the other's. If one direction is refused, so is the other, and
   for the same reason.
 
+**Missing proportions:** a code that's been read is refused for those if and only if one of its signs
+has none. The refusal holds all such signs, once each, in the order in which they first appear.
+
 **Showing it:**
 - `layout` prints at most one layout, which is that of the named inscription, with the files, the
   direction and the format that were asked for.

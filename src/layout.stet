@@ -104,6 +104,12 @@ pub fn Layout.of(inscription: Reading, supplied: Proportions, direction: Directi
     boxes.placed_in(result.root).map(placed => placed.sign) == grouping.signs_of(inscription.root)
   }
 
+  // If any sign has no proportions, that's the reason given, and all such signs are named.
+  spec missing = proportions.missing_from(supplied, grouping.signs_of(inscription.root))
+  claim (missing.size > 0) == fails proportions.Unlisted(_)
+  claim if fails proportions.Unlisted(unlisted) { unlisted.numbers == missing }
+
+  supplied.check_covers(inscription.root.signs())
   size = natural_size(inscription.root, supplied)
   wall = Rect { left: 0, top: 0, right: size.width, bottom: size.height }
   forward = place(inscription.root, wall, supplied)

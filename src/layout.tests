@@ -31,7 +31,17 @@ test sign_boxes {
 }
 
 test "a sign with no proportions is refused, and not given a default" {
-  expect lay_out("A1:Z9") fails proportions.Unlisted { number: "Z9" }
+  expect lay_out("A1:Z9") fails proportions.Unlisted { numbers: ["Z9"] }
+}
+
+test "each missing sign is named once, where it first appears, whatever its group or condition" {
+  expect lay_out("Z9:(A1*[Z10])-!Z9-[#Z8#]*Z10-Z9a") fails proportions.Unlisted {
+    numbers: ["Z9", "Z10", "Z8", "Z9a"],
+  }
+}
+
+test "a missing sign is reported before an earlier one that would shrink to nothing" {
+  expect outcome_with("100,0.009", "A1:A1-Z7") == "no proportions were supplied for Z7"
 }
 
 test "a sign is refused rather than left invisible" {

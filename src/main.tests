@@ -162,6 +162,16 @@ test "layout prints nothing but the reason when it can't go on" with scenarios {
   })
 }
 
+test "layout names all of the missing signs" with scenarios {
+  with_tool(() => {
+    write_file("w.json", `{"new": "Z9-A1-[Z8]-Z9"}`)
+    expect run_command("layout w.json new --signs s.csv") == CommandResult {
+      exit_code: 1,
+      stderr: "tomb: new: no proportions were supplied for Z9, Z8\n",
+    }
+  })
+}
+
 test "a file of proportions that lists no sign is blamed, and not the inscription" with scenarios {
   with_tool(() => {
     file = each("empty.csv", "headless.csv")

@@ -1,5 +1,6 @@
 // The width and height of each sign, which the mission supplies as a CSV file.
 import csv
+import ./damage { Sign }
 import ./tokens
 
 // A fraction of the height of a full-size sign.
@@ -41,12 +42,39 @@ pub fn parse(text: Str) -> Proportions {
   Proportions { by_sign }
 }
 
-pub data Unlisted { number: Text }
+pub data Unlisted { numbers: List<Text> }
 
 pub Unlisted is Shown {
-  fn text(self) -> Text { "no proportions were supplied for {@number}" }
+  fn text(self) -> Text { "no proportions were supplied for {@numbers.join(", ")}" }
+}
+
+// The numbers that have no proportions, each where it first appears.
+pub spec fn missing_from(supplied: Proportions, signs: [Sign]) -> [Text] {
+  claim every number: Text {
+    result.has(number)
+      == (not supplied.by_sign.has(number) and any sign in signs { sign.number == number })
+  }
+
+  last = signs.last() else return []
+  earlier = missing_from(supplied, signs[..signs.size - 1])
+  if supplied.by_sign.has(last.number) or earlier.has(last.number) { return earlier }
+  earlier + [last.number]
+}
+
+pub fn Proportions.check_covers(self, signs: [Sign]) {
+  claim succeeds == every sign in signs { @by_sign.has(sign.number) }
+  claim if fails Unlisted(unlisted) { unlisted.numbers == missing_from(self, signs) }
+
+  var missing = Set<Text>()
+  for at, sign in signs {
+    invariant missing.keys() == missing_from(self, signs[..at])
+
+    if not @by_sign.has(sign.number) { missing.add(sign.number) }
+  }
+
+  if not missing.is_empty() { fail Unlisted { numbers: missing.keys() } }
 }
 
 pub fn Proportions.of_sign(self, number: Str) -> Proportion {
-  @by_sign.get(number) else fail Unlisted { number }
+  @by_sign.get(number) else panic("check_covers has passed this sign")
 }

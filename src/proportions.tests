@@ -1,7 +1,9 @@
 test "columns are found by name, and others are ignored" {
   supplied = parse("name,height,sign,width\r\nwater, 0.2, N35, 1\r\n")
   expect supplied.of_sign("N35") == Proportion { width: 1, height: 0.2 }
-  expect supplied.of_sign("N35a") fails Unlisted { number: "N35a" }
+  expect supplied.check_covers([Sign { number: "N35a", condition: :intact }]) fails Unlisted {
+    numbers: ["N35a"],
+  }
 }
 
 fn complaint(rows: Str) -> Text {

@@ -72,6 +72,14 @@ class Tests(unittest.TestCase):
                          "wall: ok: 100,000 signs, 10,000 damaged, 30,000 restored\n")
         self.assertEqual(len(drawn_signs("large.json", "wall", "right-to-left")), 100_000)
 
+    def test_a_hundred_thousand_missing_signs_are_all_named(self):
+        numbers = [f"Zz{n}" for n in range(100_000, 0, -1)]
+        inscriptions.put("missing.json", "wall", "-".join(numbers * 2))
+        reason = f"no proportions were supplied for {', '.join(numbers)}\n"
+        refused = layout("missing.json", "wall")
+        self.assertEqual((refused.returncode, refused.stdout), (1, ""))
+        self.assertEqual(refused.stderr, f"tomb: wall: {reason}")
+
     def test_the_deepest_nesting(self):
         inscriptions.put("deep.json", "rows", "G17*(" * 100 + "G17" + ")" * 100)
         self.assertEqual(layout("deep.json", "rows").stdout.count("G17 intact"), 101)
