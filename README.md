@@ -13,7 +13,7 @@ holds a copy of mission/inscriptions.py, so build again after changing that.
 Store an inscription, check the archive, and lay the inscription out:
 
     python3 mission/inscriptions.py put walls.json sky 'Q3*[X1:N1]'
-    out/tomb check walls.json
+    out/tomb check walls.json --signs examples/signs.csv
     out/tomb layout walls.json sky --signs examples/signs.csv
 
 The last command prints each box, measured from the top left corner:
@@ -33,6 +33,8 @@ For a picture, in which the signs are numbered in reading order:
 
 `--signs` names a CSV file with the columns `sign`, `width` and `height`. A full-size sign is 1 high,
 and a length is from 0.0001 to 100, with at most four decimal places. The example's are only rough.
+With it, `check` also refuses each inscription that `layout` would, for the same reason. Without it,
+`check` looks at no proportions.
 
 `put` exits with 1, and changes nothing, if the name is already stored with a different code. To
 replace that code, add `--replace`, or from Python call `put(archive, name, code, replace=True)`. It
@@ -84,6 +86,10 @@ Columns, gaps with no restoration, partly damaged signs, cartouches and ligature
 **Missing proportions:** a code that's been read is refused for those if and only if one of its signs
 has none. The refusal holds all such signs, once each, in the order in which they first appear.
 
+**Checking it:** with proportions, the test that `check` gives an inscription passes if and only if the
+code is read and can be laid out with them, in either direction. `check --signs` passes an archive only
+if every inscription loaded from it passed that test, with the file that was named.
+
 **Showing it:**
 - `layout` prints at most one layout, which is that of the named inscription, with the files, the
   direction and the format that were asked for.
@@ -105,7 +111,8 @@ those, and they don't rule out a crash, such as running out of memory.
   hatching is defined, that just the restored signs are dashed and nothing solid covers their dashes,
   and that everything lands in the picture. The width of text is an estimate, and no test runs a
   viewer. One small picture, in src/golden/, has been looked at and is compared line by line.
-- The outline, which tests also read back, and the report that `check` prints.
+- The outline, which tests also read back, and the report that `check` prints, including that its line
+  for an inscription has the verdict and the reason that `layout` gives.
 - How large each share and each sign is, and that `layout` refuses a correct code only for a sign that
   has no proportions or would shrink to nothing. Tests draw proportions from 0.0001 to 100.
 - Which mistake is reported for a wrong code, and where.

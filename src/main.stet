@@ -1,4 +1,4 @@
-// tomb check ARCHIVE
+// tomb check ARCHIVE [--signs FILE]
 // tomb layout ARCHIVE NAME --signs FILE [--direction DIRECTION] [--format FORMAT]
 import cli
 import io
@@ -15,8 +15,13 @@ import ./svg
 data Options { command: Command }
 
 type Command =
-  | check(archive: cli.File)  // read every inscription, and compare it with the old reader
+  // read every inscription, and compare with the old reader
+  | check(archive: cli.File, CheckOptions)
   | layout(archive: cli.File, name: Text, LayoutOptions)  // print one inscription's layout
+
+data CheckOptions {
+  signs: cli.File?,  // also refuse what can't be laid out with this CSV file of proportions
+}
 
 data LayoutOptions {
   signs: cli.File,                        // a CSV file with the columns sign, width and height
@@ -27,6 +32,7 @@ data LayoutOptions {
 type Format = text | svg
 
 Options is cli.Cli { command as "COMMAND" }
+CheckOptions is cli.Cli { signs as "--signs FILE" }
 
 LayoutOptions is cli.Cli {
   signs as "--signs FILE", direction as "--direction", format as "--format"
@@ -73,7 +79,23 @@ fn summary(inscription: Reading) -> Text {
   "{signs.size.with_noun("sign", "signs")}, {damaged} damaged, {restored} restored"
 }
 
-fn check(archive: cli.File) {
+// Reads a code, and lays it out too if there are proportions.
+fn examine(code: Str, supplied: Proportions?) -> Reading {
+  // Whichever direction `layout` is given, this passes just what that would lay out.
+  claim every direction: Direction {
+    succeeds
+      == any Reading.of(asked) returned inscription {
+        asked == code
+          and if supplied is some(given) { Layout.of(inscription, given, direction) succeeds }
+      }
+  }
+
+  inscription = Reading.of(code)
+  if supplied is some(given) { _ = Layout.of(inscription, given, :left_to_right) }
+  inscription
+}
+
+fn check(archive: cli.File, options: CheckOptions) {
   // An archive passes only if each of its inscriptions was read, and the old reader agreed.
   claim if succeeds {
     any load_archive(loaded) returned stored {
@@ -81,14 +103,28 @@ fn check(archive: cli.File) {
     }
   }
 
+  // With --signs, each was also examined with the proportions in that file.
+  claim if succeeds and options.signs is some(file) {
+    any load_archive(loaded) returned stored {
+      loaded == archive and any load_proportions(named) returned given {
+        named == file and every entry in stored { examine(entry.code, some(given)) returned _ }
+      }
+    }
+  }
+
+  claim if options.signs is none { load_proportions never called }
+
   entries = load_archive(archive)
+  supplied = options.signs.map(file => load_proportions(file))
   var report = "", refused = 0
   for at, entry in entries {
     invariant if refused == 0 {
-      every earlier in entries[..at] { Reading.of(earlier.code) returned _ }
+      every earlier in entries[..at] {
+        Reading.of(earlier.code) returned _ and examine(earlier.code, supplied) returned _
+      }
     }
 
-    verdict = "ok: {summary(Reading.of(entry.code))}" catch e {
+    verdict = "ok: {summary(examine(entry.code, supplied))}" catch e {
       refused += 1
       "refused: {e}"
     }
@@ -138,7 +174,7 @@ fn lay_out(archive: cli.File, name: Str, options: LayoutOptions) {
 
 fn run(command: Command) {
   match command {
-    :check(archive) => check(archive)
+    :check(archive, options) => check(archive, options)
     :layout(archive, name, options) => lay_out(archive, name, options)
   }
 }

@@ -1,5 +1,6 @@
 // These tests run the real main, with the real Python module, on a simulated machine.
 import server/scenarios { CommandResult, run_command, write_file }
+import ./samples { DrawnProportions, Wall }
 
 fn with_tool(scene: fn()) {
   files: List<(Str, [u8])> = [
@@ -201,6 +202,83 @@ test "neither command accepts an inscription that the old reader reads different
       exit_code: 1,
       stdout: "sky: refused: {reason}\nreed: ok: 1 sign, 1 damaged, 0 restored\n",
       stderr: "tomb: refused 1 of 2 inscriptions\n",
+    }
+  })
+}
+
+test "check refuses what layout would, but only if it's given the proportions" with scenarios {
+  with_tool(() => {
+    write_file(
+      "w.json",
+      `
+        {"good": "A1-[B1]", "new": "Z9-A1-[Z8]-Z9", "wrong": "Z9:", "thin": "W1:A1", "both": "W1:A1-Z7"}
+        `,
+    )
+    expect run_command("check w.json --signs s.csv") == CommandResult {
+      exit_code: 1,
+      stdout: """
+        good: ok: 2 signs, 0 damaged, 1 restored
+        new: refused: no proportions were supplied for Z9, Z8
+        wrong: refused: character 4: expected a sign or a group
+        thin: refused: W1 would shrink to nothing in its group
+        both: refused: no proportions were supplied for Z7
+
+        """,
+      stderr: "tomb: refused 4 of 5 inscriptions\n",
+    }
+
+    expect run_command("check w.json").stderr == "tomb: refused 1 of 5 inscriptions\n"
+  })
+}
+
+test "check prints no report if the proportions can't be used" with scenarios {
+  with_tool(() => {
+    write_file("w.json", each(`{"good": "A1-[B1]"}`, `{"wrong": "A1:"}`, "\{}"))
+    write_file("header.csv", "sign,width,height\n")
+    file = each("header.csv", "empty.csv", "flat.csv", "latin.csv", "none.csv")
+    stderr = run_command("layout tomb.json sky --signs {file}").stderr
+    expect stderr.starts_with("tomb: {file}: ")
+    expect run_command("check w.json --signs {file}") == CommandResult { exit_code: 2, stderr }
+  })
+}
+
+test "an archive that has a name in two spellings is still read" with scenarios {
+  with_tool(() => {
+    write_file("w.json", `{"\u1e24r": "A1-!", "H\u0323r": "[#B1*B1#]"}`)
+    expect run_command("check w.json --signs s.csv") == CommandResult {
+      stdout: """
+        \u{1e24}r: ok: 1 sign, 0 damaged, 0 restored
+        H\u{323}r: ok: 2 signs, 2 damaged, 0 restored
+
+        """,
+    }
+  })
+}
+
+table Ending | typed: Str {
+  plain      | ""
+  line_end   | "-!"
+  unlisted   | "-Z9*Z8"
+  unfinished | "-Z9:"
+}
+
+test "check passes an inscription just when layout does, and gives the same reason if not" (
+  wall: Wall,
+  ending: Ending,
+  drawn: DrawnProportions,
+) with scenarios {
+  with_tool(() => {
+    write_file("w.json", "\{\"wall\": \"{samples.code_of(wall)}{ending.typed}\"}")
+    write_file("drawn.csv", samples.csv_of(drawn))
+    checked = run_command("check w.json --signs drawn.csv")
+    for options in ["", " --direction right-to-left --format svg"] {
+      laid_out = run_command("layout w.json wall --signs drawn.csv{options}")
+      expect checked.exit_code == laid_out.exit_code
+      if laid_out.stderr.strip_prefix("tomb: wall: ") is some(reason) {
+        expect checked.stdout == "wall: refused: {reason}"
+      } else {
+        expect checked == run_command("check w.json") and checked.exit_code == 0
+      }
     }
   })
 }

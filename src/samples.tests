@@ -47,14 +47,16 @@ fn DrawnLength.length(self) -> Length {
   }
 }
 
-pub fn supplied_as(drawn: DrawnProportions) -> Proportions {
+pub fn csv_of(drawn: DrawnProportions) -> Text {
   rows = Glyph.all.map(glyph => match drawn[Int(glyph)] {
     :square(side) => "{glyph.number},{side.length()},{side.length()}"
     :oblong(width, height) => "{glyph.number},{width.length()},{height.length()}"
   })
 
-  proportions.parse("sign,width,height\n{rows.join("\n")}")
+  "sign,width,height\n{rows.join("\n")}"
 }
+
+pub fn supplied_as(drawn: DrawnProportions) -> Proportions { proportions.parse(csv_of(drawn)) }
 
 pub type Shape = sign(Glyph, Condition) | stack(Shapes) | row(Shapes)
 pub data Shapes { first: Shape, second: Shape, third: Shape? }

@@ -68,8 +68,9 @@ class Tests(unittest.TestCase):
     def test_a_hundred_thousand_signs(self):
         line = "-".join(["Q3*[X1:N1-M17]*(Y5:[#N35#])-G17-D21:X1*Aa1"] * 100)
         inscriptions.put("large.json", "wall", "!".join([line] * 100))
-        self.assertEqual(run("check", "large.json").stdout,
-                         "wall: ok: 100,000 signs, 10,000 damaged, 30,000 restored\n")
+        for options in [[], ["--signs", SIGNS]]:
+            self.assertEqual(run("check", "large.json", *options).stdout,
+                             "wall: ok: 100,000 signs, 10,000 damaged, 30,000 restored\n")
         self.assertEqual(len(drawn_signs("large.json", "wall", "right-to-left")), 100_000)
 
     def test_a_hundred_thousand_missing_signs_are_all_named(self):
@@ -79,6 +80,8 @@ class Tests(unittest.TestCase):
         refused = layout("missing.json", "wall")
         self.assertEqual((refused.returncode, refused.stdout), (1, ""))
         self.assertEqual(refused.stderr, f"tomb: wall: {reason}")
+        self.assertEqual(run("check", "missing.json", "--signs", SIGNS).stdout,
+                         f"wall: refused: {reason}")
 
     def test_the_deepest_nesting(self):
         inscriptions.put("deep.json", "rows", "G17*(" * 100 + "G17" + ")" * 100)
