@@ -72,8 +72,9 @@ Columns, gaps with no restoration, partly damaged signs, cartouches and ligature
   around it say. So a sign between a `[` and its `]` is always restored.
 - It gets the groups that its marks give. Two codes that are read, and have the same signs and marks,
   get the same groups, wherever their brackets are.
-- A code with `-!`, or with a last line end, is read as exactly the same groups and signs as the same
-  code with a plain `!` between its lines and none at the end.
+- A code with `-!`, or with a last line end, is read as exactly the same inscription as one that has a
+  plain `!` between those lines, none at the end, and brackets that mark the same signs. That their
+  layouts are equal is tested.
 
 **Laying it out,** for any proportions, whenever the inscription isn't refused:
 - The layout has the same groups and signs, in the same order and condition.
@@ -115,7 +116,7 @@ those, and they don't rule out a crash, such as running out of memory.
   for an inscription has the verdict and the reason that `layout` gives.
 - How large each share and each sign is, and that `layout` refuses a correct code only for a sign that
   has no proportions or would shrink to nothing. Tests draw proportions from 0.0001 to 100.
-- Which mistake is reported for a wrong code, and where.
+- Which mistake is reported for a wrong code, and where, and the wording of each refusal.
 - Reading the archive, the proportions and the command line, and the exit codes. It's proved only
   that a file of proportions with no sign in it is refused.
 - All of the Python, including what `put` refuses, several people storing inscriptions at once, a

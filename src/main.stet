@@ -15,7 +15,7 @@ import ./svg
 data Options { command: Command }
 
 type Command =
-  // read every inscription, and compare with the old reader
+  // read every inscription, and compare it with the old reader
   | check(archive: cli.File, CheckOptions)
   | layout(archive: cli.File, name: Text, LayoutOptions)  // print one inscription's layout
 
