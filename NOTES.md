@@ -1,39 +1,55 @@
 # Notes
 
 ## Open questions
-None.
+- Which character is blamed for a `-!` inside a cartouche? `<A1-!B1>` is reported at the `-`, where
+  the line end begins, like any other `-!` that's out of place. The `!` could also be called the first
+  character that doesn't fit, since `<A1-` can still go on correctly.
 
 ## Rules that must always hold
 1. Signs keep exactly their recorded reading order. None is lost, added or moved.
 2. Nothing is laid out unless the old Python reader finds the same signs in the same order.
-3. A damage bracket marks exactly the signs typed inside it, even if it cuts across groups, and it
-   never changes a grouping.
-4. A sign restored by an editor is never shown as surviving on the wall.
-5. The boxes of two signs never overlap, and a damaged sign's shading never covers another sign.
-6. Changing the writing direction mirrors the layout without changing any grouping.
+3. A damage bracket marks exactly the signs and ring ends typed inside it, even if it cuts across
+   groups or a cartouche, and it never changes a grouping. A gap stays a gap inside any bracket.
+4. Nothing lost is shown as surviving on the wall, whether it's a restored sign, a gap or a ring's end.
+5. No two shares of signs, gaps or ring ends overlap, so neither do two signs' boxes, and no shading
+   covers another sign. A ring crosses no sign's box.
+6. Changing the writing direction mirrors the layout without changing any grouping, in lines and in
+   columns.
 7. Storing an inscription never loses one with another name, whatever fails, or changes another file.
 8. A stored code is never changed or lost unless someone asked to replace that very name.
 9. A code with `-!`, or with a last line end, gives exactly the layout of the same code with a plain
    `!` between its lines and none at the end.
-10. `check --signs` passes an inscription exactly when `layout` lays it out with that file.
+10. `check --signs` passes an inscription exactly when `layout` lays it out with that file, if both
+    are given `--columns` or neither is.
+11. Columns change no grouping, reading order or damage.
+12. A cartouche holds exactly what was typed inside it.
 
 ## Other rules
 - Sign numbers are case-sensitive, and a variant such as N35a needs its own proportions.
 - The two kinds of bracket may overlap, and a sign inside both is restored.
 - `[#]` is read as `[#` and then `]`. To start a restoration where damage ends, type `#][`.
-- A bracket is refused if it's unpaired, has no sign inside, or opens inside another of its kind.
+- A bracket is refused if it's unpaired, has no sign, gap or ring end inside, or opens inside another
+  of its kind.
 - White space and brackets may stand between the two marks of a `-!`. One that's out of place is
   reported at its `-`, since a refusal counts characters in the code as it was typed.
 - An empty line, a code that starts with `-` or `!`, `--`, `!-` and a last `-` alone are refused. So is
   a space alone between two signs, which may be a forgotten `*` or `:`.
 - Parentheses can't hold a `-` or a `!`. They nest at most 100 deep, which protects the stack.
+- `///` is `//` and then `/`, so it's refused for having no mark between them.
+- White space and brackets may stand between a `<` or `>` and the `-` just inside it.
+- A cartouche that's never closed is reported where its `>` is missing, as a `(` is. A mistake in
+  spelling is reported before one in brackets, and that before one in groups or cartouches.
 - A sign has a margin of 0.05 all around, so a line is 1.1 high. A short line ends early.
 - A part that's wider than 1.1 shrinks to that before it's stacked, and a part of a row or a line
   that's taller shrinks to that height. A stack or a row spreads out to fill the room it's given.
 - A sign is centered in its share of the wall, and never enlarged. Shading covers that whole share.
 - Boxes are rounded to 0.0001. If a sign would shrink to less than that, its inscription is refused.
+  A block's length in a cartouche is rounded up.
+- The strips that a ring runs along, on each side of its blocks, are nobody's share and aren't shaded.
+- A ring is dashed beside a block of nothing but gaps and restored signs, even if its ends are intact.
 - A refusal names all of an inscription's missing signs, once each, in the order in which they first
-  appear. A wrong code is reported before those, and those before a sign that would shrink to nothing.
+  appear. A wrong code is reported before those, and those before the first sign or gap that would
+  shrink to nothing.
 - `check --signs` prints no report if the file of proportions can't be used, even for an empty archive.
 - A restored sign's dashes are painted on top of any frame or outline that touches them.
 - An archive is refused whole if it repeats a name, or has one that's empty or can't be printed.
