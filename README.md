@@ -31,10 +31,12 @@ For a picture, in which the signs are numbered in reading order:
     out/tomb layout examples/tomb.json lintel --signs examples/signs.csv \
       --direction right-to-left --format svg > lintel.svg
 
+With `--columns`, each line of the code becomes a column, 1.1 wide and read from the top down.
+
 `--signs` names a CSV file with the columns `sign`, `width` and `height`. A full-size sign is 1 high,
 and a length is from 0.0001 to 100, with at most four decimal places. The example's are only rough.
-With it, `check` also refuses each inscription that `layout` would, for the same reason. Without it,
-`check` looks at no proportions.
+With it, `check` also refuses each inscription that `layout` would, for the same reason, and in columns
+if it's given `--columns` too. Without it, `check` looks at no proportions.
 
 `put` exits with 1, and changes nothing, if the name is already stored with a different code. To
 replace that code, add `--replace`, or from Python call `put(archive, name, code, replace=True)`. It
@@ -61,7 +63,7 @@ The grouping marks are listed from the tightest to the loosest. White space arou
 Brackets follow the reading order, so they can cut across groups, as in `O29:[V30-Q3*X1]:N1`.
 One `!` or `-!` may follow the last block, and adds no line.
 
-Columns, gaps with no restoration, partly damaged signs, cartouches and ligatures aren't read.
+Gaps with no restoration, partly damaged signs, cartouches and ligatures aren't read.
 
 ## What's proved
 **Reading a code,** starting from the characters that were typed:

@@ -1,6 +1,6 @@
 // An inscription as nested boxes, and what it means for those to be right.
 import ./damage { Sign }
-import ./geometry { Axis, Direction, Offset, Rect }
+import ./geometry { Axis, Direction, Flow, Offset, Rect }
 import ./grouping { Kind, Part }
 import ./proportions { Proportion, Proportions }
 
@@ -18,9 +18,13 @@ pub fn Node.area(self) -> Rect {
   }
 }
 
-pub table axis_of(kind: Kind) -> Axis {
-  :inscription or :stack => :down
-  :line or :row          => :across
+pub table axis_of(kind: Kind, flow: Flow) -> Axis {
+  :inscription | :lines   => :down
+  :inscription | :columns => :across
+  :line        | :lines   => :across
+  :line        | :columns => :down
+  :stack       | _        => :down
+  :row         | _        => :across
 }
 
 // The boxes have just these groups, with just these signs in the same order and condition.
@@ -35,19 +39,22 @@ pub spec fn has_grouping(node: Node, part: Part) -> Bool {
 }
 
 // The layout goes by `axis_of`. The claims go by this, so that a slip there can't change them too.
-pub spec fn reading_axis(kind: Kind) -> Axis {
-  if kind is :line | :row { :across } else { :down }
+pub spec fn reading_axis(kind: Kind, flow: Flow) -> Axis {
+  match flow {
+    :lines => if kind is :line | :row { :across } else { :down }
+    :columns => if kind is :inscription | :row { :across } else { :down }
+  }
 }
 
 // Every group holds its parts, and each part ends before any later one begins.
-pub spec fn is_arranged(node: Node, direction: Direction) -> Bool {
+pub spec fn is_arranged(node: Node, direction: Direction, flow: Flow) -> Bool {
   match node {
     :sign(placed) => geometry.contains(placed.area, placed.box)
     :group(kind, area, nodes) => every j in 0..nodes.size {
-      is_arranged(nodes[j], direction)
+      is_arranged(nodes[j], direction, flow)
         and geometry.contains(area, nodes[j].area())
         and every i in 0..j {
-          geometry.is_before(nodes[i].area(), nodes[j].area(), reading_axis(kind), direction)
+          geometry.is_before(nodes[i].area(), nodes[j].area(), reading_axis(kind, flow), direction)
         }
     }
   }
@@ -101,7 +108,8 @@ pub spec fn are_mirrored(a: Node, b: Node, wall_width: Int) -> Bool {
 }
 
 pub fn Node.mirrored(self, wall_width: Offset) -> Node {
-  proved require is_arranged(self, :left_to_right) and @area().right <= wall_width
+  proved require any flow: Flow { is_arranged(self, :left_to_right, flow) }
+  proved require @area().right <= wall_width
   claim are_mirrored(self, result, wall_width)
 
   // A panic here would stop one direction and not the other.
@@ -127,8 +135,8 @@ pub spec fn are_apart(signs: [Placed]) -> Bool {
   }
 }
 
-pub proof fn arranged_signs_are_apart(node: Node, direction: Direction) {
-  require is_arranged(node, direction)
+pub proof fn arranged_signs_are_apart(node: Node, direction: Direction, flow: Flow) {
+  require is_arranged(node, direction, flow)
   claim are_apart(placed_in(node))
   claim every placed in placed_in(node) { geometry.contains(node.area(), placed.area) }
 
@@ -137,7 +145,7 @@ pub proof fn arranged_signs_are_apart(node: Node, direction: Direction) {
       are_apart(placed_in(inner))
         and every placed in placed_in(inner) { geometry.contains(inner.area(), placed.area) }
     } by {
-      arranged_signs_are_apart(inner, direction)
+      arranged_signs_are_apart(inner, direction, flow)
     }
 
     parts_stay_apart(nodes)
@@ -192,15 +200,16 @@ proof fn parts_keep_signs(nodes: [Node], parts: [Part]) {
   }
 }
 
-pub proof fn mirror_keeps_layout(a: Node, b: Node, wall_width: Int, part: Part) {
-  require are_mirrored(a, b, wall_width), has_grouping(a, part), is_arranged(a, :left_to_right)
-  claim has_grouping(b, part) and is_arranged(b, :right_to_left)
+pub proof fn mirror_keeps_layout(a: Node, b: Node, wall_width: Int, part: Part, flow: Flow) {
+  require are_mirrored(a, b, wall_width), has_grouping(a, part)
+  require is_arranged(a, :left_to_right, flow)
+  claim has_grouping(b, part) and is_arranged(b, :right_to_left, flow)
 
   if a is :group(_, _, nodes) and b is :group(_, _, others) and part is :group(_, parts) {
     prove every i in 0..nodes.size {
-      has_grouping(others[i], parts[i]) and is_arranged(others[i], :right_to_left)
+      has_grouping(others[i], parts[i]) and is_arranged(others[i], :right_to_left, flow)
     } by {
-      mirror_keeps_layout(nodes[i], others[i], wall_width, parts[i])
+      mirror_keeps_layout(nodes[i], others[i], wall_width, parts[i], flow)
     }
   }
 }

@@ -5,6 +5,9 @@ pub type Positive = Int where it >= 1
 pub type Axis = across | down
 pub type Direction = left_to_right | right_to_left
 
+// How a code's lines stand on the wall.
+pub type Flow = lines | columns
+
 pub data Extent { width: Positive, height: Positive }
 
 pub data Rect { left: Offset, top: Offset, right: Offset, bottom: Offset }
@@ -34,10 +37,14 @@ pub spec fn overlap(a: Rect, b: Rect) -> Bool {
   max(a.left, b.left) < min(a.right, b.right) and max(a.top, b.top) < min(a.bottom, b.bottom)
 }
 
-pub fn Rect.left_part(self, width: Offset) -> Rect {
-  require width <= @width()
+// The part that begins at the left or the top, and is this long.
+pub fn Rect.first_part(self, axis: Axis, length: Offset) -> Rect {
+  require length <= if axis is :across { @width() } else { @height() }
 
-  Rect { ..self, right: @left + width }
+  match axis {
+    :across => Rect { ..self, right: @left + length }
+    :down => Rect { ..self, bottom: @top + length }
+  }
 }
 
 // Each is as far from one end of the wall as the other is from the other end.

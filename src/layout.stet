@@ -2,7 +2,7 @@
 // divided from the top down, so no rounding in a size can make two boxes overlap.
 import ./boxes { Node, Placed }
 import ./damage { Sign }
-import ./geometry { Direction, Extent, Rect }
+import ./geometry { Direction, Extent, Flow, Rect }
 import ./grouping { Kind, Part }
 import ./proportions { Proportions }
 import ./reading { Reading }
@@ -10,10 +10,16 @@ import ./reading { Reading }
 // A full-size sign is this many units high, which makes a unit the last place of a proportion.
 pub const sign_height = 10_000
 const margin = 500
-pub const line_height = sign_height + 2 * margin
 
-pub type Layout { pub readonly root: Node, pub readonly direction: Direction }
-  claim boxes.is_arranged(@root, @direction)
+// How high a line is, and how wide a column.
+pub const thickness = sign_height + 2 * margin
+
+pub type Layout {
+  pub readonly root: Node,
+  pub readonly direction: Direction,
+  pub readonly flow: Flow,
+}
+  claim boxes.is_arranged(@root, @direction, @flow)
   claim boxes.are_apart(boxes.placed_in(@root))
   claim @root.area().left == 0 and @root.area().top == 0
 
@@ -28,32 +34,40 @@ fn shape_of(sign: Sign, supplied: Proportions) -> Extent {
   Extent { width: proportion.width.units, height: proportion.height.units }
 }
 
+// A block shrinks if it's thicker than its line, and then gets the line's whole thickness.
+fn block_size(natural: Extent, flow: Flow) -> Extent {
+  match flow {
+    :lines => Extent { ..natural.no_taller_than(thickness), height: thickness }
+    :columns => Extent { ..natural.no_wider_than(thickness), width: thickness }
+  }
+}
+
 // The room that each part asks for. As a scribe would, this squeezes a long row to the width of a
 // square before stacking it, so that it doesn't shrink the rest of its stack.
-fn part_sizes(kind: Kind, parts: [Part], supplied: Proportions) -> List<Extent> {
+fn part_sizes(kind: Kind, parts: [Part], supplied: Proportions, flow: Flow) -> List<Extent> {
   claim if succeeds { result.size == parts.size }
 
   parts.map(part => {
-    size = natural_size(part, supplied)
+    size = natural_size(part, supplied, flow)
     match kind {
       :inscription => size
-      :line | :row => size.no_taller_than(line_height)
-      :stack => size.no_wider_than(line_height)
+      :line => block_size(size, flow)
+      :stack => size.no_wider_than(thickness)
+      :row => size.no_taller_than(thickness)
     }
   })
 }
 
-fn natural_size(part: Part, supplied: Proportions) -> Extent {
+fn natural_size(part: Part, supplied: Proportions, flow: Flow) -> Extent {
   match part {
     :sign(sign) => shape_of(sign, supplied).with_margin(margin)
     :group(kind, parts) => {
-      sizes = part_sizes(kind, parts, supplied)
+      sizes = part_sizes(kind, parts, supplied, flow)
       widths = sizes.map(size => size.width)
       heights = sizes.map(size => size.height)
-      match kind {
-        :inscription | :stack => Extent { width: largest(widths), height: heights.sum() }
-        :row => Extent { width: widths.sum(), height: largest(heights) }
-        :line => Extent { width: widths.sum(), height: line_height }
+      match boxes.axis_of(kind, flow) {
+        :down => Extent { width: largest(widths), height: heights.sum() }
+        :across => Extent { width: widths.sum(), height: largest(heights) }
       }
     }
   }
@@ -69,9 +83,9 @@ fn place_sign(sign: Sign, area: Rect, supplied: Proportions) -> Placed {
   Placed { sign, area, box }
 }
 
-fn place(part: Part, room: Rect, supplied: Proportions) -> Node {
+fn place(part: Part, room: Rect, supplied: Proportions, flow: Flow) -> Node {
   claim if succeeds {
-    boxes.has_grouping(result, part) and boxes.is_arranged(result, :left_to_right)
+    boxes.has_grouping(result, part) and boxes.is_arranged(result, :left_to_right, flow)
   }
 
   claim if succeeds { boxes.has_shapes(result, supplied) }
@@ -83,21 +97,29 @@ fn place(part: Part, room: Rect, supplied: Proportions) -> Node {
   match part {
     :sign(sign) => :sign(place_sign(sign, room, supplied))
     :group(kind, parts) => {
-      axis = boxes.axis_of(kind)
-      sizes = part_sizes(kind, parts, supplied)
+      axis = boxes.axis_of(kind, flow)
+      sizes = part_sizes(kind, parts, supplied, flow)
       weights = sizes.map(size => if axis is :across { size.width } else { size.height })
 
-      // A stack or a row spreads out to fill its room, but a short line ends early.
-      area = if kind is :line { room.left_part(weights.sum()) } else { room }
+      // A stack or a row spreads out to fill its room, but a short line or column ends early.
+      area = if kind is :line { room.first_part(axis, weights.sum()) } else { room }
       var nodes = List<Node>()
-      for at, strip in area.cut(axis, weights) { nodes.push(place(parts[at], strip, supplied)) }
+      for at, strip in area.cut(axis, weights) {
+        nodes.push(place(parts[at], strip, supplied, flow))
+      }
+
       :group(kind, area, nodes)
     }
   }
 }
 
-pub fn Layout.of(inscription: Reading, supplied: Proportions, direction: Direction) -> Layout {
-  claim if succeeds { result.direction == direction }
+pub fn Layout.of(
+  inscription: Reading,
+  supplied: Proportions,
+  direction: Direction,
+  flow: Flow,
+) -> Layout {
+  claim if succeeds { result.direction == direction and result.flow == flow }
   claim if succeeds { boxes.has_grouping(result.root, inscription.root) }
   claim if succeeds { boxes.has_shapes(result.root, supplied) }
   claim if succeeds {
@@ -110,27 +132,33 @@ pub fn Layout.of(inscription: Reading, supplied: Proportions, direction: Directi
   claim if fails proportions.Unlisted(unlisted) { unlisted.numbers == missing }
 
   supplied.check_covers(inscription.root.signs())
-  size = natural_size(inscription.root, supplied)
+  size = natural_size(inscription.root, supplied, flow)
   wall = Rect { left: 0, top: 0, right: size.width, bottom: size.height }
-  forward = place(inscription.root, wall, supplied)
+  forward = place(inscription.root, wall, supplied, flow)
   root = match direction {
     :left_to_right => forward
     :right_to_left => {
       backward = forward.mirrored(forward.area().right)
-      proof boxes.mirror_keeps_layout(forward, backward, forward.area().right, inscription.root)
+      proof boxes.mirror_keeps_layout(
+        forward,
+        backward,
+        forward.area().right,
+        inscription.root,
+        flow,
+      )
       proof boxes.mirror_keeps_shapes(forward, backward, forward.area().right, supplied)
       backward
     }
   }
 
-  proof boxes.arranged_signs_are_apart(root, direction)
+  proof boxes.arranged_signs_are_apart(root, direction, flow)
   proof boxes.grouping_keeps_signs(root, inscription.root)
-  Layout { root, direction }
+  Layout { root, direction, flow }
 }
 
-pub proof fn directions_mirror(inscription: Reading, supplied: Proportions) {
-  claim if Layout.of(inscription, supplied, :left_to_right) returns forward {
-    if Layout.of(inscription, supplied, :right_to_left) returns backward {
+pub proof fn directions_mirror(inscription: Reading, supplied: Proportions, flow: Flow) {
+  claim if Layout.of(inscription, supplied, :left_to_right, flow) returns forward {
+    if Layout.of(inscription, supplied, :right_to_left, flow) returns backward {
       boxes.are_mirrored(forward.root, backward.root, forward.root.area().right)
     }
   }
@@ -142,8 +170,9 @@ pub proof fn directions_are_refused_alike(
   supplied: Proportions,
   one: Direction,
   other: Direction,
+  flow: Flow,
 ) {
-  claim if Layout.of(inscription, supplied, one) fails reason {
-    Layout.of(inscription, supplied, other) fails other_reason and other_reason == reason
+  claim if Layout.of(inscription, supplied, one, flow) fails reason {
+    Layout.of(inscription, supplied, other, flow) fails other_reason and other_reason == reason
   }
 }

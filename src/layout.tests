@@ -1,8 +1,8 @@
 import ./mistakes
 import ./samples { DrawnProportions, Insertions, LineEnds, Wall }
 
-fn lay_out(code: Str, direction: Direction = :left_to_right) -> Layout {
-  Layout.of(Reading.of(code), samples.supplied(), direction)
+fn lay_out(code: Str, direction: Direction = :left_to_right, flow: Flow = :lines) -> Layout {
+  Layout.of(Reading.of(code), samples.supplied(), direction, flow)
 }
 
 // Each sign's box, as left, top, width and height.
@@ -30,6 +30,18 @@ test sign_boxes {
   "M17*(A1:A1)" => "500,500 3000x10000; 4250,250 5000x5000; 4250,5750 5000x5000"
 }
 
+fn boxes_in_columns(code: Str) -> Text { described(lay_out(code, flow: :columns)) }
+
+// So were these.
+test boxes_in_columns {
+  "A1-X1"      => "500,500 10000x10000; 3500,11500 4000x3000"
+  "X1!N35-N35" => "3500,500 4000x3000; 11500,500 10000x2000; 11500,3500 10000x2000"
+  "A1:A1"      => "500,500 10000x10000; 500,11500 10000x10000"
+  "A1*A1"      => "250,250 5000x5000; 5750,250 5000x5000"
+  "M17*M17"    => "1250,500 3000x10000; 6750,500 3000x10000"
+  "Aa15"       => "250,250 10500x6500"
+}
+
 test "a sign with no proportions is refused, and not given a default" {
   expect lay_out("A1:Z9") fails proportions.Unlisted { numbers: ["Z9"] }
 }
@@ -48,8 +60,8 @@ test "a sign is refused rather than left invisible" {
   expect lay_out("N35:".repeat(20_000) + "N35") fails TooSmall { number: "N35" }
 }
 
-test "every sign has a box of its supplied shape" (wall: Wall) {
-  signs = lay_out(samples.code_of(wall)).root.signs()
+test "every sign has a box of its supplied shape" (wall: Wall, flow: Flow) {
+  signs = lay_out(samples.code_of(wall), flow: flow).root.signs()
   expect signs.map(placed => placed.sign) == samples.grouping_of(wall).signs()
   for placed in signs {
     shape = samples.supplied().of_sign(placed.sign.number)
@@ -62,7 +74,20 @@ test "all lines are as high, and start at the same edge" (wall: Wall) {
   :group(_, _, lines) = lay_out(samples.code_of(wall)).root else panic("the root is a group")
   for at, line in lines {
     expect line.area().left == 0
-    expect line.area().top == at * line_height and line.area().height() == line_height
+    expect line.area().top == at * thickness and line.area().height() == thickness
+  }
+}
+
+test "all columns are as wide, start at the top, and follow the writing direction" (
+  wall: Wall,
+  direction: Direction,
+) {
+  root = lay_out(samples.code_of(wall), direction, :columns).root
+  :group(_, _, columns) = root else panic("the root is a group")
+  for at, column in columns {
+    from_left = if direction is :left_to_right { at } else { columns.size - 1 - at }
+    expect column.area().top == 0
+    expect column.area().left == from_left * 11_000 and column.area().width() == 11_000
   }
 }
 
@@ -72,16 +97,16 @@ test "right to left, the first sign is at the right, and so is a short line" {
     == [(11_500, 500), (500, 500), (11_500, 11_500)]
 }
 
-test "mirroring the right-to-left layout gives the other one back" (wall: Wall) {
-  forward = lay_out(samples.code_of(wall), :left_to_right).root
-  backward = lay_out(samples.code_of(wall), :right_to_left).root
+test "mirroring the right-to-left layout gives the other one back" (wall: Wall, flow: Flow) {
+  forward = lay_out(samples.code_of(wall), :left_to_right, flow).root
+  backward = lay_out(samples.code_of(wall), :right_to_left, flow).root
   expect backward.area() == forward.area()
   expect backward.mirrored(backward.area().width()) == forward
 }
 
 fn outcome_with(proportion: Str, code: Str) -> Text {
   supplied = proportions.parse("sign,width,height\nA1,{proportion}")
-  laid_out = Layout.of(Reading.of(code), supplied, :left_to_right) catch e { return "{e}" }
+  laid_out = Layout.of(Reading.of(code), supplied, :left_to_right, :lines) catch e { return "{e}" }
   described(laid_out)
 }
 
@@ -101,15 +126,22 @@ test outcome_with {
 }
 
 // The parts of a group leave no gap, so no stretch of a damaged wall goes unshaded.
-fn expect_filled(node: Node) {
+fn expect_filled(node: Node, flow: Flow) {
   :group(kind, area, nodes) = node else return
-  for inner in nodes { expect_filled(inner) }
+  for inner in nodes { expect_filled(inner, flow) }
   (widths, heights) =
     (nodes.map(each => each.area().width()), nodes.map(each => each.area().height()))
-  match kind {
-    :inscription => expect widths.max() == area.width() and heights.all(each => each == 11_000)
-    :stack => expect heights.sum() == area.height() and widths.all(each => each == area.width())
-    :line | :row => {
+  match (kind, flow) {
+    (:inscription, :lines) => {
+      expect widths.max() == area.width() and heights.all(each => each == 11_000)
+    }
+    (:inscription, :columns) => {
+      expect heights.max() == area.height() and widths.all(each => each == 11_000)
+    }
+    (:stack, _) | (:line, :columns) => {
+      expect heights.sum() == area.height() and widths.all(each => each == area.width())
+    }
+    (:row, _) | (:line, :lines) => {
       expect widths.sum() == area.width() and heights.all(each => each == area.height())
     }
   }
@@ -132,19 +164,20 @@ fn expect_fitted(placed: Placed, shape: proportions.Proportion) {
 test "with any proportions, signs fill the wall and fit their shares, in both directions or neither" (
   wall: Wall,
   drawn: DrawnProportions,
+  flow: Flow,
 ) {
   supplied = samples.supplied_as(drawn)
   inscription = Reading.of(samples.code_of(wall))
-  forward = Layout.of(inscription, supplied, :left_to_right) catch e {
+  forward = Layout.of(inscription, supplied, :left_to_right, flow) catch e {
     expect e is TooSmall(_)
-    expect Layout.of(inscription, supplied, :right_to_left) fails TooSmall { .. }
+    expect Layout.of(inscription, supplied, :right_to_left, flow) fails TooSmall { .. }
     return
   }
 
-  expect_filled(forward.root)
+  expect_filled(forward.root, flow)
   for placed in forward.root.signs() { expect_fitted(placed, supplied.of_sign(placed.sign.number)) }
 
-  backward = Layout.of(inscription, supplied, :right_to_left).root
+  backward = Layout.of(inscription, supplied, :right_to_left, flow).root
   expect backward.mirrored(backward.area().width()) == forward.root
 }
 
@@ -178,14 +211,15 @@ test "the way that lines end changes no layout, whatever is typed inside a -!" (
   insertions: Insertions,
   ends: LineEnds,
   direction: Direction,
+  flow: Flow,
 ) {
   typed = samples.annotated(wall, insertions, ends)
-  root = lay_out(typed.code, direction).root
+  root = lay_out(typed.code, direction, flow).root
   expect root.signs().map(each => each.sign.condition) == typed.conditions
 
   plain = with_plain_line_ends(typed.code)
   expect plain.split_in(ascii_set("[]# ")).join("") == samples.bare_code_of(wall)
-  expect root == lay_out(plain, direction).root
+  expect root == lay_out(plain, direction, flow).root
 }
 
 const notation = ascii_set("!-:*()[]#")

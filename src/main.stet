@@ -1,9 +1,9 @@
-// tomb check ARCHIVE [--signs FILE]
-// tomb layout ARCHIVE NAME --signs FILE [--direction DIRECTION] [--format FORMAT]
+// tomb check ARCHIVE [--signs FILE] [--columns]
+// tomb layout ARCHIVE NAME --signs FILE [--columns] [--direction DIRECTION] [--format FORMAT]
 import cli
 import io
 import system
-import ./geometry { Direction }
+import ./geometry { Direction, Flow }
 import ./layout { Layout }
 import ./old_reader { Entry, OldReader }
 import ./outline
@@ -21,10 +21,12 @@ type Command =
 
 data CheckOptions {
   signs: cli.File?,  // also refuse what can't be laid out with this CSV file of proportions
+  columns: Bool,     // with --signs, try each inscription in columns
 }
 
 data LayoutOptions {
   signs: cli.File,                        // a CSV file with the columns sign, width and height
+  columns: Bool,                          // make each line a column, read from the top down
   direction: Direction = :left_to_right,  // the way that the lines are read
   format: Format = :text,                 // an outline of the boxes, or a picture
 }
@@ -32,10 +34,10 @@ data LayoutOptions {
 type Format = text | svg
 
 Options is cli.Cli { command as "COMMAND" }
-CheckOptions is cli.Cli { signs as "--signs FILE" }
+CheckOptions is cli.Cli { signs as "--signs FILE", columns as "--columns" }
 
 LayoutOptions is cli.Cli {
-  signs as "--signs FILE", direction as "--direction", format as "--format"
+  signs as "--signs FILE", columns as "--columns", direction as "--direction", format as "--format"
 }
 
 table Cause   | exit_code: u8 {
@@ -72,6 +74,12 @@ fn print(output: Str) {
   }
 }
 
+fn flow_of(is_in_columns: Bool) -> Flow {
+  claim (result == :columns) == is_in_columns
+
+  if is_in_columns { :columns } else { :lines }
+}
+
 fn summary(inscription: Reading) -> Text {
   signs = inscription.root.signs()
   damaged = signs.count(sign => sign.condition == :damaged).with_commas()
@@ -80,18 +88,18 @@ fn summary(inscription: Reading) -> Text {
 }
 
 // Reads a code, and lays it out too if there are proportions.
-fn examine(code: Str, supplied: Proportions?) -> Reading {
+fn examine(code: Str, supplied: Proportions?, flow: Flow) -> Reading {
   // Whichever direction `layout` is given, this passes just what that would lay out.
   claim every direction: Direction {
     succeeds
       == any Reading.of(asked) returned inscription {
         asked == code
-          and if supplied is some(given) { Layout.of(inscription, given, direction) succeeds }
+          and if supplied is some(given) { Layout.of(inscription, given, direction, flow) succeeds }
       }
   }
 
   inscription = Reading.of(code)
-  if supplied is some(given) { _ = Layout.of(inscription, given, :left_to_right) }
+  if supplied is some(given) { _ = Layout.of(inscription, given, :left_to_right, flow) }
   inscription
 }
 
@@ -103,11 +111,14 @@ fn check(archive: cli.File, options: CheckOptions) {
     }
   }
 
-  // With --signs, each was also examined with the proportions in that file.
+  // With --signs, each was also examined with the proportions in that file, and in columns if
+  // asked.
   claim if succeeds and options.signs is some(file) {
     any load_archive(loaded) returned stored {
       loaded == archive and any load_proportions(named) returned given {
-        named == file and every entry in stored { examine(entry.code, some(given)) returned _ }
+        named == file and every entry in stored {
+          examine(entry.code, some(given), flow_of(options.columns)) returned _
+        }
       }
     }
   }
@@ -116,15 +127,16 @@ fn check(archive: cli.File, options: CheckOptions) {
 
   entries = load_archive(archive)
   supplied = options.signs.map(file => load_proportions(file))
+  flow = flow_of(options.columns)
   var report = "", refused = 0
   for at, entry in entries {
     invariant if refused == 0 {
       every earlier in entries[..at] {
-        Reading.of(earlier.code) returned _ and examine(earlier.code, supplied) returned _
+        Reading.of(earlier.code) returned _ and examine(earlier.code, supplied, flow) returned _
       }
     }
 
-    verdict = "ok: {summary(examine(entry.code, supplied))}" catch e {
+    verdict = "ok: {summary(examine(entry.code, supplied, flow))}" catch e {
       refused += 1
       "refused: {e}"
     }
@@ -141,12 +153,13 @@ fn check(archive: cli.File, options: CheckOptions) {
 
 fn lay_out(archive: cli.File, name: Str, options: LayoutOptions) {
   // All that's printed is the layout of the inscription that was named, with the proportions and in
-  // the direction and the format that were asked for.
+  // the direction, the flow and the format that were asked for.
   claim never uses Stdout except [print]
   claim print.calls.size <= 1 and if succeeds { print returned _ }
   claim before print(output) {
-    any Layout.of(inscription, used, direction) returned shown {
+    any Layout.of(inscription, used, direction, flow) returned shown {
       direction == options.direction
+        and (flow == :columns) == options.columns
         and load_proportions(options.signs) returned used
         and output
           == if options.format is :svg { svg.draw(name, shown) } else { outline.write(shown) }
@@ -162,7 +175,8 @@ fn lay_out(archive: cli.File, name: Str, options: LayoutOptions) {
   entry = entries.first_where(each => each.name == name)
     else fail unusable(archive, "there's no inscription named {name}")
   supplied = load_proportions(options.signs)
-  laid_out = Layout.of(Reading.of(entry.code), supplied, options.direction) catch e {
+  flow = flow_of(options.columns)
+  laid_out = Layout.of(Reading.of(entry.code), supplied, options.direction, flow) catch e {
     fail Failure { cause: :refused, message: "{name}: {e}" }
   }
 

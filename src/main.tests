@@ -255,6 +255,44 @@ test "an archive that has a name in two spellings is still read" with scenarios 
   })
 }
 
+test "check tries columns only if it's asked to, and has proportions" with scenarios {
+  with_tool(() => {
+    write_file("w.json", `{"flat": "W1", "tall": "T1"}`)
+    write_file("t.csv", "sign,width,height\nW1,100,0.0001\nT1,0.0001,100\n")
+    expect run_command("check w.json --signs t.csv").stdout.lines() == [
+      "flat: ok: 1 sign, 0 damaged, 0 restored",
+      "tall: refused: T1 would shrink to nothing in its group",
+    ]
+
+    expect run_command("check w.json --signs t.csv --columns").stdout.lines() == [
+      "flat: refused: W1 would shrink to nothing in its group",
+      "tall: ok: 1 sign, 0 damaged, 0 restored",
+    ]
+
+    expect run_command("check w.json --columns") == run_command("check w.json")
+  })
+}
+
+test "layout turns each line into a column" with scenarios {
+  with_tool(() => {
+    write_file("w.json", `{"jamb": "A1-B1*[B1]!B1"}`)
+    expect run_command("layout w.json jamb --signs s.csv --columns --direction right-to-left")
+      == CommandResult {
+        stdout: """
+          inscription at 0,0 size 2.2x2.1084
+            column at 1.1,0 size 1.1x2.1084
+              A1 intact at 1.15,0.05 size 1x1
+              row at 1.1,1.1 size 1.1x1.0084
+                B1 intact at 1.6959,1.1459 size 0.4583x0.9166
+                [B1] restored at 1.1459,1.1459 size 0.4583x0.9166
+            column at 0,0 size 1.1x1.1
+              B1 intact at 0.3,0.05 size 0.5x1
+
+          """,
+      }
+  })
+}
+
 table Ending | typed: Str {
   plain      | ""
   line_end   | "-!"
@@ -266,13 +304,15 @@ test "check passes an inscription just when layout does, and gives the same reas
   wall: Wall,
   ending: Ending,
   drawn: DrawnProportions,
+  is_in_columns: Bool,
 ) with scenarios {
   with_tool(() => {
     write_file("w.json", "\{\"wall\": \"{samples.code_of(wall)}{ending.typed}\"}")
     write_file("drawn.csv", samples.csv_of(drawn))
-    checked = run_command("check w.json --signs drawn.csv")
+    flag = if is_in_columns { " --columns" } else { "" }
+    checked = run_command("check w.json --signs drawn.csv{flag}")
     for options in ["", " --direction right-to-left --format svg"] {
-      laid_out = run_command("layout w.json wall --signs drawn.csv{options}")
+      laid_out = run_command("layout w.json wall --signs drawn.csv{flag}{options}")
       expect checked.exit_code == laid_out.exit_code
       if laid_out.stderr.strip_prefix("tomb: wall: ") is some(reason) {
         expect checked.stdout == "wall: refused: {reason}"

@@ -1,6 +1,6 @@
 // Writes a layout as indented text, with a line for each box.
 import ./boxes { Node }
-import ./geometry { Rect }
+import ./geometry { Flow, Rect }
 import ./layout { Layout }
 import ./look
 
@@ -13,7 +13,7 @@ fn position(rect: Rect) -> Text {
   "at {length(rect.left)},{length(rect.top)} size {length(rect.width())}x{length(rect.height())}"
 }
 
-fn add_node(edit text: Text, node: Node, depth: Size) {
+fn add_node(edit text: Text, node: Node, depth: Size, flow: Flow) {
   text.add("  ".repeat(depth))
   match node {
     :sign(placed) => {
@@ -21,14 +21,15 @@ fn add_node(edit text: Text, node: Node, depth: Size) {
       text.add("{label} {placed.sign.condition.name} {position(placed.box)}\n")
     }
     :group(kind, area, nodes) => {
-      text.add("{kind.name} {position(area)}\n")
-      for inner in nodes { add_node(edit text, inner, depth + 1) }
+      name = if kind is :line and flow is :columns { "column" } else { kind.name }
+      text.add("{name} {position(area)}\n")
+      for inner in nodes { add_node(edit text, inner, depth + 1, flow) }
     }
   }
 }
 
 pub fn write(laid_out: Layout) -> Text {
   var text = ""
-  add_node(edit text, laid_out.root, 0)
+  add_node(edit text, laid_out.root, 0, laid_out.flow)
   text
 }

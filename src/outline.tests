@@ -25,7 +25,7 @@ fn numbers_of(rect: Rect) -> List<Int> {
   [rect.left, rect.top, rect.right - rect.left, rect.bottom - rect.top]
 }
 
-fn expected_lines(node: Node, indent: Int) -> List<Line> {
+fn expected_lines(node: Node, indent: Int, flow: Flow) -> List<Line> {
   match node {
     :sign(placed) => {
       title = match placed.sign.condition {
@@ -37,8 +37,9 @@ fn expected_lines(node: Node, indent: Int) -> List<Line> {
       [Line { indent, title, numbers: numbers_of(placed.box) }]
     }
     :group(kind, area, nodes) => {
-      heading: List<Line> = [Line { indent, title: kind.name, numbers: numbers_of(area) }]
-      heading + nodes.flat_map(inner => expected_lines(inner, indent + 2))
+      title = if flow is :columns { kind.name.replace("line", "column") } else { "{kind.name}" }
+      heading: List<Line> = [Line { indent, title, numbers: numbers_of(area) }]
+      heading + nodes.flat_map(inner => expected_lines(inner, indent + 2, flow))
     }
   }
 }
@@ -47,15 +48,18 @@ test "the outline reads back as the same groups, signs, damage and boxes" (
   wall: Wall,
   drawn: DrawnProportions,
   direction: Direction,
+  flow: Flow,
 ) {
   inscription = Reading.of(samples.code_of(wall))
   laid_out = Layout.of(
     inscription,
     samples.supplied_as(drawn),
     direction,
+    flow,
   ) catch layout.TooSmall(_) {
     return
   }
 
-  expect write(laid_out).lines().map(line => read_line(line)) == expected_lines(laid_out.root, 0)
+  expect write(laid_out).lines().map(line => read_line(line))
+    == expected_lines(laid_out.root, 0, flow)
 }

@@ -4,7 +4,7 @@ import markup
 import unicode
 import ./boxes { Node, Placed }
 import ./damage { Condition, Sign }
-import ./geometry { Direction, Offset, Rect }
+import ./geometry { Direction, Flow, Offset, Rect }
 import ./layout { Layout }
 import ./look { Shading }
 
@@ -163,9 +163,11 @@ fn draw_key_entry(condition: Condition) -> Html {
   "{area}{box}<text x=\"{left + 3_800}\" y=\"1600\">{meaning(condition)}</text>\n"
 }
 
-table described(direction: Direction) -> Str {
-  :left_to_right => "read left to right →"
-  :right_to_left => "← read right to left"
+table described(direction: Direction, flow: Flow) -> Str {
+  :left_to_right | :lines   => "read left to right →"
+  :right_to_left | :lines   => "← read right to left"
+  :left_to_right | :columns => "in columns, read left to right →"
+  :right_to_left | :columns => "← read right to left, in columns"
 }
 
 // The room for each part of the picture.
@@ -216,7 +218,7 @@ pub fn draw(name: Str, laid_out: Layout) -> Text {
   drawn = draw_wall(laid_out.root)
   key = Condition.all.map(condition => draw_key_entry(condition))
 
-  heading = "{name} ({described(laid_out.direction)})"
+  heading = "{name} ({described(laid_out.direction, laid_out.flow)})"
   heading_width = unicode.display_width(heading) * caption_size * character_width / 100
   key_width = key.size * key_entry_width
   page = lay_out_page(laid_out.root.area(), heading_width, key_width, laid_out.direction)

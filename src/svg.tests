@@ -4,8 +4,8 @@ import ./reading { Reading }
 import ./proportions
 import ./samples { DrawnProportions, Wall }
 
-fn lay_out(code: Str, direction: Direction = :left_to_right) -> Layout {
-  Layout.of(Reading.of(code), samples.supplied(), direction)
+fn lay_out(code: Str, direction: Direction = :left_to_right, flow: Flow = :lines) -> Layout {
+  Layout.of(Reading.of(code), samples.supplied(), direction, flow)
 }
 
 // Each sign is drawn on a line of its own.
@@ -20,8 +20,9 @@ fn rect_at(rect: Rect) -> Text {
 test "each sign is drawn in its box, in order, and as what it is" (
   wall: Wall,
   direction: Direction,
+  flow: Flow,
 ) {
-  laid_out = lay_out(samples.code_of(wall), direction)
+  laid_out = lay_out(samples.code_of(wall), direction, flow)
   picture = draw("wall", laid_out)
   signs = laid_out.root.signs()
   expect drawn_signs(picture).size == signs.size
@@ -59,8 +60,9 @@ fn areas_of(node: Node, kinds: [Kind]) -> List<Rect> {
 test "the frames are around just the layout's lines, blocks and inner groups" (
   wall: Wall,
   direction: Direction,
+  flow: Flow,
 ) {
-  laid_out = lay_out(samples.code_of(wall), direction)
+  laid_out = lay_out(samples.code_of(wall), direction, flow)
   :group(_, _, lines) = laid_out.root else panic("the root is a group")
   blocks = lines.flat_map(line => if line is :group(_, _, parts) {
     parts.map(part => part.area())
@@ -89,6 +91,13 @@ test "the heading is escaped, and says which way to read" {
   picture = draw("<north> & east", lay_out("A1", :right_to_left))
   expect picture.contains(">&lt;north&gt; &amp; east (← read right to left)</text>")
   expect draw("east", lay_out("A1")).contains(">east (read left to right →)</text>")
+}
+
+test "the heading says when the wall is in columns" {
+  expect draw("jamb", lay_out("A1", :left_to_right, :columns))
+    .contains(">jamb (in columns, read left to right →)</text>")
+  expect draw("jamb", lay_out("A1", :right_to_left, :columns))
+    .contains(">jamb (← read right to left, in columns)</text>")
 }
 
 // The three elements that a sign, or an entry of the key, is drawn with.
@@ -150,8 +159,9 @@ test "the key says what the README does" (direction: Direction) {
 test "a reader who looks a sign up in the key finds what was typed" (
   wall: Wall,
   direction: Direction,
+  flow: Flow,
 ) {
-  elements = elements_of(draw("wall", lay_out(samples.code_of(wall), direction)))
+  elements = elements_of(draw("wall", lay_out(samples.code_of(wall), direction, flow)))
   key = figures_in(elements, "key")
   figures = figures_in(elements, "wall")
   typed = samples.grouping_of(wall).signs()
@@ -171,7 +181,7 @@ test "a reader who looks a sign up in the key finds what was typed" (
 
 fn drawn_with(proportion: Str, code: Str) -> List<Element> {
   supplied = proportions.parse("sign,width,height\nA1,{proportion}")
-  elements_of(draw("wall", Layout.of(Reading.of(code), supplied, :left_to_right)))
+  elements_of(draw("wall", Layout.of(Reading.of(code), supplied, :left_to_right, :lines)))
 }
 
 test "a restored sign that's smaller than one dash still has a broken outline" {
@@ -219,12 +229,14 @@ test "with any proportions, just the restored signs are dashed, and all are in t
   wall: Wall,
   drawn: DrawnProportions,
   direction: Direction,
+  flow: Flow,
 ) {
   inscription = Reading.of(samples.code_of(wall))
   laid_out = Layout.of(
     inscription,
     samples.supplied_as(drawn),
     direction,
+    flow,
   ) catch layout.TooSmall(_) {
     return
   }
@@ -259,9 +271,10 @@ fn size_of_page(elements: [Element]) -> Bounds {
 test "the heading, the wall and the key are all in the picture, one below the other" (
   wall: Wall,
   direction: Direction,
+  flow: Flow,
 ) {
   name = each("a", "the lintel of the second door in the north wall of the offering chapel")
-  elements = elements_of(draw(name, lay_out(samples.code_of(wall), direction)))
+  elements = elements_of(draw(name, lay_out(samples.code_of(wall), direction, flow)))
   page = size_of_page(elements)
   heading = elements.first_where(each => each.name == "text") else panic("there's no heading")
   anchor = heading.bounds()
@@ -300,9 +313,12 @@ test "a long name in Japanese fits in the picture" (direction: Direction) {
   expect text_width(elements, heading) + extra <= room
 }
 
-test "the two directions' walls mirror each other across the whole picture" (wall: Wall) {
-  forward = elements_of(draw("wall", lay_out(samples.code_of(wall), :left_to_right)))
-  backward = elements_of(draw("wall", lay_out(samples.code_of(wall), :right_to_left)))
+test "the two directions' walls mirror each other across the whole picture" (
+  wall: Wall,
+  flow: Flow,
+) {
+  forward = elements_of(draw("wall", lay_out(samples.code_of(wall), :left_to_right, flow)))
+  backward = elements_of(draw("wall", lay_out(samples.code_of(wall), :right_to_left, flow)))
   page = size_of_page(forward)
   expect size_of_page(backward) == page and backward.size == forward.size
 
@@ -314,8 +330,8 @@ test "the two directions' walls mirror each other across the whole picture" (wal
   }
 }
 
-test "each label is inside its own sign's box" (wall: Wall, direction: Direction) {
-  elements = elements_of(draw("wall", lay_out(samples.code_of(wall), direction)))
+test "each label is inside its own sign's box" (wall: Wall, direction: Direction, flow: Flow) {
+  elements = elements_of(draw("wall", lay_out(samples.code_of(wall), direction, flow)))
   for figure in figures_in(elements, "wall") {
     label = figure.label
     (along, across) = (text_width(elements, label) / 2, label.number("font-size") / 2)
