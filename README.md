@@ -52,6 +52,7 @@ The grouping marks are listed from the tightest to the loosest. White space arou
 | Code | Meaning |
 |-|-|
 | `A1`, `Aa15`, `N35a` | a sign number |
+| `//`, `/` | a gap: a lost square or quarter, with no restoration. It's cross-hatched, with no box |
 | `M17*(Y5:N35)` | a group inside another |
 | `Q3*X1` | side by side |
 | `X1:N1` | one above the other |
@@ -63,7 +64,10 @@ The grouping marks are listed from the tightest to the loosest. White space arou
 Brackets follow the reading order, so they can cut across groups, as in `O29:[V30-Q3*X1]:N1`.
 One `!` or `-!` may follow the last block, and adds no line.
 
-Gaps with no restoration, partly damaged signs, cartouches and ligatures aren't read.
+A gap gets the share of a sign of 1 by 1, or 0.45 by 0.45, but needs no proportions and takes no
+number. It stays a gap inside any bracket.
+
+Partly damaged signs, cartouches and ligatures aren't read.
 
 ## What's proved
 **Reading a code,** starting from the characters that were typed:

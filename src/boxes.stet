@@ -1,19 +1,20 @@
 // An inscription as nested boxes, and what it means for those to be right.
-import ./damage { Sign }
+import ./damage { Leaf }
 import ./geometry { Axis, Direction, Flow, Offset, Rect }
 import ./grouping { Kind, Part }
 import ./proportions { Proportion, Proportions }
 
-// `area` is the sign's share of the wall, and `box` is the sign itself, inside that.
-pub data Placed { sign: Sign, area: Rect, box: Rect }
-pub type Node = sign(Placed) | group(Kind, Rect, List<Node>)
+// `area` is the leaf's share of the wall. `box` is a sign itself, inside that. Any other leaf has
+// the whole share for its box.
+pub data Placed { leaf: Leaf, area: Rect, box: Rect }
+pub type Node = leaf(Placed) | group(Kind, Rect, List<Node>)
 
 pub fn Node.area(self) -> Rect {
-  claim if self is :sign(placed) { result == placed.area }
+  claim if self is :leaf(placed) { result == placed.area }
   claim if self is :group(_, area, _) { result == area }
 
   match self {
-    :sign(placed) => placed.area
+    :leaf(placed) => placed.area
     :group(_, area, _) => area
   }
 }
@@ -27,10 +28,10 @@ pub table axis_of(kind: Kind, flow: Flow) -> Axis {
   :row         | _        => :across
 }
 
-// The boxes have just these groups, with just these signs in the same order and condition.
+// The boxes have just these groups, with just these leaves in the same order and condition.
 pub spec fn has_grouping(node: Node, part: Part) -> Bool {
   match node {
-    :sign(placed) => part is :sign(sign) and placed.sign == sign
+    :leaf(placed) => part is :leaf(leaf) and placed.leaf == leaf
     :group(kind, _, nodes) => part is :group(part_kind, parts)
       and kind == part_kind
       and nodes.size == parts.size
@@ -49,7 +50,7 @@ pub spec fn reading_axis(kind: Kind, flow: Flow) -> Axis {
 // Every group holds its parts, and each part ends before any later one begins.
 pub spec fn is_arranged(node: Node, direction: Direction, flow: Flow) -> Bool {
   match node {
-    :sign(placed) => geometry.contains(placed.area, placed.box)
+    :leaf(placed) => geometry.contains(placed.area, placed.box)
     :group(kind, area, nodes) => every j in 0..nodes.size {
       is_arranged(nodes[j], direction, flow)
         and geometry.contains(area, nodes[j].area())
@@ -71,34 +72,37 @@ pub spec fn has_shape(box: Rect, shape: Proportion) -> Bool {
 
 pub spec fn has_shapes(node: Node, supplied: Proportions) -> Bool {
   match node {
-    :sign(placed) =>
-      supplied.by_sign.get(placed.sign.number) is some(shape) and has_shape(placed.box, shape)
+    :leaf(placed) => match placed.leaf {
+      :sign(sign) =>
+        supplied.by_sign.get(sign.number) is some(shape) and has_shape(placed.box, shape)
+      :gap(_) => placed.box == placed.area and placed.area.width() > 0 and placed.area.height() > 0
+    }
     :group(_, _, nodes) => every inner in nodes { has_shapes(inner, supplied) }
   }
 }
 
-// The signs in reading order.
+// The leaves in reading order.
 pub spec fn placed_in(node: Node) -> [Placed] {
   match node {
-    :sign(placed) => [placed]
+    :leaf(placed) => [placed]
     :group(_, _, nodes) => nodes.flat_map(inner => placed_in(inner))
   }
 }
 
-pub fn Node.signs(self) -> List<Placed> {
+pub fn Node.leaves(self) -> List<Placed> {
   claim result == placed_in(self)
 
   match self {
-    :sign(placed) => [placed]
-    :group(_, _, nodes) => nodes.flat_map(node => node.signs())
+    :leaf(placed) => [placed]
+    :group(_, _, nodes) => nodes.flat_map(node => node.leaves())
   }
 }
 
-// The two have the same groups and signs in the same order, and every box is reflected.
+// The two have the same groups and leaves in the same order, and every box is reflected.
 pub spec fn are_mirrored(a: Node, b: Node, wall_width: Int) -> Bool {
   geometry.are_mirrored(a.area(), b.area(), wall_width) and match a {
-    :sign(placed) => b is :sign(other)
-      and placed.sign == other.sign
+    :leaf(placed) => b is :leaf(other)
+      and placed.leaf == other.leaf
       and geometry.are_mirrored(placed.box, other.box, wall_width)
     :group(kind, _, nodes) => b is :group(other_kind, _, others)
       and kind == other_kind
@@ -116,8 +120,8 @@ pub fn Node.mirrored(self, wall_width: Offset) -> Node {
   claim never panics except ["deep recursion"]
 
   match self {
-    :sign(placed) => :sign(Placed {
-      sign: placed.sign,
+    :leaf(placed) => :leaf(Placed {
+      leaf: placed.leaf,
       area: placed.area.mirrored(wall_width),
       box: placed.box.mirrored(wall_width),
     })
@@ -127,15 +131,15 @@ pub fn Node.mirrored(self, wall_width: Offset) -> Node {
   }
 }
 
-// Each sign stays inside its own share of the wall, and no two shares overlap.
-pub spec fn are_apart(signs: [Placed]) -> Bool {
-  every j in 0..signs.size {
-    geometry.contains(signs[j].area, signs[j].box)
-      and every i in 0..j { not geometry.overlap(signs[i].area, signs[j].area) }
+// Each leaf stays inside its own share of the wall, and no two shares overlap.
+pub spec fn are_apart(leaves: [Placed]) -> Bool {
+  every j in 0..leaves.size {
+    geometry.contains(leaves[j].area, leaves[j].box)
+      and every i in 0..j { not geometry.overlap(leaves[i].area, leaves[j].area) }
   }
 }
 
-pub proof fn arranged_signs_are_apart(node: Node, direction: Direction, flow: Flow) {
+pub proof fn arranged_leaves_are_apart(node: Node, direction: Direction, flow: Flow) {
   require is_arranged(node, direction, flow)
   claim are_apart(placed_in(node))
   claim every placed in placed_in(node) { geometry.contains(node.area(), placed.area) }
@@ -145,14 +149,14 @@ pub proof fn arranged_signs_are_apart(node: Node, direction: Direction, flow: Fl
       are_apart(placed_in(inner))
         and every placed in placed_in(inner) { geometry.contains(inner.area(), placed.area) }
     } by {
-      arranged_signs_are_apart(inner, direction, flow)
+      arranged_leaves_are_apart(inner, direction, flow)
     }
 
     parts_stay_apart(nodes)
   }
 }
 
-// Joining the signs of parts that don't overlap makes no signs overlap.
+// Joining the leaves of parts that don't overlap makes no leaves overlap.
 proof fn parts_stay_apart(nodes: [Node]) {
   require every j in 0..nodes.size {
     every i in 0..j { not geometry.overlap(nodes[i].area(), nodes[j].area()) }
@@ -171,32 +175,32 @@ proof fn parts_stay_apart(nodes: [Node]) {
   if nodes.size > 0 { parts_stay_apart(nodes[..nodes.size - 1]) }
 }
 
-pub proof fn grouping_keeps_signs(node: Node, part: Part) {
+pub proof fn grouping_keeps_leaves(node: Node, part: Part) {
   require has_grouping(node, part)
-  claim placed_in(node).map(placed => placed.sign) == grouping.signs_of(part)
+  claim placed_in(node).map(placed => placed.leaf) == grouping.leaves_of(part)
 
   if node is :group(_, _, nodes) and part is :group(_, parts) {
     prove every i in 0..nodes.size {
-      placed_in(nodes[i]).map(placed => placed.sign) == grouping.signs_of(parts[i])
+      placed_in(nodes[i]).map(placed => placed.leaf) == grouping.leaves_of(parts[i])
     } by {
-      grouping_keeps_signs(nodes[i], parts[i])
+      grouping_keeps_leaves(nodes[i], parts[i])
     }
 
-    parts_keep_signs(nodes, parts)
+    parts_keep_leaves(nodes, parts)
   }
 }
 
-proof fn parts_keep_signs(nodes: [Node], parts: [Part]) {
+proof fn parts_keep_leaves(nodes: [Node], parts: [Part]) {
   require nodes.size == parts.size
   require every i in 0..nodes.size {
-    placed_in(nodes[i]).map(placed => placed.sign) == grouping.signs_of(parts[i])
+    placed_in(nodes[i]).map(placed => placed.leaf) == grouping.leaves_of(parts[i])
   }
 
-  claim nodes.flat_map(node => placed_in(node)).map(placed => placed.sign)
-    == parts.flat_map(part => grouping.signs_of(part))
+  claim nodes.flat_map(node => placed_in(node)).map(placed => placed.leaf)
+    == parts.flat_map(part => grouping.leaves_of(part))
 
   if nodes.size > 0 {
-    parts_keep_signs(nodes[..nodes.size - 1], parts[..parts.size - 1])
+    parts_keep_leaves(nodes[..nodes.size - 1], parts[..parts.size - 1])
   }
 }
 

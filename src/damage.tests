@@ -2,7 +2,7 @@ import ./tokens
 
 fn conditions(code: Str) -> List<Condition> {
   attach(tokens.split(code)).filter_map(item => {
-    if item.content is :sign(sign) { sign.condition } else { none }
+    if item.content is :leaf(:sign(sign)) { sign.condition } else { none }
   })
 }
 
@@ -43,4 +43,10 @@ test "[#] is always read as [# and then ]" {
   expect conditions("[A1[#]-A2#]") == [:restored, :damaged]
   expect conditions("[#A1[#]-A2]") fails Mistake { problem: :opened_twice, offset: 4 }
   expect conditions("[#A1[ #]-A2]") == [:damaged, :restored]
+}
+
+test "a bracket may hold only a gap, which stays a gap" {
+  items = attach(tokens.split(each("[//]", "[#//#]", "[[#//#]]")))
+  expect items.map(item => item.content) == [:leaf(:gap(:square))]
+  expect conditions("/[-]A1") fails Mistake { problem: :marks_nothing, offset: 1 }
 }

@@ -3,9 +3,10 @@
 // damage brackets in it at all.
 import ./damage { Piece }
 import ./grouping { Kind, Part }
+import ./tokens { Gap }
 
 // A code as its author thinks of it. `enclosed` is in parentheses.
-pub spec type Phrase = sign(Text) | enclosed(Phrase) | joined(Kind, List<Phrase>)
+pub spec type Phrase = sign(Text) | gap(Gap) | enclosed(Phrase) | joined(Kind, List<Phrase>)
 
 pub spec fn mark_between(kind: Kind) -> Piece {
   match kind {
@@ -19,6 +20,7 @@ pub spec fn mark_between(kind: Kind) -> Piece {
 pub spec fn written(phrase: Phrase) -> [Piece] {
   match phrase {
     :sign(number) => [:sign(number)]
+    :gap(gap) => [:gap(gap)]
     :enclosed(inner) => [Piece.mark(:open_group)] + written(inner) + [Piece.mark(:close_group)]
     :joined(kind, parts) => written_parts(kind, parts)
   }
@@ -44,12 +46,12 @@ pub spec fn is_part_of(phrase: Phrase, kind: Kind, depth: Int) -> Bool {
     :inscription => is_group(phrase, :line, depth)
     :line => is_group(phrase, :stack, depth)
     :stack => is_group(phrase, :row, depth)
-    :row => phrase is :sign(_)
+    :row => phrase is :sign(_) | :gap(_)
       or (phrase is :enclosed(inner) and depth < 100 and is_group(inner, :stack, depth + 1))
   }
 }
 
-// The phrase is a correct inscription, and is typed as just these signs and marks, with a plain `!`
+// The phrase is a correct inscription, and is typed as just these pieces, with a plain `!`
 // between its lines and none at the end.
 pub spec fn is_plainly_typed_as(phrase: Phrase, pieces: [Piece]) -> Bool {
   is_group(phrase, :inscription, 0) and written(phrase) == pieces
@@ -73,11 +75,11 @@ pub spec fn is_typed_as(phrase: Phrase, pieces: [Piece]) -> Bool {
 }
 
 // A Part without its damage.
-pub spec type Groups = sign(Text) | group(Kind, List<Groups>)
+pub spec type Groups = leaf(Piece) | group(Kind, List<Groups>)
 
 pub spec fn groups_of(part: Part) -> Groups {
   match part {
-    :sign(sign) => :sign(sign.number)
+    :leaf(leaf) => :leaf(damage.piece_of(leaf))
     :group(kind, parts) => :group(kind, parts.map(inner => groups_of(inner)))
   }
 }
@@ -85,7 +87,8 @@ pub spec fn groups_of(part: Part) -> Groups {
 // Parentheses make no group of their own, and nor does a stack or a row of one part.
 pub spec fn meaning(phrase: Phrase) -> Groups {
   match phrase {
-    :sign(number) => :sign(number)
+    :sign(number) => :leaf(:sign(number))
+    :gap(gap) => :leaf(:gap(gap))
     :enclosed(inner) => meaning(inner)
     :joined(:stack | :row, [only]) => meaning(only)
     :joined(kind, parts) => :group(kind, parts.map(part => meaning(part)))

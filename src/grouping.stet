@@ -1,5 +1,5 @@
 // Rebuilds the groups of signs from the marks between them.
-import ./damage { Item, Piece, Sign }
+import ./damage { Item, Leaf, Piece, Sign }
 import ./grammar { Phrase }
 import ./line_ends
 import ./mistakes { Mistake }
@@ -20,30 +20,41 @@ pub table Kind | joined_by: Mark {
   row          | :beside
 }
 
-pub type Part = sign(Sign) | group(Kind, List<Part>)
+pub type Part = leaf(Leaf) | group(Kind, List<Part>)
 
-// The signs in reading order.
-pub spec fn signs_of(part: Part) -> [Sign] {
+// The leaves in reading order.
+pub spec fn leaves_of(part: Part) -> [Leaf] {
   match part {
-    :sign(sign) => [sign]
-    :group(_, parts) => parts.flat_map(inner => signs_of(inner))
+    :leaf(leaf) => [leaf]
+    :group(_, parts) => parts.flat_map(inner => leaves_of(inner))
   }
+}
+
+pub spec fn signs_of(part: Part) -> [Sign] {
+  leaves_of(part).flat_map(leaf => if leaf is :sign(sign) { [sign] } else { [] })
 }
 
 pub fn Part.signs(self) -> List<Sign> {
   claim result == signs_of(self)
 
   match self {
-    :sign(sign) => [sign]
+    :leaf(:sign(sign)) => [sign]
+    :leaf(_) => []
     :group(_, parts) => parts.flat_map(part => part.signs())
   }
+}
+
+// How many parts pass a test, at any depth and counting this one.
+pub fn Part.count(self, test: fn(Part) -> Bool) -> Int {
+  inside = if self is :group(_, parts) { parts.sum(part => part.count(test)) } else { 0 }
+  if test(self) { inside + 1 } else { inside }
 }
 
 // `end` is the offset of the code's last line end, or else its size. That's where a mistake is if
 // something is missing at the end.
 type Parser { items: [Item], end: Size, at: Size = 0 } where at <= items.size
 
-spec fn Parser.signs_read(self) -> [Sign] { damage.signs_among(@items[..@at]) }
+spec fn Parser.leaves_read(self) -> [Leaf] { damage.leaves_among(@items[..@at]) }
 
 spec fn Parser.rest(self) -> [Piece] { damage.pieces_of(@items)[@at..] }
 
@@ -55,7 +66,7 @@ spec fn Parser.has_read(self, found: Found?, part: Part) -> Bool {
 fn Parser.offset(self) -> Size { @items.get(@at)?.offset else @end }
 
 fn Parser.eat(edit self, mark: Mark) -> Bool {
-  claim @items == old @items and @signs_read() == old @signs_read()
+  claim @items == old @items and @leaves_read() == old @leaves_read()
   claim result == ((old @rest()).first() == some(Piece.mark(mark)))
   claim @rest() == if result { (old @rest())[1..] } else { old @rest() }
 
@@ -64,17 +75,17 @@ fn Parser.eat(edit self, mark: Mark) -> Bool {
   is_next
 }
 
-// Reads one sign, or whatever is in a pair of parentheses.
+// Reads one sign or gap, or whatever is in a pair of parentheses.
 fn Parser.read_operand(edit self, depth: Size) -> Part {
   claim @items == old @items
-  claim if succeeds { @signs_read() == old @signs_read() + signs_of(result) }
+  claim if succeeds { @leaves_read() == old @leaves_read() + leaves_of(result) }
   spec found = phrasing.find_part(old @rest(), :row, depth)
   claim if succeeds { @has_read(found, result) } else { found is none }
 
   offset = @offset()
-  if @items.get(@at)?.content is some(:sign(sign)) {
+  if @items.get(@at)?.content is some(:leaf(leaf)) {
     @at += 1
-    return :sign(sign)
+    return :leaf(leaf)
   }
 
   if not @eat(:open_group) { fail Mistake { problem: :expected_sign, offset } }
@@ -86,14 +97,14 @@ fn Parser.read_operand(edit self, depth: Size) -> Part {
 
 fn Parser.read_group(edit self, kind: Kind, depth: Size) -> Part {
   claim @items == old @items
-  claim if succeeds { @signs_read() == old @signs_read() + signs_of(result) }
+  claim if succeeds { @leaves_read() == old @leaves_read() + leaves_of(result) }
   spec found = phrasing.find_group(old @rest(), kind, depth)
   claim if succeeds { @has_read(found, result) } else { found is none }
 
   var parts = List<Part>()
   spec var phrases = List<Phrase>()
   loop {
-    invariant @signs_read() == old @signs_read() + parts.flat_map(part => signs_of(part))
+    invariant @leaves_read() == old @leaves_read() + parts.flat_map(part => leaves_of(part))
 
     // The parts so far, and those that are still to be found, make up the whole phrase.
     invariant parts.map(part => grammar.groups_of(part))
@@ -123,7 +134,7 @@ fn Parser.read_group(edit self, kind: Kind, depth: Size) -> Part {
 
 // Returns the whole inscription, as a group of lines.
 fn parse(items: [Item], end: Size) -> Part {
-  claim if succeeds { signs_of(result) == damage.signs_among(items) }
+  claim if succeeds { leaves_of(result) == damage.leaves_among(items) }
   claim if succeeds {
     any phrase: Phrase { grammar.is_plainly_typed_as(phrase, damage.pieces_of(items)) }
   }
@@ -156,12 +167,12 @@ fn parse(items: [Item], end: Size) -> Part {
 // Reads a typed code.
 pub fn read(code: Str) -> Part {
   claim if succeeds {
-    signs_of(result) == damage.recorded_signs(tokens.split(code))
+    leaves_of(result) == damage.recorded_leaves(tokens.split(code))
   }
 
-  // A sign between a typed `[` and its `]` never passes for one that survives.
+  // A leaf between a typed `[` and its `]` never passes for one that survives.
   claim if succeeds {
-    restoration.shows_restorations(code, tokens.split(code), signs_of(result))
+    restoration.shows_restorations(code, tokens.split(code), leaves_of(result))
   }
 
   // Only a correct code is read.
@@ -181,14 +192,14 @@ pub fn read(code: Str) -> Part {
           and grammar.is_typed_as(phrase, damage.without_brackets(typed)) {
         succeeds
           and grammar.groups_of(result) == grammar.meaning(phrase)
-          and signs_of(result) == damage.recorded_signs(typed)
+          and leaves_of(result) == damage.recorded_leaves(typed)
       }
     }
   }
 
   split_code = tokens.split(code)
   var items = line_ends.shorten(damage.attach(split_code))
-  proof restoration.recorded_signs_show_restorations(code, split_code)
+  proof restoration.recorded_leaves_show_restorations(code, split_code)
   end = line_ends.remove_last(edit items) else code.size
   parse(items, end)
 }
@@ -203,14 +214,14 @@ pub proof fn brackets_keep_groups(one: Str, other: Str) {
 }
 
 // Take a code with a plain `!` between its lines and none at the end. If another differs only in
-// its line ends, and its brackets mark the same signs, the two are read as exactly the same
+// its line ends, and its brackets mark the same leaves, the two are read as exactly the same
 // inscription.
 pub proof fn line_ends_keep_reading(plain: Str, other: Str, phrase: Phrase) {
   claim if read(plain) returns inscription and tokens.split(other) returns typed {
     if grammar.is_plainly_typed_as(phrase, damage.without_brackets(tokens.split(plain)))
         and grammar.is_typed_as(phrase, damage.without_brackets(typed))
         and damage.are_brackets_paired(typed)
-        and damage.recorded_signs(typed) == signs_of(inscription) {
+        and damage.recorded_leaves(typed) == leaves_of(inscription) {
       read(other) returns same and same == inscription
     }
   }
@@ -220,36 +231,36 @@ pub proof fn line_ends_keep_reading(plain: Str, other: Str, phrase: Phrase) {
   }
 
   if read(plain) returns first and read(other) returns second {
-    groups_and_signs_settle_part(first, second, [], [])
+    groups_and_leaves_settle_part(first, second, [], [])
   }
 }
 
-// The rests are whatever signs follow each part.
-proof fn groups_and_signs_settle_part(a: Part, b: Part, a_rest: [Sign], b_rest: [Sign]) {
+// The rests are whatever leaves follow each part.
+proof fn groups_and_leaves_settle_part(a: Part, b: Part, a_rest: [Leaf], b_rest: [Leaf]) {
   claim if grammar.groups_of(a) == grammar.groups_of(b)
-      and signs_of(a) + a_rest == signs_of(b) + b_rest {
+      and leaves_of(a) + a_rest == leaves_of(b) + b_rest {
     a == b and a_rest == b_rest
   }
 
   if a is :group(_, parts) and b is :group(_, others) {
-    groups_and_signs_settle_parts(parts, others, a_rest, b_rest)
+    groups_and_leaves_settle_parts(parts, others, a_rest, b_rest)
   }
 }
 
-proof fn groups_and_signs_settle_parts(a: [Part], b: [Part], a_rest: [Sign], b_rest: [Sign]) {
+proof fn groups_and_leaves_settle_parts(a: [Part], b: [Part], a_rest: [Leaf], b_rest: [Leaf]) {
   claim if a.map(part => grammar.groups_of(part)) == b.map(part => grammar.groups_of(part))
-      and a.flat_map(part => signs_of(part)) + a_rest
-        == b.flat_map(part => signs_of(part)) + b_rest {
+      and a.flat_map(part => leaves_of(part)) + a_rest
+        == b.flat_map(part => leaves_of(part)) + b_rest {
     a == b and a_rest == b_rest
   }
 
   if a.size > 0 and b.size > 0 {
-    groups_and_signs_settle_part(
+    groups_and_leaves_settle_part(
       a[0],
       b[0],
-      a[1..].flat_map(part => signs_of(part)) + a_rest,
-      b[1..].flat_map(part => signs_of(part)) + b_rest,
+      a[1..].flat_map(part => leaves_of(part)) + a_rest,
+      b[1..].flat_map(part => leaves_of(part)) + b_rest,
     )
-    groups_and_signs_settle_parts(a[1..], b[1..], a_rest, b_rest)
+    groups_and_leaves_settle_parts(a[1..], b[1..], a_rest, b_rest)
   }
 }

@@ -2,7 +2,8 @@ import ./samples { Insertions, Wall }
 
 fn outline(part: Part) -> Text {
   match part {
-    :sign(sign) => sign.number
+    :leaf(:sign(sign)) => sign.number
+    :leaf(:gap(gap)) => gap.name
     :group(kind, parts) => "{kind.name}({parts.map(inner => outline(inner)).join(" ")})"
   }
 }
@@ -19,6 +20,7 @@ test grouped {
   "A1:[A2-A3]*A4" => "inscription(line(stack(A1 A2) row(A3 A4)))"
   "A1-A2-!A3"     => "inscription(line(A1 A2) line(A3))"
   "A1-!A2!A3-!"   => "inscription(line(A1) line(A2) line(A3))"
+  "//-(/):A1*/"   => "inscription(line(square stack(quarter row(A1 quarter))))"
   "(A1:A2)!"      => "inscription(line(stack(A1 A2)))"
 }
 
@@ -28,6 +30,8 @@ test "a broken grouping is refused at its position" {
   expect read("A1:*A2") fails Mistake { problem: :expected_sign, offset: 3 }
   expect read("()") fails Mistake { problem: :expected_sign, offset: 1 }
   expect read("A1 A2") fails Mistake { problem: :expected_mark, offset: 3 }
+  expect read("A1/") fails Mistake { problem: :expected_mark, offset: 2 }
+  expect read("///") fails Mistake { problem: :expected_mark, offset: 2 }
   expect read("A1[2]") fails Mistake { problem: :bad_sign_number, offset: 3 }
   expect read("A1)") fails Mistake { problem: :never_opened, offset: 2 }
   expect read("(A1:A2") fails Mistake { problem: :unclosed_group, offset: 6 }
@@ -83,5 +87,5 @@ test "brackets mark just the signs inside them and change no group, wherever the
   typed = samples.annotated(wall, insertions)
   inscription = read(typed.code)
   expect outline(inscription) == outline(samples.grouping_of(wall))
-  expect inscription.signs().map(sign => sign.condition) == typed.conditions
+  expect samples.leaves_in(inscription).map(leaf => samples.condition_of(leaf)) == typed.conditions
 }

@@ -1,11 +1,12 @@
 // Works out an inscription's boxes. Sizes are measured from the signs upward, and then the wall is
 // divided from the top down, so no rounding in a size can make two boxes overlap.
 import ./boxes { Node, Placed }
-import ./damage { Sign }
+import ./damage { Leaf }
 import ./geometry { Direction, Extent, Flow, Rect }
 import ./grouping { Kind, Part }
 import ./proportions { Proportions }
 import ./reading { Reading }
+import ./tokens { Gap }
 
 // A full-size sign is this many units high, which makes a unit the last place of a proportion.
 pub const sign_height = 10_000
@@ -23,15 +24,29 @@ pub type Layout {
   claim boxes.are_apart(boxes.placed_in(@root))
   claim @root.area().left == 0 and @root.area().top == 0
 
-pub data TooSmall { number: Text }
+pub data TooSmall { leaf: Leaf }
 
 pub TooSmall is Shown {
-  fn text(self) -> Text { "{@number} would shrink to nothing in its group" }
+  fn text(self) -> Text {
+    name = if @leaf is :sign(sign) { sign.number[..] } else { "a gap" }
+    "{name} would shrink to nothing in its group"
+  }
 }
 
-fn shape_of(sign: Sign, supplied: Proportions) -> Extent {
-  proportion = supplied.of_sign(sign.number)
-  Extent { width: proportion.width.units, height: proportion.height.units }
+// A gap is laid out as a square sign of this size would be.
+table side_of(gap: Gap) -> geometry.Positive {
+  :square  => 10_000
+  :quarter => 4_500
+}
+
+fn shape_of(leaf: Leaf, supplied: Proportions) -> Extent {
+  match leaf {
+    :sign(sign) => {
+      proportion = supplied.of_sign(sign.number)
+      Extent { width: proportion.width.units, height: proportion.height.units }
+    }
+    :gap(gap) => Extent { width: side_of(gap), height: side_of(gap) }
+  }
 }
 
 // A block shrinks if it's thicker than its line, and then gets the line's whole thickness.
@@ -60,7 +75,7 @@ fn part_sizes(kind: Kind, parts: [Part], supplied: Proportions, flow: Flow) -> L
 
 fn natural_size(part: Part, supplied: Proportions, flow: Flow) -> Extent {
   match part {
-    :sign(sign) => shape_of(sign, supplied).with_margin(margin)
+    :leaf(leaf) => shape_of(leaf, supplied).with_margin(margin)
     :group(kind, parts) => {
       sizes = part_sizes(kind, parts, supplied, flow)
       widths = sizes.map(size => size.width)
@@ -77,10 +92,10 @@ fn largest(lengths: [geometry.Positive]) -> geometry.Positive {
   lengths.max() else panic("the parser makes no empty group")
 }
 
-fn place_sign(sign: Sign, area: Rect, supplied: Proportions) -> Placed {
-  box = area.fit(shape_of(sign, supplied), margin)
-  if box.width() == 0 or box.height() == 0 { fail TooSmall { number: sign.number } }
-  Placed { sign, area, box }
+fn place_leaf(leaf: Leaf, area: Rect, supplied: Proportions) -> Placed {
+  box = area.fit(shape_of(leaf, supplied), margin)
+  if box.width() == 0 or box.height() == 0 { fail TooSmall { leaf } }
+  Placed { leaf, area, box: if leaf is :sign(_) { box } else { area } }
 }
 
 fn place(part: Part, room: Rect, supplied: Proportions, flow: Flow) -> Node {
@@ -95,7 +110,7 @@ fn place(part: Part, room: Rect, supplied: Proportions, flow: Flow) -> Node {
   }
 
   match part {
-    :sign(sign) => :sign(place_sign(sign, room, supplied))
+    :leaf(leaf) => :leaf(place_leaf(leaf, room, supplied))
     :group(kind, parts) => {
       axis = boxes.axis_of(kind, flow)
       sizes = part_sizes(kind, parts, supplied, flow)
@@ -123,7 +138,7 @@ pub fn Layout.of(
   claim if succeeds { boxes.has_grouping(result.root, inscription.root) }
   claim if succeeds { boxes.has_shapes(result.root, supplied) }
   claim if succeeds {
-    boxes.placed_in(result.root).map(placed => placed.sign) == grouping.signs_of(inscription.root)
+    boxes.placed_in(result.root).map(placed => placed.leaf) == grouping.leaves_of(inscription.root)
   }
 
   // If any sign has no proportions, that's the reason given, and all such signs are named.
@@ -151,8 +166,8 @@ pub fn Layout.of(
     }
   }
 
-  proof boxes.arranged_signs_are_apart(root, direction, flow)
-  proof boxes.grouping_keeps_signs(root, inscription.root)
+  proof boxes.arranged_leaves_are_apart(root, direction, flow)
+  proof boxes.grouping_keeps_leaves(root, inscription.root)
   Layout { root, direction, flow }
 }
 

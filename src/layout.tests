@@ -5,9 +5,9 @@ fn lay_out(code: Str, direction: Direction = :left_to_right, flow: Flow = :lines
   Layout.of(Reading.of(code), samples.supplied(), direction, flow)
 }
 
-// Each sign's box, as left, top, width and height.
+// Each leaf's box, as left, top, width and height.
 fn described(laid_out: Layout) -> Text {
-  laid_out.root.signs()
+  laid_out.root.leaves()
     .map(placed => {
       box = placed.box
       "{box.left},{box.top} {box.width()}x{box.height()}"
@@ -57,11 +57,12 @@ test "a missing sign is reported before an earlier one that would shrink to noth
 }
 
 test "a sign is refused rather than left invisible" {
-  expect lay_out("N35:".repeat(20_000) + "N35") fails TooSmall { number: "N35" }
+  expect lay_out("N35:".repeat(20_000) + "N35") fails TooSmall(small)
+    and "{small}" == "N35 would shrink to nothing in its group"
 }
 
 test "every sign has a box of its supplied shape" (wall: Wall, flow: Flow) {
-  signs = lay_out(samples.code_of(wall), flow: flow).root.signs()
+  signs = samples.signs_in(lay_out(samples.code_of(wall), flow: flow).root)
   expect signs.map(placed => placed.sign) == samples.grouping_of(wall).signs()
   for placed in signs {
     shape = samples.supplied().of_sign(placed.sign.number)
@@ -92,7 +93,7 @@ test "all columns are as wide, start at the top, and follow the writing directio
 }
 
 test "right to left, the first sign is at the right, and so is a short line" {
-  signs = lay_out("M17-A1!M17", :right_to_left).root.signs()
+  signs = lay_out("M17-A1!M17", :right_to_left).root.leaves()
   expect signs.map(placed => (placed.box.left, placed.box.top))
     == [(11_500, 500), (500, 500), (11_500, 11_500)]
 }
@@ -147,7 +148,7 @@ fn expect_filled(node: Node, flow: Flow) {
   }
 }
 
-fn expect_fitted(placed: Placed, shape: proportions.Proportion) {
+fn expect_fitted(placed: samples.PlacedSign, shape: proportions.Proportion) {
   (area, box) = (placed.area, placed.box)
   expect (area.right - box.right) - (box.left - area.left) is 0 | 1
   expect (area.bottom - box.bottom) - (box.top - area.top) is 0 | 1
@@ -175,10 +176,39 @@ test "with any proportions, signs fill the wall and fit their shares, in both di
   }
 
   expect_filled(forward.root, flow)
-  for placed in forward.root.signs() { expect_fitted(placed, supplied.of_sign(placed.sign.number)) }
+  for placed in samples.signs_in(forward.root) {
+    expect_fitted(placed, supplied.of_sign(placed.sign.number))
+  }
 
   backward = Layout.of(inscription, supplied, :right_to_left, flow).root
   expect backward.mirrored(backward.area().width()) == forward.root
+}
+
+// The share of every leaf, or none if something would shrink to nothing.
+fn shares(code: Str, supplied: Proportions, flow: Flow) -> List<Rect>? {
+  laid_out = Layout.of(Reading.of(code), supplied, :left_to_right, flow) catch TooSmall(_) {
+    return none
+  }
+
+  laid_out.root.leaves().map(placed => placed.area)
+}
+
+test "a gap gets the share of a square sign, and is refused just when that would be" (
+  wall: Wall,
+  drawn: DrawnProportions,
+  flow: Flow,
+) {
+  code = samples.code_of(wall)
+  with_stand_ins = proportions.parse("{samples.csv_of(drawn)}\nZ1,1,1\nZ2,0.45,0.45")
+  expect shares(code, samples.supplied_as(drawn), flow)
+    == shares(code.replace("//", "Z1").replace("/", "Z2"), with_stand_ins, flow)
+}
+
+test "a gap is refused as soon as its sign would vanish, though it would still have a share" {
+  gap = each("//", "/")
+  expect shares("{gap}:".repeat(5_499) + gap, samples.supplied(), :lines) is not none
+  expect outcome_with("1,1", "{gap}:".repeat(5_500) + gap)
+    == "a gap would shrink to nothing in its group"
 }
 
 test "brackets move no box, and the old reader isn't put off by them" (
@@ -186,25 +216,25 @@ test "brackets move no box, and the old reader isn't put off by them" (
   insertions: Insertions,
 ) {
   typed = samples.annotated(wall, insertions)
-  signs = lay_out(typed.code).root.signs()
-  bare = lay_out(samples.bare_code_of(wall)).root.signs()
-  expect signs.map(each => (each.area, each.box)) == bare.map(each => (each.area, each.box))
-  expect signs.map(each => each.sign.condition) == typed.conditions
+  leaves = lay_out(typed.code).root.leaves()
+  bare = lay_out(samples.bare_code_of(wall)).root.leaves()
+  expect leaves.map(each => (each.area, each.box)) == bare.map(each => (each.area, each.box))
+  expect leaves.map(each => samples.condition_of(each.leaf)) == typed.conditions
 }
 
 // Retypes a correct code with a plain `!` between its lines and none at the end. Every bracket
 // stays.
 fn with_plain_line_ends(code: Str) -> Text {
   lines = code.split('!').map(line => match line.cut_last('-') {
-    (before, some(after)) if not has_sign(after) => "{before} {after}"
+    (before, some(after)) if not has_leaf(after) => "{before} {after}"
     else => "{line}"
   })
 
   last = lines[lines.size - 1]
-  if has_sign(last) { lines.join("!") } else { "{lines[..lines.size - 1].join("!")} {last}" }
+  if has_leaf(last) { lines.join("!") } else { "{lines[..lines.size - 1].join("!")} {last}" }
 }
 
-fn has_sign(code: Str) -> Bool { code.bytes.any(c => c.is_letter()) }
+fn has_leaf(code: Str) -> Bool { code.bytes.any(c => c.is_letter() or c == '/') }
 
 test "the way that lines end changes no layout, whatever is typed inside a -!" (
   wall: Wall,
@@ -215,14 +245,14 @@ test "the way that lines end changes no layout, whatever is typed inside a -!" (
 ) {
   typed = samples.annotated(wall, insertions, ends)
   root = lay_out(typed.code, direction, flow).root
-  expect root.signs().map(each => each.sign.condition) == typed.conditions
+  expect root.leaves().map(each => samples.condition_of(each.leaf)) == typed.conditions
 
   plain = with_plain_line_ends(typed.code)
   expect plain.split_in(ascii_set("[]# ")).join("") == samples.bare_code_of(wall)
   expect root == lay_out(plain, direction, flow).root
 }
 
-const notation = ascii_set("!-:*()[]#")
+const notation = ascii_set("!-:*()[]#/")
 
 // A slip while typing: one character of a good code is replaced, or left out.
 table Slip        | typed: Str {
@@ -235,6 +265,7 @@ table Slip        | typed: Str {
   opening_bracket | "["
   closing_bracket | "]"
   hash            | "#"
+  slash           | "/"
   letter          | "A"
   accent          | "é"
 }
@@ -252,5 +283,6 @@ test "a mistyped code is laid out with the signs it has, or refused with a reaso
     return
   }
 
-  expect laid_out.root.signs().size == code.split_in(notation).count(word => not word.is_empty())
+  expect samples.signs_in(laid_out.root).size
+    == code.split_in(notation).count(word => not word.is_empty())
 }

@@ -1,5 +1,5 @@
-// How a sign is shown, in every kind of output.
-import ./damage { Sign }
+// How a leaf is shown, in every kind of output.
+import ./damage { Leaf, Sign }
 
 // Hatching is for a damaged surface, and cross-hatching for one that's gone.
 pub type Shading = clear | hatched | cross_hatched
@@ -22,5 +22,23 @@ pub fn of(sign: Sign) -> Look {
     :intact => Look { label: sign.number, is_solid: true, shading: :clear }
     :damaged => Look { label: sign.number, is_solid: true, shading: :hatched }
     :restored => Look { label: "[{sign.number}]", is_solid: false, shading: :cross_hatched }
+  }
+}
+
+pub spec fn is_lost(leaf: Leaf) -> Bool {
+  match leaf {
+    :sign(sign) => sign.condition == :restored
+    :gap(_) => true
+  }
+}
+
+pub fn shading_of(leaf: Leaf) -> Shading {
+  // Whatever is lost is shaded as a lost surface, and nothing else is.
+  claim (result == :cross_hatched) == is_lost(leaf)
+  claim if leaf is :sign(sign) { result == of(sign).shading }
+
+  match leaf {
+    :sign(sign) => of(sign).shading
+    :gap(_) => :cross_hatched
   }
 }

@@ -84,7 +84,10 @@ fn summary(inscription: Reading) -> Text {
   signs = inscription.root.signs()
   damaged = signs.count(sign => sign.condition == :damaged).with_commas()
   restored = signs.count(sign => sign.condition == :restored).with_commas()
-  "{signs.size.with_noun("sign", "signs")}, {damaged} damaged, {restored} restored"
+  var counts = "{signs.size.with_noun("sign", "signs")}, {damaged} damaged, {restored} restored"
+  gaps = inscription.root.count(part => part is :leaf(:gap(_)))
+  if gaps > 0 { counts.add(", {gaps.with_noun("gap", "gaps")}") }
+  counts
 }
 
 // Reads a code, and lays it out too if there are proportions.

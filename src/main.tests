@@ -13,7 +13,7 @@ fn with_tool(scene: fn()) {
     ("empty.csv", ""),
     ("headless.csv", "M17,0.3,1\n"),
     ("thin.csv", "sign,width,height\nM17,0.0001,2\n"),
-    ("s.csv", "sign,width,height\nA1,1,1\nB1,0.5,1\nW1,100,0.0001\n"),
+    ("s.csv", "sign,width,height\nA1,1,1\nB1,0.5,1\nN1,1,0.45\nQ1,0.45,0.45\nW1,100,0.0001\n"),
   ]
 
   scenarios.run(main, autostart: false, files: files, scene)
@@ -275,7 +275,27 @@ test "check tries columns only if it's asked to, and has proportions" with scena
 
 test "layout turns each line into a column" with scenarios {
   with_tool(() => {
-    write_file("w.json", `{"jamb": "A1-B1*[B1]!B1"}`)
+    write_file("w.json", `{"wall": "A1-Q1*[Q1-N1]-A1*A1!B1-//", "jamb": "A1-B1*[B1]!B1"}`)
+    expect run_command("layout w.json wall --signs s.csv --direction right-to-left --columns")
+      == CommandResult {
+        stdout: """
+          inscription at 0,0 size 2.2x2.75
+            column at 1.1,0 size 1.1x2.75
+              A1 intact at 1.15,0.05 size 1x1
+              row at 1.1,1.1 size 1.1x0.55
+                Q1 intact at 1.7,1.15 size 0.45x0.45
+                [Q1] restored at 1.15,1.15 size 0.45x0.45
+              [N1] restored at 1.15,1.7 size 1x0.45
+              row at 1.1,2.2 size 1.1x0.55
+                A1 intact at 1.675,2.225 size 0.5x0.5
+                A1 intact at 1.125,2.225 size 0.5x0.5
+            column at 0,0 size 1.1x2.2
+              B1 intact at 0.3,0.05 size 0.5x1
+              gap at 0,1.1 size 1.1x1.1
+
+          """,
+      }
+
     expect run_command("layout w.json jamb --signs s.csv --columns --direction right-to-left")
       == CommandResult {
         stdout: """
@@ -290,6 +310,31 @@ test "layout turns each line into a column" with scenarios {
 
           """,
       }
+  })
+}
+
+test "a gap is laid out as its whole share, and isn't counted as a sign" with scenarios {
+  with_tool(() => {
+    write_file("w.json", `{"wall": "//-[Q1*/]:[#N1#]-/", "lost": "[#/#]"}`)
+    expect run_command("check w.json --signs s.csv").stdout.lines() == [
+      "wall: ok: 2 signs, 1 damaged, 1 restored, 3 gaps",
+      "lost: ok: 0 signs, 0 damaged, 0 restored, 1 gap",
+    ]
+
+    expect run_command("layout w.json wall --signs s.csv") == CommandResult {
+      stdout: """
+        inscription at 0,0 size 2.75x1.1
+          line at 0,0 size 2.75x1.1
+            gap at 0,0 size 1.1x1.1
+            stack at 1.1,0 size 1.1x1.1
+              row at 1.1,0 size 1.1x0.55
+                [Q1] restored at 1.15,0.05 size 0.45x0.45
+                gap at 1.65,0 size 0.55x0.55
+              N1 damaged at 1.15,0.6 size 1x0.45
+            gap at 2.2,0 size 0.55x1.1
+
+        """,
+    }
   })
 }
 

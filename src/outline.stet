@@ -1,5 +1,6 @@
 // Writes a layout as indented text, with a line for each box.
 import ./boxes { Node }
+import ./damage { Leaf }
 import ./geometry { Flow, Rect }
 import ./layout { Layout }
 import ./look
@@ -13,13 +14,17 @@ fn position(rect: Rect) -> Text {
   "at {length(rect.left)},{length(rect.top)} size {length(rect.width())}x{length(rect.height())}"
 }
 
+fn title(leaf: Leaf) -> Text {
+  match leaf {
+    :sign(sign) => "{look.of(sign).label} {sign.condition.name}"
+    :gap(_) => "gap"
+  }
+}
+
 fn add_node(edit text: Text, node: Node, depth: Size, flow: Flow) {
   text.add("  ".repeat(depth))
   match node {
-    :sign(placed) => {
-      label = look.of(placed.sign).label
-      text.add("{label} {placed.sign.condition.name} {position(placed.box)}\n")
-    }
+    :leaf(placed) => text.add("{title(placed.leaf)} {position(placed.box)}\n")
     :group(kind, area, nodes) => {
       name = if kind is :line and flow is :columns { "column" } else { kind.name }
       text.add("{name} {position(area)}\n")

@@ -27,14 +27,17 @@ fn numbers_of(rect: Rect) -> List<Int> {
 
 fn expected_lines(node: Node, indent: Int, flow: Flow) -> List<Line> {
   match node {
-    :sign(placed) => {
-      title = match placed.sign.condition {
-        :intact => "{placed.sign.number} intact"
-        :damaged => "{placed.sign.number} damaged"
-        :restored => "[{placed.sign.number}] restored"
+    :leaf(placed) => {
+      (title, rect) = match placed.leaf {
+        :sign(sign) => match sign.condition {
+          :intact => ("{sign.number} intact", placed.box)
+          :damaged => ("{sign.number} damaged", placed.box)
+          :restored => ("[{sign.number}] restored", placed.box)
+        }
+        :gap(_) => ("gap", placed.area)
       }
 
-      [Line { indent, title, numbers: numbers_of(placed.box) }]
+      [Line { indent, title, numbers: numbers_of(rect) }]
     }
     :group(kind, area, nodes) => {
       title = if flow is :columns { kind.name.replace("line", "column") } else { "{kind.name}" }

@@ -21,6 +21,7 @@ pub spec fn find_part(pieces: [Piece], kind: Kind, depth: Int) -> Found? {
     :row => {
       first = try pieces.first()
       if first is :sign(number) { return Found { phrase: :sign(number), rest: pieces[1..] } }
+      if first is :gap(gap) { return Found { phrase: :gap(gap), rest: pieces[1..] } }
       if first != :mark(:open_group) or depth >= 100 { return none }
       inside = try find_group(pieces[1..], :stack, depth + 1)
       if inside.rest.first() != some(:mark(:close_group)) { return none }
@@ -73,7 +74,7 @@ proof fn finds_part(phrase: Phrase, kind: Kind, depth: Int, rest: [Piece]) {
   claim find_part(written(phrase) + rest, kind, depth) == some(Found { phrase, rest })
 
   match phrase {
-    :sign(_) => {}
+    :sign(_) | :gap(_) => {}
     :enclosed(inner) => finds_group(inner, :stack, depth + 1, [Piece.mark(:close_group)] + rest)
     :joined(inner, _) => finds_group(phrase, inner, depth, rest)
   }

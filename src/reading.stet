@@ -33,7 +33,7 @@ fn first_difference(ours: [Text], theirs: [Text]) -> Disagreement? {
 pub fn Reading.of(code: Str) -> Reading {
   claim if succeeds { result.root == grouping.read(code) }
   claim if succeeds {
-    grouping.signs_of(result.root) == damage.recorded_signs(tokens.split(code))
+    grouping.leaves_of(result.root) == damage.recorded_leaves(tokens.split(code))
   }
 
   claim if succeeds {

@@ -1,7 +1,7 @@
 // The harm that rule 4 guards against, stated in the characters that the editor typed.
-import ./damage { Sign, are_brackets_paired, depth, recorded_signs }
+import ./damage { Leaf, are_brackets_paired, depth, is_leaf, recorded_leaves }
 import ./spelling { end_of }
-import ./tokens { Token }
+import ./tokens { Symbol, Token }
 
 // There's a `[` at `start` that isn't a `[#`, and every `]` from there to `end` is that of a `#]`.
 pub spec fn is_still_open(code: [u8], start: Int, end: Int) -> Bool {
@@ -13,33 +13,41 @@ pub spec fn is_still_open(code: [u8], start: Int, end: Int) -> Bool {
     }
 }
 
-// Every sign that's typed after such a `[`, while it's still open, is restored in `signs`.
-pub spec fn shows_restorations(code: [u8], typed: [Token], signs: [Sign]) -> Bool {
+// The leaf is what this symbol stands for on a surface that's lost.
+pub spec fn is_lost_as(symbol: Symbol, leaf: Leaf) -> Bool {
+  match leaf {
+    :sign(sign) => symbol == :sign(sign.number) and sign.condition == :restored
+    :gap(gap) => symbol == :gap(gap)
+  }
+}
+
+// Every leaf that's typed after such a `[`, while it's still open, is lost in `leaves`.
+pub spec fn shows_restorations(code: [u8], typed: [Token], leaves: [Leaf]) -> Bool {
   every at in 0..typed.size {
     every opening in 0..code.size {
-      if typed[at].symbol is :sign(_) and is_still_open(code, opening, typed[at].offset) {
-        signs.get(sign_count(typed[..at])) is some(sign) and sign.condition == :restored
+      if is_leaf(typed[at].symbol) and is_still_open(code, opening, typed[at].offset) {
+        leaves.get(leaf_count(typed[..at])) is some(leaf) and is_lost_as(typed[at].symbol, leaf)
       }
     }
   }
 }
 
-pub spec fn sign_count(typed: [Token]) -> Int { typed.count(token => token.symbol is :sign(_)) }
+pub spec fn leaf_count(typed: [Token]) -> Int { typed.count(token => is_leaf(token.symbol)) }
 
-pub proof fn recorded_signs_show_restorations(code: [u8], typed: [Token]) {
+pub proof fn recorded_leaves_show_restorations(code: [u8], typed: [Token]) {
   require spelling.spells(code, typed), are_brackets_paired(typed)
-  claim shows_restorations(code, typed, recorded_signs(typed))
+  claim shows_restorations(code, typed, recorded_leaves(typed))
 
   prove every at in 0..typed.size {
     every opening in 0..code.size {
-      if typed[at].symbol is :sign(_) and is_still_open(code, opening, typed[at].offset) {
-        recorded_signs(typed).get(sign_count(typed[..at])) is some(sign)
-          and sign.condition == :restored
+      if is_leaf(typed[at].symbol) and is_still_open(code, opening, typed[at].offset) {
+        recorded_leaves(typed).get(leaf_count(typed[..at])) is some(leaf)
+          and is_lost_as(typed[at].symbol, leaf)
       }
     }
   } by {
     stays_open(code, typed, opening, at)
-    earlier_signs_come_first(typed, at + 1)
+    earlier_leaves_come_first(typed, at + 1)
   }
 }
 
@@ -52,8 +60,8 @@ proof fn stays_open(code: [u8], typed: [Token], opening: Int, count: Int) {
   if count > 0 { stays_open(code, typed, opening, count - 1) }
 }
 
-proof fn earlier_signs_come_first(typed: [Token], count: Int) {
+proof fn earlier_leaves_come_first(typed: [Token], count: Int) {
   require 0 <= count <= typed.size
-  claim recorded_signs(typed[..count]).is_prefix_of(recorded_signs(typed))
-  claim recorded_signs(typed[..count]).size == sign_count(typed[..count])
+  claim recorded_leaves(typed[..count]).is_prefix_of(recorded_leaves(typed))
+  claim recorded_leaves(typed[..count]).size == leaf_count(typed[..count])
 }

@@ -1,7 +1,10 @@
 // Generates inscriptions for tests, and types them out as the mission would.
-import ./damage { Condition, Sign }
+import ./boxes { Node }
+import ./damage { Condition, Leaf, Sign }
+import ./geometry { Rect }
 import ./grouping { Kind, Part }
 import ./proportions { Length, Proportions }
+import ./tokens { Gap }
 
 pub table Glyph | number: Str {
   square        | "A1"
@@ -58,7 +61,7 @@ pub fn csv_of(drawn: DrawnProportions) -> Text {
 
 pub fn supplied_as(drawn: DrawnProportions) -> Proportions { proportions.parse(csv_of(drawn)) }
 
-pub type Shape = sign(Glyph, Condition) | stack(Shapes) | row(Shapes)
+pub type Shape = sign(Glyph, Condition) | gap(Gap) | stack(Shapes) | row(Shapes)
 pub data Shapes { first: Shape, second: Shape, third: Shape? }
 pub type Line = List<Shape> where 1 <= it.size <= 5
 pub type Wall = List<Line> where 1 <= it.size <= 3
@@ -71,7 +74,8 @@ fn Shapes.parts(self) -> List<Part> {
 
 fn Shape.part(self) -> Part {
   match self {
-    :sign(glyph, condition) => :sign(Sign { number: glyph.number, condition })
+    :sign(glyph, condition) => :leaf(:sign(Sign { number: glyph.number, condition }))
+    :gap(gap) => :leaf(:gap(gap))
     :stack(shapes) => :group(:stack, shapes.parts())
     :row(shapes) => :group(:row, shapes.parts())
   }
@@ -79,6 +83,33 @@ fn Shape.part(self) -> Part {
 
 pub fn grouping_of(wall: Wall) -> Part {
   :group(:inscription, wall.map(line => Part.group(:line, line.map(shape => shape.part()))))
+}
+
+pub fn leaves_in(part: Part) -> List<Leaf> {
+  match part {
+    :leaf(leaf) => [leaf]
+    :group(_, parts) => parts.flat_map(inner => leaves_in(inner))
+  }
+}
+
+pub data PlacedSign { sign: Sign, area: Rect, box: Rect }
+
+pub fn signs_in(node: Node) -> List<PlacedSign> {
+  node.leaves().filter_map(placed => {
+    if placed.leaf is :sign(sign) {
+      PlacedSign { sign, area: placed.area, box: placed.box }
+    } else {
+      none
+    }
+  })
+}
+
+// A gap has no condition.
+pub fn condition_of(leaf: Leaf) -> Condition? {
+  match leaf {
+    :sign(sign) => sign.condition
+    :gap(_) => none
+  }
 }
 
 table brackets(condition: Condition) -> (Str, Str) {
@@ -94,16 +125,22 @@ table joint(kind: Kind) -> Str {
   :row         => "*"
 }
 
-// A bracket stays open until a sign in another condition comes, so most cut across groups.
+fn text_of(leaf: Leaf) -> Text {
+  match leaf {
+    :sign(sign) => sign.number
+    :gap(:square) => "//"
+    :gap(:quarter) => "/"
+  }
+}
+
+// A bracket stays open until a leaf in another condition comes, so most cut across groups.
 fn type_out(part: Part, edit code: Text, edit current: Condition) {
   match part {
-    :sign(sign) => {
-      if sign.condition != current {
-        code.add("{brackets(current).1}{brackets(sign.condition).0}")
-      }
-
-      current = sign.condition
-      code.add(sign.number)
+    :leaf(leaf) => {
+      condition = condition_of(leaf) else current
+      if condition != current { code.add("{brackets(current).1}{brackets(condition).0}") }
+      current = condition
+      code.add(text_of(leaf))
     }
     :group(kind, parts) => for at, inner in parts {
       if at > 0 { code.add(joint(kind)) }
@@ -121,18 +158,18 @@ pub fn code_of(wall: Wall) -> Text {
   code + brackets(current).1
 }
 
-// What may be typed between any two signs or marks. A bracket closes if one of its kind is open.
+// What may be typed between any two leaves or marks. A bracket closes if one of its kind is open.
 pub type Insertion = restoration | damage | space
 pub type Insertions = List<(u8, Insertion)> where it.size <= 24
 
-// A code, and the condition that its author meant each sign to have.
-pub data Annotated { code: Text = "", conditions: List<Condition> = [] }
+// A code, and the condition that its author meant each leaf to have.
+pub data Annotated { code: Text = "", conditions: List<Condition?> = [] }
 
-// `opened_at` is how many signs had been typed when the bracket opened.
+// `opened_at` is how many leaves had been typed when the bracket opened.
 data Pair { opening: Str, closing: Str, opened_at: Int? = none }
 
-// Does nothing if that would leave a bracket with no sign inside it.
-fn Annotated.open_or_close(edit self, edit pair: Pair, sign_count: Int) {
+// Does nothing if that would leave a bracket with no leaf inside it.
+fn Annotated.open_or_close(edit self, edit pair: Pair, leaf_count: Int) {
   typed = @conditions.size
   if pair.opened_at is some(start) {
     if start == typed { return }
@@ -141,7 +178,7 @@ fn Annotated.open_or_close(edit self, edit pair: Pair, sign_count: Int) {
     if @code.ends_with("[") and pair.closing == "#]" { @code.add(" ") }
     @code.add(pair.closing)
     pair.opened_at = none
-  } else if typed < sign_count {
+  } else if typed < leaf_count {
     @code.add(pair.opening)
     pair.opened_at = typed
   }
@@ -169,7 +206,7 @@ fn with_line_ends(code: Str, ends: LineEnds) -> Text {
   typed
 }
 
-// Types brackets on either side of any sign, mark or parenthesis, with the two kinds overlapping.
+// Types brackets on either side of any leaf, mark or parenthesis, with the two kinds overlapping.
 pub fn annotated(wall: Wall, insertions: Insertions, ends: LineEnds = LineEnds {}) -> Annotated {
   var spaced = ""
   for c in with_line_ends(bare_code_of(wall), ends).bytes {
@@ -177,31 +214,32 @@ pub fn annotated(wall: Wall, insertions: Insertions, ends: LineEnds = LineEnds {
   }
 
   words = spaced.words().list()
-  sign_count = grouping_of(wall).signs().size
+  leaf_count = leaves_in(grouping_of(wall)).size
 
   var typed = Annotated {}
   var lost = Pair { opening: "[", closing: "]" }, damaged = Pair { opening: "[#", closing: "#]" }
-  for gap in 0..=words.size {
+  for place in 0..=words.size {
     for (position, insertion) in insertions {
-      if Int(position) % (words.size + 1) != gap { continue }
+      if Int(position) % (words.size + 1) != place { continue }
       match insertion {
-        :restoration => typed.open_or_close(edit lost, sign_count)
-        :damage => typed.open_or_close(edit damaged, sign_count)
+        :restoration => typed.open_or_close(edit lost, leaf_count)
+        :damage => typed.open_or_close(edit damaged, leaf_count)
         :space => typed.code.add(" ")
       }
     }
 
-    word = words.get(gap) else break
+    word = words.get(place) else break
     typed.code.add(word)
     if marks.has(word[0]) { continue }
     typed.conditions.push(match (lost.opened_at, damaged.opened_at) {
+      _ if word[0] == '/' => none
       (some(_), _) => :restored
       (none, some(_)) => :damaged
       (none, none) => :intact
     })
   }
 
-  if damaged.opened_at is not none { typed.open_or_close(edit damaged, sign_count) }
-  if lost.opened_at is not none { typed.open_or_close(edit lost, sign_count) }
+  if damaged.opened_at is not none { typed.open_or_close(edit damaged, leaf_count) }
+  if lost.opened_at is not none { typed.open_or_close(edit lost, leaf_count) }
   typed
 }

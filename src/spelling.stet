@@ -24,6 +24,8 @@ pub spec fn is_sign_number(word: [u8]) -> Bool {
 pub spec fn text_of(symbol: Symbol) -> [u8] {
   match symbol {
     :sign(number) => number.bytes
+    :gap(:square) => ['/', '/']
+    :gap(:quarter) => ['/']
     :mark(:next_line) => ['!']
     :mark(:next_block) => ['-']
     :mark(:above) => [':']
@@ -43,6 +45,7 @@ pub spec fn is_typed_at(code: [u8], symbol: Symbol, offset: Int) -> Bool {
   0 <= offset and end <= code.size and code[offset..end] == text_of(symbol) and match symbol {
     :sign(number) => is_sign_number(number.bytes)
       and (end == code.size or not (is_letter(code[end]) or is_digit(code[end])))
+    :gap(:quarter) => end == code.size or code[end] != '/'
     :open(:restoration) => end == code.size or code[end] != '#'
     else => true
   }

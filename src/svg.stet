@@ -3,7 +3,7 @@
 import markup
 import unicode
 import ./boxes { Node, Placed }
-import ./damage { Condition, Sign }
+import ./damage { Condition, Leaf, Sign }
 import ./geometry { Direction, Flow, Offset, Rect }
 import ./layout { Layout }
 import ./look { Shading }
@@ -93,12 +93,17 @@ fn draw_label(label: Str, box: Rect, is_solid: Bool) -> Html {
     """
 }
 
-fn draw_sign(placed: Placed, ordinal: Int) -> Html {
-  shown = look.of(placed.sign)
+fn draw_sign(sign: Sign, placed: Placed, ordinal: Int) -> Html {
+  shown = look.of(sign)
   area = draw_area(placed.area, shown.shading)
   box = draw_box(placed.box, shown.is_solid)
   label = draw_label("{ordinal} {shown.label}", placed.box, shown.is_solid)
-  "<g class=\"{placed.sign.condition.name}\">{area}{box}{label}</g>\n"
+  "<g class=\"{sign.condition.name}\">{area}{box}{label}</g>\n"
+}
+
+// Only a sign has a box, so any other leaf is just its share of the wall.
+fn draw_share(placed: Placed, class: Str) -> Html {
+  "<g class=\"{class}\">{draw_area(placed.area, look.shading_of(placed.leaf))}</g>\n"
 }
 
 fn draw_frame(area: Rect, stroke: Str, stroke_width: Int) -> Html {
@@ -130,15 +135,23 @@ fn is_crowded(placed: Placed) -> Bool {
   2 * min(across, down) < widest_outline + widest_frame
 }
 
-fn draw_wall(root: Node) -> List<Html> {
-  signs = root.signs()
-  var drawn = List<Html>()
-  for index, placed in signs { drawn.push(draw_sign(placed, index + 1)) }
+fn draw_wall(root: Node, leaves: [Placed]) -> List<Html> {
+  var drawn = List<Html>(), sign_count = 0
+  for placed in leaves {
+    match placed.leaf {
+      :sign(sign) => {
+        sign_count += 1
+        drawn.push(draw_sign(sign, placed, sign_count))
+      }
+      :gap(_) => drawn.push(draw_share(placed, "gap"))
+    }
+  }
+
   draw_groups(edit drawn, root)
 
   // A solid line on top of a restored sign's dashes would outline it as if it survived.
-  for placed in signs {
-    if is_crowded(placed) and not look.of(placed.sign).is_solid {
+  for placed in leaves {
+    if placed.leaf is :sign(sign) and is_crowded(placed) and not look.of(sign).is_solid {
       drawn.push("{draw_box(placed.box, false)}\n")
     }
   }
@@ -152,15 +165,25 @@ table meaning(condition: Condition) -> Str {
   :restored => "lost, restored"
 }
 
-fn draw_key_entry(condition: Condition) -> Html {
-  shown = look.of(Sign { number: "", condition })
-  left = Int(condition) * key_entry_width
-  area = draw_area(Rect { left, top: 0, right: left + 3_000, bottom: key_height }, shown.shading)
-  box = draw_box(
-    Rect { left: left + 500, top: 500, right: left + 2_500, bottom: 1_900 },
-    shown.is_solid,
-  )
-  "{area}{box}<text x=\"{left + 3_800}\" y=\"1600\">{meaning(condition)}</text>\n"
+fn draw_key_entry(sample: Leaf, words: Str, position: Size) -> Html {
+  left = position * key_entry_width
+  share = Rect { left, top: 0, right: left + 3_000, bottom: key_height }
+  inside = Rect { left: left + 500, top: 500, right: left + 2_500, bottom: 1_900 }
+  area = draw_area(share, look.shading_of(sample))
+  box: Html = if sample is :sign(sign) { draw_box(inside, look.of(sign).is_solid) } else { "" }
+  "{area}{box}<text x=\"{left + 3_800}\" y=\"1600\">{words}</text>\n"
+}
+
+fn draw_key(has_gap: Bool) -> List<Html> {
+  var key = Condition.all.map(condition => {
+    draw_key_entry(:sign(Sign { number: "", condition }), meaning(condition), Int(condition))
+  })
+
+  if has_gap {
+    key.push(draw_key_entry(:gap(:square), "lost, a gap", key.size))
+  }
+
+  key
 }
 
 table described(direction: Direction, flow: Flow) -> Str {
@@ -215,8 +238,9 @@ fn lay_out_page(
 }
 
 pub fn draw(name: Str, laid_out: Layout) -> Text {
-  drawn = draw_wall(laid_out.root)
-  key = Condition.all.map(condition => draw_key_entry(condition))
+  leaves = laid_out.root.leaves()
+  drawn = draw_wall(laid_out.root, leaves)
+  key = draw_key(leaves.any(placed => placed.leaf is :gap(_)))
 
   heading = "{name} ({described(laid_out.direction, laid_out.flow)})"
   heading_width = unicode.display_width(heading) * caption_size * character_width / 100

@@ -10,7 +10,7 @@ fn lay_out(code: Str, direction: Direction = :left_to_right, flow: Flow = :lines
 
 // Each sign is drawn on a line of its own.
 fn drawn_signs(picture: Str) -> List<Str> {
-  picture.lines().filter(line => line.starts_with("<g class="))
+  picture.lines().filter(line => line.starts_with("<g class=") and line.contains("<text"))
 }
 
 fn rect_at(rect: Rect) -> Text {
@@ -24,7 +24,7 @@ test "each sign is drawn in its box, in order, and as what it is" (
 ) {
   laid_out = lay_out(samples.code_of(wall), direction, flow)
   picture = draw("wall", laid_out)
-  signs = laid_out.root.signs()
+  signs = samples.signs_in(laid_out.root)
   expect drawn_signs(picture).size == signs.size
 
   for index, drawn in drawn_signs(picture) {
@@ -107,12 +107,29 @@ fn figures_in(elements: [Element], section: Str) -> List<Figure> {
   inside = elements.filter(element => element.section == section)
   var figures = List<Figure>()
   for at, label in inside {
-    if label.name == "text" {
+    // A gap's entry in the key has no box, and so isn't a figure.
+    if label.name == "text" and inside[at - 1].attributes.has("stroke") {
       figures.push(Figure { area: inside[at - 2], box: inside[at - 1], label })
     }
   }
 
   figures
+}
+
+// The surface under each leaf, which is the first thing that's drawn for it.
+fn shares_in(elements: [Element]) -> List<Element> {
+  var shares = List<Element>()
+  for at, element in elements {
+    if element.attributes.has("class") and element.name == "g" { shares.push(elements[at + 1]) }
+  }
+
+  shares
+}
+
+// Where a rectangle is on the wall.
+fn area_of(rect: Element) -> Rect {
+  (left, top) = (rect.number("x"), rect.number("y"))
+  Rect { left, top, right: left + rect.number("width"), bottom: top + rect.number("height") }
 }
 
 // What a reader matches against the key.
@@ -177,6 +194,43 @@ test "a reader who looks a sign up in the key finds what was typed" (
 
     expect figure.label.get("fill") == figure.box.get("stroke")
   }
+}
+
+test "each share is shaded as what was typed, and only signs have boxes and numbers" (
+  wall: Wall,
+  direction: Direction,
+  flow: Flow,
+) {
+  laid_out = lay_out(samples.code_of(wall), direction, flow)
+  elements = elements_of(draw("wall", laid_out))
+  typed = samples.grouping_of(wall)
+  shares = shares_in(elements)
+  expect shares.map(share => hatching(elements, share))
+    == samples.leaves_in(typed).map(leaf => match samples.condition_of(leaf) {
+      some(:intact) => 0
+      some(:damaged) => 1
+      some(:restored) | none => 2
+    })
+
+  expect shares.map(share => area_of(share)) == laid_out.root.leaves().map(each => each.area)
+
+  on_wall = elements.filter(each => each.section == "wall")
+  expect on_wall.count(each => each.name == "text") == typed.signs().size
+
+  // A crowded sign's dashes are drawn a second time, in the same place.
+  outlined = on_wall.filter(each => each.attributes.has("fill-opacity")).map(each => area_of(each))
+  expect Set.of(outlined) == Set.of(samples.signs_in(laid_out.root).map(each => each.box))
+}
+
+test "the key has an entry for a gap, with no box, only if the wall has one" {
+  plain = elements_of(draw("wall", lay_out("[A1]"))).filter(each => each.section == "key")
+  elements = elements_of(draw("wall", lay_out(each("//", "A1-[#X1:/#]"))))
+  key = elements.filter(each => each.section == "key")
+  expect plain.size == 9 and key[..9] == plain
+  [sample, words] = key[9..] else panic("the entry is a surface and some words")
+  expect hatching(elements, sample) == 2 and words.text == "lost, a gap"
+  expect plain[8].bounds().left + text_width(elements, plain[8]) < sample.bounds().left
+  expect sample.bounds().right < words.bounds().left
 }
 
 fn drawn_with(proportion: Str, code: Str) -> List<Element> {
@@ -283,21 +337,21 @@ test "the heading, the wall and the key are all in the picture, one below the ot
   top = anchor.top - elements[0].number("font-size")
   expect page.holds(Bounds { left, top, right: left + width, bottom: anchor.bottom })
 
-  key = figures_in(elements, "key")
-  for entry in key {
-    word = entry.label.bounds()
-    expect page.holds(entry.area.bounds())
-    expect page.holds(Bounds { ..word, right: word.left + text_width(elements, entry.label) })
+  key = elements.filter(each => each.section == "key")
+  for element in key {
+    bounds = element.bounds()
+    expect page.holds(bounds)
+    expect page.holds(Bounds { ..bounds, right: bounds.left + text_width(elements, element) })
   }
 
   // The heading begins where the first line does.
-  first = figures_in(elements, "wall")[0].area.bounds()
+  first = shares_in(elements)[0].bounds()
   expect anchor.left == if direction is :left_to_right { first.left } else { first.right }
 
   for rect in elements.filter(each => each.section == "wall" and each.name == "rect") {
     bounds = rect.bounds()
     expect page.holds(bounds)
-    expect anchor.bottom < bounds.top and bounds.bottom < key[0].area.bounds().top
+    expect anchor.bottom < bounds.top and bounds.bottom < key[0].bounds().top
   }
 }
 

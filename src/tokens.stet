@@ -1,4 +1,4 @@
-// Splits a typed code into sign numbers, grouping marks and damage brackets.
+// Splits a typed code into sign numbers, gaps, grouping marks and damage brackets.
 import scan
 import ./mistakes { Mistake }
 import ./spelling
@@ -12,8 +12,9 @@ pub table Mark | text: Str {
   close_group  | ")"
 }
 
+pub type Gap = square | quarter
 pub type Bracket = damage | restoration
-pub type Symbol = sign(Text) | mark(Mark) | open(Bracket) | close(Bracket)
+pub type Symbol = sign(Text) | gap(Gap) | mark(Mark) | open(Bracket) | close(Bracket)
 pub data Token { symbol: Symbol, offset: Size }
 
 const letters = ascii_set_where(c => c is 'A'..='Z' | 'a'..='z')
@@ -50,6 +51,8 @@ fn read_symbol(edit input: scan.Scanner) -> Symbol {
   if input.eat("#]") { return :close(:damage) }
   if input.eat("[") { return :open(:restoration) }
   if input.eat("]") { return :close(:restoration) }
+  if input.eat("//") { return :gap(:square) }
+  if input.eat("/") { return :gap(:quarter) }
   for mark in Mark.all {
     if input.eat(mark.text) { return :mark(mark) }
   }

@@ -40,3 +40,9 @@ test "anything else is refused at its position" {
   expect split("A1-nfr") fails Mistake { problem: :bad_sign_number, offset: 3 }
   expect split("A[1]") fails Mistake { problem: :bad_sign_number, offset: 0 }
 }
+
+test "two slashes make one gap, unless something is between them" {
+  expect symbols("///") == [:gap(:square), :gap(:quarter)]
+  expect symbols("/ /[/A1")
+    == [:gap(:quarter), :gap(:quarter), :open(:restoration), :gap(:quarter), :sign("A1")]
+}
