@@ -57,6 +57,7 @@ The grouping marks are listed from the tightest to the loosest. White space arou
 | `Q3*X1` | side by side |
 | `X1:N1` | one above the other |
 | `A1-B1` | the next block |
+| `<N5-Y5:N35>`, `<-N5->` | a cartouche around one or more blocks |
 | `A1!B1`, `A1-!B1` | the next line |
 | `[#A1#]` | damaged, but surviving: hatched |
 | `[A1]` | lost, and restored by an editor: cross-hatched, with a dashed box and a bracketed label |
@@ -67,7 +68,11 @@ One `!` or `-!` may follow the last block, and adds no line.
 A gap gets the share of a sign of 1 by 1, or 0.45 by 0.45, but needs no proportions and takes no
 number. It stays a gap inside any bracket.
 
-Partly damaged signs, cartouches and ligatures aren't read.
+A cartouche is a whole block of its line, and holds no line end or other cartouche. Each end of its
+ring takes 0.25, and the blocks between are 0.8 of their usual size. Brackets mark its `<` and `>` as
+they do signs, so `[<N5]-L1>` has a restored start and an intact end.
+
+Partly damaged signs and ligatures aren't read.
 
 ## What's proved
 **Reading a code,** starting from the characters that were typed:

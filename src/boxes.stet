@@ -20,12 +20,12 @@ pub fn Node.area(self) -> Rect {
 }
 
 pub table axis_of(kind: Kind, flow: Flow) -> Axis {
-  :inscription | :lines   => :down
-  :inscription | :columns => :across
-  :line        | :lines   => :across
-  :line        | :columns => :down
-  :stack       | _        => :down
-  :row         | _        => :across
+  :inscription        | :lines   => :down
+  :inscription        | :columns => :across
+  :line or :cartouche | :lines   => :across
+  :line or :cartouche | :columns => :down
+  :stack              | _        => :down
+  :row                | _        => :across
 }
 
 // The boxes have just these groups, with just these leaves in the same order and condition.
@@ -42,7 +42,7 @@ pub spec fn has_grouping(node: Node, part: Part) -> Bool {
 // The layout goes by `axis_of`. The claims go by this, so that a slip there can't change them too.
 pub spec fn reading_axis(kind: Kind, flow: Flow) -> Axis {
   match flow {
-    :lines => if kind is :line | :row { :across } else { :down }
+    :lines => if kind is :line | :cartouche | :row { :across } else { :down }
     :columns => if kind is :inscription | :row { :across } else { :down }
   }
 }
@@ -76,6 +76,7 @@ pub spec fn has_shapes(node: Node, supplied: Proportions) -> Bool {
       :sign(sign) =>
         supplied.by_sign.get(sign.number) is some(shape) and has_shape(placed.box, shape)
       :gap(_) => placed.box == placed.area and placed.area.width() > 0 and placed.area.height() > 0
+      :ring(_, _) => placed.box == placed.area
     }
     :group(_, _, nodes) => every inner in nodes { has_shapes(inner, supplied) }
   }

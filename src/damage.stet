@@ -1,15 +1,15 @@
-// Moves the damage brackets onto the signs that they enclose.
+// Moves the damage brackets onto the signs and ring ends that they enclose.
 //
 // Brackets follow the reading order and can cut across groups, so they have no place in a tree.
 // They're removed here, before anything is grouped, and so they can't affect a grouping.
 import ./mistakes { Mistake }
-import ./tokens { Bracket, Gap, Mark, Symbol, Token }
+import ./tokens { Bracket, End, Gap, Mark, Symbol, Token }
 
 pub type Condition = intact | damaged | restored
 pub data Sign { number: Text, condition: Condition }
 
 // Whatever has a share of the wall, and no parts.
-pub type Leaf = sign(Sign) | gap(Gap)
+pub type Leaf = sign(Sign) | gap(Gap) | ring(End, Condition)
 
 // A token that isn't a bracket.
 pub type Content = leaf(Leaf) | mark(Mark)
@@ -36,6 +36,7 @@ pub spec fn recorded_leaves(typed: [Token]) -> [Leaf] {
   recorded_leaves(earlier) + match last.symbol {
     :sign(number) => [Leaf.sign(Sign { number, condition })]
     :gap(gap) => [Leaf.gap(gap)]
+    :ring(which) => [Leaf.ring(which, condition)]
     :mark(_) | :open(_) | :close(_) => []
   }
 }
@@ -44,15 +45,16 @@ pub spec fn leaves_among(items: [Item]) -> [Leaf] {
   items.flat_map(item => if item.content is :leaf(leaf) { [leaf] } else { [] })
 }
 
-pub spec fn is_leaf(symbol: Symbol) -> Bool { symbol is :sign(_) | :gap(_) }
+pub spec fn is_leaf(symbol: Symbol) -> Bool { symbol is :sign(_) | :gap(_) | :ring(_) }
 
 // A leaf or a mark, with no trace of any bracket.
-pub spec type Piece = sign(Text) | gap(Gap) | mark(Mark)
+pub spec type Piece = sign(Text) | gap(Gap) | ring(End) | mark(Mark)
 
 pub spec fn piece_of(leaf: Leaf) -> Piece {
   match leaf {
     :sign(sign) => :sign(sign.number)
     :gap(gap) => :gap(gap)
+    :ring(which, _) => :ring(which)
   }
 }
 
@@ -60,6 +62,7 @@ pub spec fn without_brackets(typed: [Token]) -> [Piece] {
   typed.flat_map(token => match token.symbol {
     :sign(number) => [Piece.sign(number)]
     :gap(gap) => [Piece.gap(gap)]
+    :ring(which) => [Piece.ring(which)]
     :mark(mark) => [Piece.mark(mark)]
     :open(_) | :close(_) => []
   })
@@ -84,7 +87,7 @@ pub spec fn may_follow(earlier: [Token], symbol: Symbol) -> Bool {
   match symbol {
     :open(bracket) => depth(earlier, bracket) == 0
     :close(bracket) => depth(earlier, bracket) == 1 and not awaits_leaf(earlier, bracket)
-    :sign(_) | :gap(_) | :mark(_) => true
+    :sign(_) | :gap(_) | :ring(_) | :mark(_) => true
   }
 }
 
@@ -146,9 +149,10 @@ pub fn attach(typed: [Token]) -> List<Item> {
       :sign(number) =>
         items.push(Item { content: :leaf(:sign(Sign { number, condition })), offset })
       :gap(gap) => items.push(Item { content: :leaf(:gap(gap)), offset })
+      :ring(which) => items.push(Item { content: :leaf(:ring(which, condition)), offset })
     }
 
-    if token.symbol is :sign(_) | :gap(_) {
+    if token.symbol is :sign(_) | :gap(_) | :ring(_) {
       if edit damage is some(opening) { opening.has_leaf = true }
       if edit restoration is some(opening) { opening.has_leaf = true }
     }

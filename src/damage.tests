@@ -50,3 +50,14 @@ test "a bracket may hold only a gap, which stays a gap" {
   expect items.map(item => item.content) == [:leaf(:gap(:square))]
   expect conditions("/[-]A1") fails Mistake { problem: :marks_nothing, offset: 1 }
 }
+
+test "each end of a ring is marked by the brackets around it alone" {
+  expect attach(tokens.split("[<]A1[#>#]-[#[<#]]>")).map(item => item.content) == [
+    :leaf(:ring(:start, :restored)),
+    :leaf(:sign(Sign { number: "A1", condition: :intact })),
+    :leaf(:ring(:end, :damaged)),
+    :mark(:next_block),
+    :leaf(:ring(:start, :restored)),
+    :leaf(:ring(:end, :intact)),
+  ]
+}

@@ -47,6 +47,16 @@ pub fn Rect.first_part(self, axis: Axis, length: Offset) -> Rect {
   }
 }
 
+// Moves both of the sides that run along an axis inward.
+pub fn Rect.narrowed(self, axis: Axis, each_side: Offset) -> Rect {
+  require 2 * each_side <= if axis is :across { @height() } else { @width() }
+
+  match axis {
+    :across => Rect { ..self, top: @top + each_side, bottom: @bottom - each_side }
+    :down => Rect { ..self, left: @left + each_side, right: @right - each_side }
+  }
+}
+
 // Each is as far from one end of the wall as the other is from the other end.
 pub spec fn are_mirrored(a: Rect, b: Rect, wall_width: Int) -> Bool {
   a.left + b.right == wall_width
@@ -78,6 +88,10 @@ pub fn Extent.no_wider_than(self, width: Positive) -> Extent {
 pub fn Extent.no_taller_than(self, height: Positive) -> Extent {
   if @height <= height { return self }
   Extent { width: @width.mul_div(height, @height, :ceiling) else never, height }
+}
+
+pub fn Extent.scaled(self, percent: Positive) -> Extent {
+  Extent { width: (@width * percent).ceil_div(100), height: (@height * percent).ceil_div(100) }
 }
 
 pub spec fn is_before(first: Rect, second: Rect, axis: Axis, direction: Direction) -> Bool {

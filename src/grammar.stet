@@ -5,13 +5,23 @@ import ./damage { Piece }
 import ./grouping { Kind, Part }
 import ./tokens { Gap }
 
-// A code as its author thinks of it. `enclosed` is in parentheses.
-pub spec type Phrase = sign(Text) | gap(Gap) | enclosed(Phrase) | joined(Kind, List<Phrase>)
+// A code as its author thinks of it. `enclosed` is in parentheses, and a cartouche's Bools say
+// whether a `-` is typed just inside its `<` and its `>`.
+pub spec type Phrase =
+  | sign(Text)
+  | gap(Gap)
+  | enclosed(Phrase)
+  | cartouche(Bool, List<Phrase>, Bool)
+  | joined(Kind, List<Phrase>)
+
+pub spec fn dash_if(is_typed: Bool) -> [Piece] {
+  if is_typed { [:mark(:next_block)] } else { [] }
+}
 
 pub spec fn mark_between(kind: Kind) -> Piece {
   match kind {
     :inscription => :mark(:next_line)
-    :line => :mark(:next_block)
+    :line | :cartouche => :mark(:next_block)
     :stack => :mark(:above)
     :row => :mark(:beside)
   }
@@ -22,6 +32,11 @@ pub spec fn written(phrase: Phrase) -> [Piece] {
     :sign(number) => [:sign(number)]
     :gap(gap) => [:gap(gap)]
     :enclosed(inner) => [Piece.mark(:open_group)] + written(inner) + [Piece.mark(:close_group)]
+    :cartouche(has_first_dash, blocks, has_last_dash) => [Piece.ring(:start)]
+      + dash_if(has_first_dash)
+      + written_parts(:cartouche, blocks)
+      + dash_if(has_last_dash)
+      + [Piece.ring(:end)]
     :joined(kind, parts) => written_parts(kind, parts)
   }
 }
@@ -40,11 +55,16 @@ pub spec fn is_group(phrase: Phrase, kind: Kind, depth: Int) -> Bool {
     and every part in parts { is_part_of(part, kind, depth) }
 }
 
-// This is what makes one mark bind more tightly than another.
+// This is what makes one mark bind more tightly than another, and keeps a cartouche to being a
+// whole block of a line.
 pub spec fn is_part_of(phrase: Phrase, kind: Kind, depth: Int) -> Bool {
   match kind {
     :inscription => is_group(phrase, :line, depth)
     :line => is_group(phrase, :stack, depth)
+      or (phrase is :cartouche(_, blocks, _)
+        and blocks.size > 0
+        and every block in blocks { is_part_of(block, :cartouche, depth) })
+    :cartouche => is_group(phrase, :stack, depth)
     :stack => is_group(phrase, :row, depth)
     :row => phrase is :sign(_) | :gap(_)
       or (phrase is :enclosed(inner) and depth < 100 and is_group(inner, :stack, depth + 1))
@@ -90,6 +110,10 @@ pub spec fn meaning(phrase: Phrase) -> Groups {
     :sign(number) => :leaf(:sign(number))
     :gap(gap) => :leaf(:gap(gap))
     :enclosed(inner) => meaning(inner)
+    :cartouche(_, blocks, _) => {
+      inside = blocks.map(block => meaning(block))
+      :group(:cartouche, [Groups.leaf(:ring(:start))] + inside + [Groups.leaf(:ring(:end))])
+    }
     :joined(:stack | :row, [only]) => meaning(only)
     :joined(kind, parts) => :group(kind, parts.map(part => meaning(part)))
   }

@@ -2,20 +2,21 @@
 import ./damage { Item, Leaf, Piece, Sign }
 import ./grammar { Phrase }
 import ./line_ends
-import ./mistakes { Mistake }
-import ./phrasing { Found }
+import ./mistakes { Mistake, Problem }
+import ./phrasing { Found, FoundParts }
 import ./restoration
 import ./spelling
-import ./tokens { Mark, Token }
+import ./tokens { End, Mark, Token }
 
 // No wall comes near this. It keeps a runaway code from overflowing the stack.
 const max_nesting = 100
 
 // The kinds of group, from the one whose mark binds most loosely to the one that binds most
-// tightly. A line's parts are its blocks.
+// tightly. A line's parts are its blocks. So are a cartouche's, between the two ends of its ring.
 pub table Kind | joined_by: Mark {
   inscription  | :next_line
   line         | :next_block
+  cartouche    | :next_block
   stack        | :above
   row          | :beside
 }
@@ -75,6 +76,30 @@ fn Parser.eat(edit self, mark: Mark) -> Bool {
   is_next
 }
 
+// Whether this end of a ring comes after skipping so many items.
+fn Parser.is_ring_at(self, end: End, skipped: Size) -> Bool {
+  claim result == (@rest().get(skipped) == some(Piece.ring(end)))
+
+  @items.get(@at + skipped)?.content is some(:leaf(:ring(found, _))) and found == end
+}
+
+fn Parser.read_ring(edit self, end: End) -> Part {
+  claim @items == old @items
+  claim succeeds == ((old @rest()).first() == some(Piece.ring(end)))
+  claim if succeeds {
+    @leaves_read() == old @leaves_read() + leaves_of(result)
+      and grammar.groups_of(result) == :leaf(:ring(end))
+      and @rest() == (old @rest())[1..]
+  }
+
+  if @items.get(@at)?.content is some(:leaf(:ring(found, condition))) and found == end {
+    @at += 1
+    return :leaf(:ring(end, condition))
+  }
+
+  fail Mistake { problem: :unclosed_ring, offset: @offset() }
+}
+
 // Reads one sign or gap, or whatever is in a pair of parentheses.
 fn Parser.read_operand(edit self, depth: Size) -> Part {
   claim @items == old @items
@@ -83,11 +108,12 @@ fn Parser.read_operand(edit self, depth: Size) -> Part {
   claim if succeeds { @has_read(found, result) } else { found is none }
 
   offset = @offset()
-  if @items.get(@at)?.content is some(:leaf(leaf)) {
+  if @items.get(@at)?.content is some(:leaf(leaf)) and leaf is :sign(_) | :gap(_) {
     @at += 1
     return :leaf(leaf)
   }
 
+  if @is_ring_at(:start, 0) { fail Mistake { problem: :not_whole_block, offset } }
   if not @eat(:open_group) { fail Mistake { problem: :expected_sign, offset } }
   if depth >= max_nesting { fail Mistake { problem: :too_deep, offset } }
   inside = @read_group(:stack, depth + 1)
@@ -95,11 +121,38 @@ fn Parser.read_operand(edit self, depth: Size) -> Part {
   inside
 }
 
-fn Parser.read_group(edit self, kind: Kind, depth: Size) -> Part {
+// Reads a `<`, the blocks after it and the `>`.
+fn Parser.read_cartouche(edit self, depth: Size) -> Part {
   claim @items == old @items
   claim if succeeds { @leaves_read() == old @leaves_read() + leaves_of(result) }
-  spec found = phrasing.find_group(old @rest(), kind, depth)
+  spec found = phrasing.find_cartouche(old @rest(), depth)
   claim if succeeds { @has_read(found, result) } else { found is none }
+
+  start = @read_ring(:start)
+  _ = @eat(:next_block)
+  var parts = @read_parts(:cartouche, depth)
+  _ = @eat(:next_block)
+  parts.insert(0, start)
+  parts.push(@read_ring(:end))
+  :group(:cartouche, parts)
+}
+
+// Reads one or more parts, and the marks that join them into a group of this kind.
+fn Parser.read_parts(edit self, kind: Kind, depth: Size) -> List<Part> {
+  claim @items == old @items
+  claim if succeeds {
+    @leaves_read() == old @leaves_read() + result.flat_map(part => leaves_of(part))
+  }
+
+  spec found = phrasing.find_parts(old @rest(), kind, depth)
+  claim if succeeds {
+    found is some(it)
+      and result.map(part => grammar.groups_of(part))
+        == it.parts.map(phrase => grammar.meaning(phrase))
+      and @rest() == it.rest
+  } else {
+    found is none
+  }
 
   var parts = List<Part>()
   spec var phrases = List<Phrase>()
@@ -110,7 +163,7 @@ fn Parser.read_group(edit self, kind: Kind, depth: Size) -> Part {
     invariant parts.map(part => grammar.groups_of(part))
       == phrases.map(phrase => grammar.meaning(phrase))
     invariant if phrasing.find_parts(@rest(), kind, depth) is some(others) {
-      found == some(Found { phrase: :joined(kind, phrases + others.parts), rest: others.rest })
+      found == some(FoundParts { parts: phrases + others.parts, rest: others.rest })
     } else {
       found is none
     }
@@ -118,18 +171,43 @@ fn Parser.read_group(edit self, kind: Kind, depth: Size) -> Part {
     spec next = phrasing.find_part(@rest(), kind, depth)
     parts.push(match kind {
       :inscription => @read_group(:line, depth)
-      :line => @read_group(:stack, depth)
+      :line if @is_ring_at(:start, 0) => @read_cartouche(depth)
+      :line | :cartouche => @read_group(:stack, depth)
       :stack => @read_group(:row, depth)
       :row => @read_operand(depth)
     })
 
     spec phrases = phrases + if next is some(it) { [it.phrase] } else { [] }
+
+    // A `-` just inside a `>` joins nothing.
+    if kind is :cartouche and @is_ring_at(:end, 1) { break }
     if not @eat(kind.joined_by) { break }
   }
+
+  parts
+}
+
+fn Parser.read_group(edit self, kind: Kind, depth: Size) -> Part {
+  claim @items == old @items
+  claim if succeeds { @leaves_read() == old @leaves_read() + leaves_of(result) }
+  spec found = phrasing.find_group(old @rest(), kind, depth)
+  claim if succeeds { @has_read(found, result) } else { found is none }
+
+  var parts = @read_parts(kind, depth)
 
   // A stack or a row of one part is just that part. A line stays a line, however short it is.
   if parts.size == 1 and kind is :stack | :row { return parts.remove(0) }
   :group(kind, parts)
+}
+
+// Why the code can't go on with the item at this position, after a whole block.
+fn problem_after_block(items: [Item], at: Size) -> Problem {
+  match items[at].content {
+    :mark(:close_group) | :leaf(:ring(:end, _)) => :never_opened
+    :leaf(:ring(:start, _)) => :not_whole_block
+    _ if items[at - 1].content is :leaf(:ring(:end, _)) => :not_whole_block
+    else => :expected_mark
+  }
 }
 
 // Returns the whole inscription, as a group of lines.
@@ -158,10 +236,7 @@ fn parse(items: [Item], end: Size) -> Part {
   var parser = Parser { items, end }
   inscription = parser.read_group(:inscription, 0)
   extra = items.get(parser.at) else return inscription
-  fail Mistake {
-    problem: if extra.content is :mark(:close_group) { :never_opened } else { :expected_mark },
-    offset: extra.offset,
-  }
+  fail Mistake { problem: problem_after_block(items, parser.at), offset: extra.offset }
 }
 
 // Reads a typed code.

@@ -1,7 +1,7 @@
 // Works out an inscription's boxes. Sizes are measured from the signs upward, and then the wall is
 // divided from the top down, so no rounding in a size can make two boxes overlap.
 import ./boxes { Node, Placed }
-import ./damage { Leaf }
+import ./damage { Leaf, Sign }
 import ./geometry { Direction, Extent, Flow, Rect }
 import ./grouping { Kind, Part }
 import ./proportions { Proportions }
@@ -14,6 +14,12 @@ const margin = 500
 
 // How high a line is, and how wide a column.
 pub const thickness = sign_height + 2 * margin
+
+const ring_end_length = 2_500
+
+// A block in a cartouche is this much of its usual size, which leaves a strip on each side of it.
+const cartouche_percent = 80
+const ring_strip = thickness * (100 - cartouche_percent) / 100 / 2
 
 pub type Layout {
   pub readonly root: Node,
@@ -33,20 +39,20 @@ pub TooSmall is Shown {
   }
 }
 
-// A gap is laid out as a square sign of this size would be.
-table side_of(gap: Gap) -> geometry.Positive {
-  :square  => 10_000
-  :quarter => 4_500
+// A gap is laid out as a sign of this shape would be.
+table stand_in(gap: Gap) -> Extent {
+  :square  => Extent { width: 10_000, height: 10_000 }
+  :quarter => Extent { width: 4_500, height: 4_500 }
 }
 
-fn shape_of(leaf: Leaf, supplied: Proportions) -> Extent {
-  match leaf {
-    :sign(sign) => {
-      proportion = supplied.of_sign(sign.number)
-      Extent { width: proportion.width.units, height: proportion.height.units }
-    }
-    :gap(gap) => Extent { width: side_of(gap), height: side_of(gap) }
-  }
+table ring_end_size(flow: Flow) -> Extent {
+  :lines   => Extent { width: ring_end_length, height: thickness }
+  :columns => Extent { width: thickness, height: ring_end_length }
+}
+
+fn shape_of(sign: Sign, supplied: Proportions) -> Extent {
+  proportion = supplied.of_sign(sign.number)
+  Extent { width: proportion.width.units, height: proportion.height.units }
 }
 
 // A block shrinks if it's thicker than its line, and then gets the line's whole thickness.
@@ -67,6 +73,8 @@ fn part_sizes(kind: Kind, parts: [Part], supplied: Proportions, flow: Flow) -> L
     match kind {
       :inscription => size
       :line => block_size(size, flow)
+      :cartouche if part is :leaf(:ring(_, _)) => size
+      :cartouche => block_size(size, flow).scaled(cartouche_percent)
       :stack => size.no_wider_than(thickness)
       :row => size.no_taller_than(thickness)
     }
@@ -75,7 +83,9 @@ fn part_sizes(kind: Kind, parts: [Part], supplied: Proportions, flow: Flow) -> L
 
 fn natural_size(part: Part, supplied: Proportions, flow: Flow) -> Extent {
   match part {
-    :leaf(leaf) => shape_of(leaf, supplied).with_margin(margin)
+    :leaf(:sign(sign)) => shape_of(sign, supplied).with_margin(margin)
+    :leaf(:gap(gap)) => stand_in(gap).with_margin(margin)
+    :leaf(:ring(_, _)) => ring_end_size(flow)
     :group(kind, parts) => {
       sizes = part_sizes(kind, parts, supplied, flow)
       widths = sizes.map(size => size.width)
@@ -93,7 +103,13 @@ fn largest(lengths: [geometry.Positive]) -> geometry.Positive {
 }
 
 fn place_leaf(leaf: Leaf, area: Rect, supplied: Proportions) -> Placed {
-  box = area.fit(shape_of(leaf, supplied), margin)
+  shape = match leaf {
+    :sign(sign) => shape_of(sign, supplied)
+    :gap(gap) => stand_in(gap)
+    :ring(_, _) => return Placed { leaf, area, box: area }
+  }
+
+  box = area.fit(shape, margin)
   if box.width() == 0 or box.height() == 0 { fail TooSmall { leaf } }
   Placed { leaf, area, box: if leaf is :sign(_) { box } else { area } }
 }
@@ -120,7 +136,9 @@ fn place(part: Part, room: Rect, supplied: Proportions, flow: Flow) -> Node {
       area = if kind is :line { room.first_part(axis, weights.sum()) } else { room }
       var nodes = List<Node>()
       for at, strip in area.cut(axis, weights) {
-        nodes.push(place(parts[at], strip, supplied, flow))
+        is_in_ring = kind is :cartouche and parts[at] is not :leaf(:ring(_, _))
+        share = if is_in_ring { strip.narrowed(axis, ring_strip) } else { strip }
+        nodes.push(place(parts[at], share, supplied, flow))
       }
 
       :group(kind, area, nodes)

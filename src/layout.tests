@@ -139,6 +139,8 @@ fn expect_filled(node: Node, flow: Flow) {
     (:inscription, :columns) => {
       expect heights.max() == area.height() and widths.all(each => each == 11_000)
     }
+    (:cartouche, :lines) => expect widths.sum() == area.width() and area.height() == 11_000
+    (:cartouche, :columns) => expect heights.sum() == area.height() and area.width() == 11_000
     (:stack, _) | (:line, :columns) => {
       expect heights.sum() == area.height() and widths.all(each => each == area.width())
     }
@@ -211,6 +213,47 @@ test "a gap is refused as soon as its sign would vanish, though it would still h
     == "a gap would shrink to nothing in its group"
 }
 
+// Where a node starts and ends across its line, and how long it is.
+fn measures(node: Node, flow: Flow) -> (Int, Int, Int) {
+  area = node.area()
+  match flow {
+    :lines => (area.top, area.bottom, area.width())
+    :columns => (area.left, area.right, area.height())
+  }
+}
+
+fn parts_of(node: Node) -> List<Node> {
+  :group(_, _, nodes) = node else panic("it's a leaf")
+  nodes
+}
+
+test "a ring's ends take 0.25 each, and its blocks are centered at 0.8 of their size outside" (
+  inside: samples.Inside,
+  drawn: DrawnProportions,
+  flow: Flow,
+) {
+  code = samples.code_of([inside.map(shape => samples.Block.plain(shape))])
+  inscription = Reading.of("<{code}>-{code}")
+  laid_out = Layout.of(
+    inscription,
+    samples.supplied_as(drawn),
+    :left_to_right,
+    flow,
+  ) catch TooSmall(_) {
+    return
+  }
+
+  blocks = parts_of(parts_of(laid_out.root)[0])
+  ring = parts_of(blocks[0]).map(node => measures(node, flow))
+  expect ring.size == inside.size + 2
+  expect ring[0] == (0, 11_000, 2_500) and ring[ring.size - 1] == (0, 11_000, 2_500)
+  for at in 1..=inside.size {
+    (near, far, length) = ring[at]
+    expect near == 1_100 and far == 9_900
+    expect 0 <= 10 * length - 8 * measures(blocks[at], flow).2 < 10
+  }
+}
+
 test "brackets move no box, and the old reader isn't put off by them" (
   wall: Wall,
   insertions: Insertions,
@@ -234,7 +277,7 @@ fn with_plain_line_ends(code: Str) -> Text {
   if has_leaf(last) { lines.join("!") } else { "{lines[..lines.size - 1].join("!")} {last}" }
 }
 
-fn has_leaf(code: Str) -> Bool { code.bytes.any(c => c.is_letter() or c == '/') }
+fn has_leaf(code: Str) -> Bool { code.bytes.any(c => c.is_letter() or c is '/' | '<' | '>') }
 
 test "the way that lines end changes no layout, whatever is typed inside a -!" (
   wall: Wall,
@@ -252,7 +295,7 @@ test "the way that lines end changes no layout, whatever is typed inside a -!" (
   expect root == lay_out(plain, direction, flow).root
 }
 
-const notation = ascii_set("!-:*()[]#/")
+const notation = ascii_set("!-:*()[]#/<>")
 
 // A slip while typing: one character of a good code is replaced, or left out.
 table Slip        | typed: Str {
@@ -266,6 +309,8 @@ table Slip        | typed: Str {
   closing_bracket | "]"
   hash            | "#"
   slash           | "/"
+  ring_start      | "<"
+  ring_end        | ">"
   letter          | "A"
   accent          | "é"
 }

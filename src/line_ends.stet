@@ -51,6 +51,7 @@ proof fn part_is_plain(phrase: Phrase, kind: Kind, depth: Int) {
   match phrase {
     :sign(_) | :gap(_) => {}
     :enclosed(inner) => part_is_plain(inner, :line, depth + 1)
+    :cartouche(_, blocks, _) => parts_are_plain(blocks, :cartouche, depth)
     :joined(inner, parts) => parts_are_plain(parts, inner, depth)
   }
 }

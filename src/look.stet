@@ -1,11 +1,17 @@
 // How a leaf is shown, in every kind of output.
-import ./damage { Leaf, Sign }
+import ./damage { Condition, Leaf, Sign }
 
 // Hatching is for a damaged surface, and cross-hatching for one that's gone.
 pub type Shading = clear | hatched | cross_hatched
 
 // A solid sign is one that can be seen on the wall.
 pub data Look { label: Text, is_solid: Bool, shading: Shading }
+
+table shading_in(condition: Condition) -> Shading {
+  :intact   => :clear
+  :damaged  => :hatched
+  :restored => :cross_hatched
+}
 
 pub fn of(sign: Sign) -> Look {
   // A restored sign never passes for one that survives, nor the other way around.
@@ -18,10 +24,10 @@ pub fn of(sign: Sign) -> Look {
   // A lost surface is never shaded like one that's only damaged, nor the other way around.
   claim (result.shading == :cross_hatched) == (sign.condition == :restored)
 
+  shading = shading_in(sign.condition)
   match sign.condition {
-    :intact => Look { label: sign.number, is_solid: true, shading: :clear }
-    :damaged => Look { label: sign.number, is_solid: true, shading: :hatched }
-    :restored => Look { label: "[{sign.number}]", is_solid: false, shading: :cross_hatched }
+    :intact | :damaged => Look { label: sign.number, is_solid: true, shading }
+    :restored => Look { label: "[{sign.number}]", is_solid: false, shading }
   }
 }
 
@@ -29,6 +35,7 @@ pub spec fn is_lost(leaf: Leaf) -> Bool {
   match leaf {
     :sign(sign) => sign.condition == :restored
     :gap(_) => true
+    :ring(_, condition) => condition == :restored
   }
 }
 
@@ -36,9 +43,11 @@ pub fn shading_of(leaf: Leaf) -> Shading {
   // Whatever is lost is shaded as a lost surface, and nothing else is.
   claim (result == :cross_hatched) == is_lost(leaf)
   claim if leaf is :sign(sign) { result == of(sign).shading }
+  claim if leaf is :ring(_, condition) { (result == :clear) == (condition == :intact) }
 
   match leaf {
-    :sign(sign) => of(sign).shading
+    :sign(sign) => shading_in(sign.condition)
     :gap(_) => :cross_hatched
+    :ring(_, condition) => shading_in(condition)
   }
 }

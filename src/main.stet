@@ -87,6 +87,11 @@ fn summary(inscription: Reading) -> Text {
   var counts = "{signs.size.with_noun("sign", "signs")}, {damaged} damaged, {restored} restored"
   gaps = inscription.root.count(part => part is :leaf(:gap(_)))
   if gaps > 0 { counts.add(", {gaps.with_noun("gap", "gaps")}") }
+  cartouches = inscription.root.count(part => part is :group(:cartouche, _))
+  if cartouches > 0 {
+    counts.add(", {cartouches.with_noun("cartouche", "cartouches")}")
+  }
+
   counts
 }
 

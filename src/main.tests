@@ -338,6 +338,93 @@ test "a gap is laid out as its whole share, and isn't counted as a sign" with sc
   })
 }
 
+test "check counts gaps and cartouches, if there are any" with scenarios {
+  with_tool(() => {
+    write_file(
+      "w.json",
+      `{"king": "M23-<-N5-[Y5]:/-L1->-//", "lost": "//-[//]-!/", "two": "<N5>-[#<A1#]-B1[>]-!", "plain": "Q3*[X1:N1]"}`,
+    )
+    expect run_command("check w.json") == CommandResult {
+      stdout: """
+        king: ok: 4 signs, 0 damaged, 1 restored, 2 gaps, 1 cartouche
+        lost: ok: 0 signs, 0 damaged, 0 restored, 3 gaps
+        two: ok: 3 signs, 1 damaged, 0 restored, 2 cartouches
+        plain: ok: 3 signs, 0 damaged, 2 restored
+
+        """,
+    }
+
+    write_file("w.json", `{"good": "<A1-//>", "thin": "W1", "new": "<Z9-/>-Z8"}`)
+    expect run_command("check w.json --signs s.csv --columns") == CommandResult {
+      exit_code: 1,
+      stdout: """
+        good: ok: 1 sign, 0 damaged, 0 restored, 1 gap, 1 cartouche
+        thin: refused: W1 would shrink to nothing in its group
+        new: refused: no proportions were supplied for Z9, Z8
+
+        """,
+      stderr: "tomb: refused 2 of 3 inscriptions\n",
+    }
+  })
+}
+
+test "a cartouche is laid out in a line or a column, with brackets that cut across it"
+    with scenarios {
+  with_tool(() => {
+    write_file("w.json", `{"wall": "B1-[<-A1]-N1:[#N1->#]"}`)
+    expect run_command("layout w.json wall --signs s.csv --direction right-to-left")
+      == CommandResult {
+        stdout: """
+          inscription at 0,0 size 2.86x1.1
+            line at 0,0 size 2.86x1.1
+              B1 intact at 2.31,0.05 size 0.5x1
+              cartouche at 0,0 size 2.26x1.1
+                ring-start restored at 2.01,0 size 0.25x1.1
+                [A1] restored at 1.17,0.15 size 0.8x0.8
+                stack at 0.25,0.11 size 0.88x0.88
+                  N1 intact at 0.29,0.15 size 0.8x0.36
+                  N1 damaged at 0.29,0.59 size 0.8x0.36
+                ring-end damaged at 0,0 size 0.25x1.1
+
+          """,
+      }
+
+    write_file("w.json", `{"wall": "<N1-/*Q1-[A1>]-B1!Q1"}`)
+    expect run_command("layout w.json wall --signs s.csv --columns") == CommandResult {
+      stdout: """
+        inscription at 0,0 size 2.2x3.36
+          column at 0,0 size 1.1x3.36
+            cartouche at 0,0 size 1.1x2.26
+              ring-start intact at 0,0 size 1.1x0.25
+              N1 intact at 0.15,0.29 size 0.8x0.36
+              row at 0.11,0.69 size 0.88x0.44
+                gap at 0.11,0.69 size 0.44x0.44
+                Q1 intact at 0.59,0.73 size 0.36x0.36
+              [A1] restored at 0.15,1.17 size 0.8x0.8
+              ring-end restored at 0,2.01 size 1.1x0.25
+            B1 intact at 0.3,2.31 size 0.5x1
+          column at 1.1,0 size 1.1x0.55
+            Q1 intact at 1.425,0.05 size 0.45x0.45
+
+        """,
+    }
+  })
+}
+
+test "a cartouche that's out of place is refused at the first character that doesn't fit"
+    with scenarios {
+  with_tool(() => {
+    for (code, reason) in [
+      ("N1:<A1>", "character 4: a cartouche must be a whole block of its line"),
+      ("<A1!B1>", "character 4: expected - or : or * or the > that ends the cartouche"),
+    ] {
+      write_file("w.json", "\{\"wall\": \"{code}\"}")
+      expect run_command("layout w.json wall --signs s.csv")
+        == CommandResult { exit_code: 1, stderr: "tomb: wall: {reason}\n" }
+    }
+  })
+}
+
 table Ending | typed: Str {
   plain      | ""
   line_end   | "-!"

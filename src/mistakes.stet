@@ -10,6 +10,8 @@ pub table Problem   | message: Str {
   expected_sign     | "expected a sign or a group"
   expected_mark     | "expected one of the marks - : * !"
   unclosed_group    | "expected : or * or the ) that ends the group"
+  unclosed_ring     | "expected - or : or * or the > that ends the cartouche"
+  not_whole_block   | "a cartouche must be a whole block of its line"
   too_deep          | "parentheses are nested more than 100 deep"
 }
 

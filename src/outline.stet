@@ -18,6 +18,7 @@ fn title(leaf: Leaf) -> Text {
   match leaf {
     :sign(sign) => "{look.of(sign).label} {sign.condition.name}"
     :gap(_) => "gap"
+    :ring(which, condition) => "ring-{which.name} {condition.name}"
   }
 }
 

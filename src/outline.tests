@@ -35,6 +35,8 @@ fn expected_lines(node: Node, indent: Int, flow: Flow) -> List<Line> {
           :restored => ("[{sign.number}] restored", placed.box)
         }
         :gap(_) => ("gap", placed.area)
+        :ring(:start, condition) => ("ring-start {condition}", placed.area)
+        :ring(:end, condition) => ("ring-end {condition}", placed.area)
       }
 
       [Line { indent, title, numbers: numbers_of(rect) }]

@@ -1,7 +1,7 @@
 // Finds the phrase that some signs and marks were written from, and proves that there's only one.
 // The reader's proof goes through this, but what's claimed of `grouping.read` doesn't depend on it.
 import ./damage { Piece }
-import ./grammar { Phrase, is_group, is_part_of, mark_between, written, written_parts }
+import ./grammar { Phrase, dash_if, is_group, is_part_of, mark_between, written, written_parts }
 import ./grouping { Kind }
 
 // What's at the start of some pieces, and what's left after it.
@@ -9,14 +9,15 @@ pub spec data Found { phrase: Phrase, rest: List<Piece> }
 pub spec data FoundParts { parts: List<Phrase>, rest: List<Piece> }
 
 pub spec fn find_part(pieces: [Piece], kind: Kind, depth: Int) -> Found? {
-  decreases (pieces.size, 3 - Int(kind), 0)
+  decreases (pieces.size, 4 - Int(kind), 0)
   claim if result is some(found) {
     is_part_of(found.phrase, kind, depth) and written(found.phrase) + found.rest == pieces
   }
 
   match kind {
     :inscription => find_group(pieces, :line, depth)
-    :line => find_group(pieces, :stack, depth)
+    :line if pieces.first() == some(:ring(:start)) => find_cartouche(pieces, depth)
+    :line | :cartouche => find_group(pieces, :stack, depth)
     :stack => find_group(pieces, :row, depth)
     :row => {
       first = try pieces.first()
@@ -30,8 +31,36 @@ pub spec fn find_part(pieces: [Piece], kind: Kind, depth: Int) -> Found? {
   }
 }
 
+pub spec fn has_dash(pieces: [Piece]) -> Bool { pieces.first() == some(:mark(:next_block)) }
+
+pub spec fn after_dash(pieces: [Piece]) -> [Piece] {
+  if has_dash(pieces) { pieces[1..] } else { pieces }
+}
+
+pub spec fn find_cartouche(pieces: [Piece], depth: Int) -> Found? {
+  decreases (pieces.size, 0, 0)
+  claim if result is some(found) {
+    is_part_of(found.phrase, :line, depth) and written(found.phrase) + found.rest == pieces
+  }
+
+  if pieces.first() != some(:ring(:start)) { return none }
+  inside = try find_parts(after_dash(pieces[1..]), :cartouche, depth)
+  closing = after_dash(inside.rest)
+  if closing.first() != some(:ring(:end)) { return none }
+  Found {
+    phrase: :cartouche(has_dash(pieces[1..]), inside.parts, has_dash(inside.rest)),
+    rest: closing[1..],
+  }
+}
+
+// The rest begins with a mark that joins another part to a group of this kind.
+pub spec fn goes_on(rest: [Piece], kind: Kind) -> Bool {
+  rest.first() == some(mark_between(kind))
+    and not (kind is :cartouche and rest.get(1) == some(:ring(:end)))
+}
+
 pub spec fn find_parts(pieces: [Piece], kind: Kind, depth: Int) -> FoundParts? {
-  decreases (pieces.size, 3 - Int(kind), 1)
+  decreases (pieces.size, 4 - Int(kind), 1)
   claim if result is some(found) {
     found.parts.size > 0
       and (every part in found.parts { is_part_of(part, kind, depth) })
@@ -39,7 +68,7 @@ pub spec fn find_parts(pieces: [Piece], kind: Kind, depth: Int) -> FoundParts? {
   }
 
   first = try find_part(pieces, kind, depth)
-  if first.rest.first() != some(mark_between(kind)) {
+  if not goes_on(first.rest, kind) {
     return FoundParts { parts: [first.phrase], rest: first.rest }
   }
 
@@ -48,7 +77,7 @@ pub spec fn find_parts(pieces: [Piece], kind: Kind, depth: Int) -> FoundParts? {
 }
 
 pub spec fn find_group(pieces: [Piece], kind: Kind, depth: Int) -> Found? {
-  decreases (pieces.size, 3 - Int(kind), 2)
+  decreases (pieces.size, 4 - Int(kind), 2)
   claim if result is some(found) {
     is_group(found.phrase, kind, depth) and written(found.phrase) + found.rest == pieces
   }
@@ -57,25 +86,29 @@ pub spec fn find_group(pieces: [Piece], kind: Kind, depth: Int) -> Found? {
   Found { phrase: :joined(kind, found.parts), rest: found.rest }
 }
 
-// The rest doesn't begin with the mark of this kind of group, or with one that binds more tightly.
-spec fn ends_group(rest: [Piece], kind: Kind) -> Bool {
+// The rest doesn't begin with a mark that binds more tightly than this kind's. A cartouche is left
+// out, since its `>` ends it whatever follows.
+spec fn ends_part(rest: [Piece], kind: Kind) -> Bool {
   every inner: Kind {
-    if Int(inner) >= Int(kind) { rest.first() != some(mark_between(inner)) }
+    if Int(inner) > Int(kind) and inner != :cartouche { not goes_on(rest, inner) }
   }
 }
 
-proof fn finds_part(phrase: Phrase, kind: Kind, depth: Int, rest: [Piece]) {
-  require is_part_of(phrase, kind, depth)
-  require every inner: Kind {
-    if Int(inner) > Int(kind) { rest.first() != some(mark_between(inner)) }
-  }
+spec fn ends_group(rest: [Piece], kind: Kind) -> Bool {
+  ends_part(rest, kind) and not goes_on(rest, kind)
+}
 
-  decreases (written(phrase).size, 3 - Int(kind), 0)
+proof fn finds_part(phrase: Phrase, kind: Kind, depth: Int, rest: [Piece]) {
+  require is_part_of(phrase, kind, depth), ends_part(rest, kind)
+  decreases (written(phrase).size, 4 - Int(kind), 0)
   claim find_part(written(phrase) + rest, kind, depth) == some(Found { phrase, rest })
 
   match phrase {
     :sign(_) | :gap(_) => {}
     :enclosed(inner) => finds_group(inner, :stack, depth + 1, [Piece.mark(:close_group)] + rest)
+    :cartouche(_, blocks, has_last_dash) => {
+      finds_parts(blocks, :cartouche, depth, dash_if(has_last_dash) + [Piece.ring(:end)] + rest)
+    }
     :joined(inner, _) => finds_group(phrase, inner, depth, rest)
   }
 }
@@ -83,7 +116,7 @@ proof fn finds_part(phrase: Phrase, kind: Kind, depth: Int, rest: [Piece]) {
 proof fn finds_parts(parts: [Phrase], kind: Kind, depth: Int, rest: [Piece]) {
   require parts.size > 0, every part in parts { is_part_of(part, kind, depth) }
   require ends_group(rest, kind)
-  decreases (written_parts(kind, parts).size, 3 - Int(kind), 1)
+  decreases (written_parts(kind, parts).size, 4 - Int(kind), 1)
   claim find_parts(written_parts(kind, parts) + rest, kind, depth)
     == some(FoundParts { parts, rest })
 
@@ -97,7 +130,7 @@ proof fn finds_parts(parts: [Phrase], kind: Kind, depth: Int, rest: [Piece]) {
 
 pub proof fn finds_group(phrase: Phrase, kind: Kind, depth: Int, rest: [Piece]) {
   require is_group(phrase, kind, depth), ends_group(rest, kind)
-  decreases (written(phrase).size, 3 - Int(kind), 2)
+  decreases (written(phrase).size, 4 - Int(kind), 2)
   claim find_group(written(phrase) + rest, kind, depth) == some(Found { phrase, rest })
 
   if phrase is :joined(_, parts) { finds_parts(parts, kind, depth, rest) }

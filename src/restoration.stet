@@ -18,6 +18,7 @@ pub spec fn is_lost_as(symbol: Symbol, leaf: Leaf) -> Bool {
   match leaf {
     :sign(sign) => symbol == :sign(sign.number) and sign.condition == :restored
     :gap(gap) => symbol == :gap(gap)
+    :ring(which, condition) => symbol == :ring(which) and condition == :restored
   }
 }
 

@@ -63,7 +63,11 @@ pub fn supplied_as(drawn: DrawnProportions) -> Proportions { proportions.parse(c
 
 pub type Shape = sign(Glyph, Condition) | gap(Gap) | stack(Shapes) | row(Shapes)
 pub data Shapes { first: Shape, second: Shape, third: Shape? }
-pub type Line = List<Shape> where 1 <= it.size <= 5
+pub type Inside = List<Shape> where 1 <= it.size <= 3
+
+// A cartouche's conditions are those of its ring's two ends.
+pub type Block = plain(Shape) | cartouche(Condition, Inside, Condition)
+pub type Line = List<Block> where 1 <= it.size <= 5
 pub type Wall = List<Line> where 1 <= it.size <= 3
 
 fn Shapes.parts(self) -> List<Part> {
@@ -81,8 +85,20 @@ fn Shape.part(self) -> Part {
   }
 }
 
+fn Block.part(self) -> Part {
+  match self {
+    :plain(shape) => shape.part()
+    :cartouche(first, inside, last) => {
+      var parts = inside.map(shape => shape.part())
+      parts.insert(0, :leaf(:ring(:start, first)))
+      parts.push(:leaf(:ring(:end, last)))
+      :group(:cartouche, parts)
+    }
+  }
+}
+
 pub fn grouping_of(wall: Wall) -> Part {
-  :group(:inscription, wall.map(line => Part.group(:line, line.map(shape => shape.part()))))
+  :group(:inscription, wall.map(line => Part.group(:line, line.map(block => block.part()))))
 }
 
 pub fn leaves_in(part: Part) -> List<Leaf> {
@@ -109,6 +125,7 @@ pub fn condition_of(leaf: Leaf) -> Condition? {
   match leaf {
     :sign(sign) => sign.condition
     :gap(_) => none
+    :ring(_, condition) => condition
   }
 }
 
@@ -119,10 +136,10 @@ table brackets(condition: Condition) -> (Str, Str) {
 }
 
 table joint(kind: Kind) -> Str {
-  :inscription => "!"
-  :line        => "-"
-  :stack       => ":"
-  :row         => "*"
+  :inscription        => "!"
+  :line or :cartouche => "-"
+  :stack              => ":"
+  :row                => "*"
 }
 
 fn text_of(leaf: Leaf) -> Text {
@@ -130,6 +147,8 @@ fn text_of(leaf: Leaf) -> Text {
     :sign(sign) => sign.number
     :gap(:square) => "//"
     :gap(:quarter) => "/"
+    :ring(:start, _) => "<"
+    :ring(:end, _) => ">"
   }
 }
 
@@ -143,7 +162,8 @@ fn type_out(part: Part, edit code: Text, edit current: Condition) {
       code.add(text_of(leaf))
     }
     :group(kind, parts) => for at, inner in parts {
-      if at > 0 { code.add(joint(kind)) }
+      is_at_ring = kind is :cartouche and (at == 1 or at == parts.size - 1)
+      if at > 0 and not is_at_ring { code.add(joint(kind)) }
       needs_parentheses = inner is :group(inner_kind, _) and Int(inner_kind) <= Int(kind)
       if needs_parentheses { code.add("(") }
       type_out(inner, edit code, edit current)
@@ -210,7 +230,7 @@ fn with_line_ends(code: Str, ends: LineEnds) -> Text {
 pub fn annotated(wall: Wall, insertions: Insertions, ends: LineEnds = LineEnds {}) -> Annotated {
   var spaced = ""
   for c in with_line_ends(bare_code_of(wall), ends).bytes {
-    spaced.add(if marks.has(c) { " {Char(c)} " } else { "{Char(c)}" })
+    spaced.add(if marks.has(c) or c is '<' | '>' { " {Char(c)} " } else { "{Char(c)}" })
   }
 
   words = spaced.words().list()

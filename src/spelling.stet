@@ -26,6 +26,8 @@ pub spec fn text_of(symbol: Symbol) -> [u8] {
     :sign(number) => number.bytes
     :gap(:square) => ['/', '/']
     :gap(:quarter) => ['/']
+    :ring(:start) => ['<']
+    :ring(:end) => ['>']
     :mark(:next_line) => ['!']
     :mark(:next_block) => ['-']
     :mark(:above) => [':']

@@ -113,6 +113,8 @@ fn draw_frame(area: Rect, stroke: Str, stroke_width: Int) -> Html {
     """
 }
 
+fn draw_block_frame(block: Node) -> Html { draw_frame(block.area(), "#8a7650", 90) }
+
 // Inner groups come first, so that the heavier frames of outer ones cover theirs.
 fn draw_groups(edit drawn: List<Html>, node: Node) {
   :group(kind, area, nodes) = node else return
@@ -120,9 +122,10 @@ fn draw_groups(edit drawn: List<Html>, node: Node) {
   match kind {
     :inscription => {}
     :line => {
-      for block in nodes { drawn.push(draw_frame(block.area(), "#8a7650", 90)) }
+      for block in nodes { drawn.push(draw_block_frame(block)) }
       drawn.push(draw_frame(area, "#5c4a2e", widest_frame))
     }
+    :cartouche => for block in nodes[1..nodes.size - 1] { drawn.push(draw_block_frame(block)) }
     :stack | :row => drawn.push(draw_frame(area, "#3d7ea6", 60))
   }
 }
@@ -144,6 +147,8 @@ fn draw_wall(root: Node, leaves: [Placed]) -> List<Html> {
         drawn.push(draw_sign(sign, placed, sign_count))
       }
       :gap(_) => drawn.push(draw_share(placed, "gap"))
+      :ring(which, condition) =>
+        drawn.push(draw_share(placed, "ring-{which.name} {condition.name}"))
     }
   }
 

@@ -57,23 +57,28 @@ fn areas_of(node: Node, kinds: [Kind]) -> List<Rect> {
   areas
 }
 
+// The area of each block of a line or a cartouche, with inner ones first.
+fn blocks_in(node: Node) -> List<Rect> {
+  :group(kind, _, nodes) = node else return []
+  var areas = nodes.flat_map(inner => blocks_in(inner))
+  for inner in nodes {
+    is_ring_end = inner is :leaf(placed) and placed.leaf is :ring(_, _)
+    if kind is :line | :cartouche and not is_ring_end { areas.push(inner.area()) }
+  }
+
+  areas
+}
+
 test "the frames are around just the layout's lines, blocks and inner groups" (
   wall: Wall,
   direction: Direction,
   flow: Flow,
 ) {
   laid_out = lay_out(samples.code_of(wall), direction, flow)
-  :group(_, _, lines) = laid_out.root else panic("the root is a group")
-  blocks = lines.flat_map(line => if line is :group(_, _, parts) {
-    parts.map(part => part.area())
-  } else {
-    []
-  })
-
   drawn = draw("wall", laid_out).lines()
   for (color, areas) in [
     ("#5c4a2e", areas_of(laid_out.root, [:line])),
-    ("#8a7650", blocks),
+    ("#8a7650", blocks_in(laid_out.root)),
     ("#3d7ea6", areas_of(laid_out.root, [:stack, :row])),
   ] {
     frames = drawn.filter(line => line.contains("fill=\"none\" stroke=\"{color}\""))

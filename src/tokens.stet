@@ -1,4 +1,4 @@
-// Splits a typed code into sign numbers, gaps, grouping marks and damage brackets.
+// Splits a typed code into sign numbers, gaps, ring ends, grouping marks and damage brackets.
 import scan
 import ./mistakes { Mistake }
 import ./spelling
@@ -13,8 +13,9 @@ pub table Mark | text: Str {
 }
 
 pub type Gap = square | quarter
+pub type End = start | end  // of a cartouche's ring
 pub type Bracket = damage | restoration
-pub type Symbol = sign(Text) | gap(Gap) | mark(Mark) | open(Bracket) | close(Bracket)
+pub type Symbol = sign(Text) | gap(Gap) | ring(End) | mark(Mark) | open(Bracket) | close(Bracket)
 pub data Token { symbol: Symbol, offset: Size }
 
 const letters = ascii_set_where(c => c is 'A'..='Z' | 'a'..='z')
@@ -53,6 +54,8 @@ fn read_symbol(edit input: scan.Scanner) -> Symbol {
   if input.eat("]") { return :close(:restoration) }
   if input.eat("//") { return :gap(:square) }
   if input.eat("/") { return :gap(:quarter) }
+  if input.eat("<") { return :ring(:start) }
+  if input.eat(">") { return :ring(:end) }
   for mark in Mark.all {
     if input.eat(mark.text) { return :mark(mark) }
   }
