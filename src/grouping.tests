@@ -132,3 +132,53 @@ test "brackets mark just the signs inside them and change no group, wherever the
   expect outline(inscription) == outline(samples.grouping_of(wall))
   expect samples.leaves_in(inscription).map(leaf => samples.condition_of(leaf)) == typed.conditions
 }
+
+// A model of which word may come next, written from the notation's rules and not from the parser.
+// The word "" stands for the end of the code.
+fn may_come_next(words: [Text], next: Str) -> Bool {
+  last = words.last() else ""
+  is_in_ring = words.count(word => word == "<") > words.count(word => word == ">")
+  is_in_group = words.count(word => word == "(") > words.count(word => word == ")")
+  is_after_part = last is "A1" | "/" | ")"
+  is_after_block = not is_in_group and (is_after_part or last == ">")
+  is_after_last_dash = last == "-" and words[words.size - 2] != "<"
+  match next {
+    "A1" | "/" | "(" => not is_after_part and last != ">"
+    ":" | "*" => is_after_part
+    ")" => is_after_part and is_in_group
+    "-" => is_after_block or last == "<"
+    "<" => not is_in_ring and last is "" | "-" | "!"
+    ">" => is_in_ring and (is_after_block or is_after_last_dash)
+    "!" => not is_in_ring and (is_after_block or last == "-")
+    else => not is_in_ring and (is_after_block or last == "!")
+  }
+}
+
+fn mistake_offset(code: Str) -> Int? {
+  _ = read(code) catch mistake { return mistake.offset }
+  none
+}
+
+// Tries every word after these, which all fit, and goes on from each that fits too.
+fn expect_first_misfits(edit words: List<Text>, words_left: Int) {
+  typed = words.map(word => "{word} ").join("")
+  expect mistake_offset(typed) == if may_come_next(words, "") { none } else { some(typed.size) }
+  if words_left == 0 { return }
+
+  for next in ["A1", "/", "(", ")", ":", "*", "-", "!", "<", ">"] {
+    if may_come_next(words, next) {
+      words.push(next)
+      expect_first_misfits(edit words, words_left - 1)
+      _ = words.pop()
+    } else {
+      // A `-!` is one mark, which begins at its `-`.
+      offset = if next == "!" and typed.ends_with("- ") { typed.size - 2 } else { typed.size }
+      for rest in ["", " A1 >", " >"] { expect mistake_offset("{typed}{next}{rest}") == offset }
+    }
+  }
+}
+
+test "every short code is read, or refused at the first character that doesn't fit" {
+  var words = List<Text>()
+  expect_first_misfits(edit words, 8)
+}
