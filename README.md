@@ -70,7 +70,9 @@ number. It stays a gap inside any bracket.
 
 A cartouche is a whole block of its line, and holds no line end or other cartouche. Each end of its
 ring takes 0.25, and the blocks between are 0.8 of their usual size. Brackets mark its `<` and `>` as
-they do signs, so `[<N5]-L1>` has a restored start and an intact end.
+they do signs, so `[<N5]-L1>` has a restored start and an intact end. In the picture, the tie bar is at
+the end that's read last, and the ring is dashed at a restored end and beside each block that has no
+surviving sign.
 
 Partly damaged signs and ligatures aren't read.
 

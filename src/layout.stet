@@ -19,7 +19,7 @@ const ring_end_length = 2_500
 
 // A block in a cartouche is this much of its usual size, which leaves a strip on each side of it.
 const cartouche_percent = 80
-const ring_strip = thickness * (100 - cartouche_percent) / 100 / 2
+pub const ring_strip = thickness * (100 - cartouche_percent) / 100 / 2
 
 pub type Layout {
   pub readonly root: Node,

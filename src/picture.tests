@@ -39,6 +39,14 @@ pub fn Element.bounds(self) -> Bounds {
   Bounds { left, top, right: left + @number("width"), bottom: top + @number("height") }
 }
 
+const path_commands = ascii_set("MLQ ")
+
+// The points that a path names, on the wall.
+pub fn Element.points(self) -> List<Point> {
+  numbers = numbers_in(@get("d").split_in(path_commands).join(" "))
+  numbers.chunks(2).map(pair => Point { x: pair[0], y: pair[1] })
+}
+
 fn attributes_in(tag: Str) -> Map<Text, Text> {
   pieces = tag.split('"').list()
   var attributes = Map<Text, Text>()

@@ -7,6 +7,7 @@ import ./damage { Condition, Leaf, Sign }
 import ./geometry { Direction, Flow, Offset, Rect }
 import ./layout { Layout }
 import ./look { Shading }
+import ./ring { Stroke }
 
 const units_per_pixel = 80
 const border = 2_000
@@ -49,6 +50,25 @@ fn draw_area(area: Rect, shading: Shading) -> Html {
 data Dashes { length: Int, gap: Int }
 data Pen { width: Int, dashes: Dashes? }
 
+// Dashes that are short enough to break a line of this length.
+fn dashes_along(length: Offset) -> Dashes {
+  claim if length >= 2 {
+    result.length > 0 and result.gap > 0 and result.length + result.gap <= length
+  }
+
+  longest = length.ceil_div(4)
+  Dashes { length: min(350, longest), gap: min(250, longest) }
+}
+
+fn dash_array(dashes: Dashes?) -> Text {
+  dashes.map(each => "{each.length} {each.gap}") else "none"
+}
+
+table ink(is_solid: Bool) -> Str {
+  true  => "#2b2118"
+  false => "#a31515"
+}
+
 // A small box gets a finer line and shorter dashes, or one dash could go all the way around it.
 fn pen_for(box: Rect, is_solid: Bool) -> Pen {
   claim (result.dashes is none) == is_solid
@@ -61,17 +81,15 @@ fn pen_for(box: Rect, is_solid: Bool) -> Pen {
   }
 
   width = min(widest_outline, min(box.width(), box.height()).ceil_div(10))
-  longest = (box.width() + box.height()).ceil_div(4)
-  dashes = Dashes { length: min(350, longest), gap: min(250, longest) }
+  dashes = dashes_along(box.width() + box.height())
   Pen { width, dashes: if is_solid { none } else { dashes } }
 }
 
 fn draw_box(box: Rect, is_solid: Bool) -> Html {
-  (fill, stroke) = if is_solid { ("#fffdf7", "#2b2118") } else { ("none", "#a31515") }
+  fill = if is_solid { "#fffdf7" } else { "none" }
   pen = pen_for(box, is_solid)
-  dashes = pen.dashes.map(each => "{each.length} {each.gap}") else "none"
   """
-    <rect x="{box.left}" y="{box.top}" width="{box.width()}" height="{box.height()}" fill="{fill}" fill-opacity="0.55" stroke="{stroke}" stroke-width="{pen.width}" stroke-dasharray="{dashes}"/>
+    <rect x="{box.left}" y="{box.top}" width="{box.width()}" height="{box.height()}" fill="{fill}" fill-opacity="0.55" stroke="{ink(is_solid)}" stroke-width="{pen.width}" stroke-dasharray="{dash_array(pen.dashes)}"/>
     """
 }
 
@@ -87,9 +105,8 @@ fn draw_label(label: Str, box: Rect, is_solid: Bool) -> Html {
   (size, angle) = if 2 * turned > 3 * level { (turned, -90) } else { (level, 0) }
   x = box.left + box.width() / 2
   y = box.top + box.height() / 2
-  color = if is_solid { "#2b2118" } else { "#a31515" }
   """
-    <text transform="translate({x} {y}) rotate({angle})" y="{size / 3}" font-size="{size}" text-anchor="middle" fill="{color}">{label}</text>
+    <text transform="translate({x} {y}) rotate({angle})" y="{size / 3}" font-size="{size}" text-anchor="middle" fill="{ink(is_solid)}">{label}</text>
     """
 }
 
@@ -130,6 +147,26 @@ fn draw_groups(edit drawn: List<Html>, node: Node) {
   }
 }
 
+fn draw_stroke(stroke: Stroke) -> Html {
+  dashes = dash_array(if stroke.is_solid { none } else { dashes_along(stroke.length) })
+  """
+    <path class="{stroke.name}" d="{stroke.path}" fill="none" stroke="{ink(stroke.is_solid)}" stroke-width="{ring.line_width}" stroke-dasharray="{dashes}"/>
+
+    """
+}
+
+fn draw_rings(edit drawn: List<Html>, node: Node, direction: Direction, flow: Flow) {
+  match node {
+    :group(:inscription | :line, _, nodes) => for inner in nodes {
+      draw_rings(edit drawn, inner, direction, flow)
+    }
+    :group(:cartouche, area, nodes) => for part in nodes {
+      for stroke in ring.strokes_at(part, area, direction, flow) { drawn.push(draw_stroke(stroke)) }
+    }
+    :group(:stack | :row, _, _) | :leaf(_) => {}
+  }
+}
+
 // Whether a sign has so little margin that a frame, or a neighbor's outline, could reach its own.
 fn is_crowded(placed: Placed) -> Bool {
   (area, box) = (placed.area, placed.box)
@@ -138,7 +175,7 @@ fn is_crowded(placed: Placed) -> Bool {
   2 * min(across, down) < widest_outline + widest_frame
 }
 
-fn draw_wall(root: Node, leaves: [Placed]) -> List<Html> {
+fn draw_wall(laid_out: Layout, leaves: [Placed]) -> List<Html> {
   var drawn = List<Html>(), sign_count = 0
   for placed in leaves {
     match placed.leaf {
@@ -152,7 +189,8 @@ fn draw_wall(root: Node, leaves: [Placed]) -> List<Html> {
     }
   }
 
-  draw_groups(edit drawn, root)
+  draw_groups(edit drawn, laid_out.root)
+  draw_rings(edit drawn, laid_out.root, laid_out.direction, laid_out.flow)
 
   // A solid line on top of a restored sign's dashes would outline it as if it survived.
   for placed in leaves {
@@ -244,7 +282,7 @@ fn lay_out_page(
 
 pub fn draw(name: Str, laid_out: Layout) -> Text {
   leaves = laid_out.root.leaves()
-  drawn = draw_wall(laid_out.root, leaves)
+  drawn = draw_wall(laid_out, leaves)
   key = draw_key(leaves.any(placed => placed.leaf is :gap(_)))
 
   heading = "{name} ({described(laid_out.direction, laid_out.flow)})"

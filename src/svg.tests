@@ -1,5 +1,5 @@
 import ./grouping { Kind }
-import ./picture { Bounds, Element, elements_of }
+import ./picture { Bounds, Element, Point, elements_of }
 import ./reading { Reading }
 import ./proportions
 import ./samples { DrawnProportions, Wall }
@@ -307,10 +307,12 @@ test "with any proportions, just the restored signs are dashed, and all are in t
   expect figures.all(figure => size_of_page(elements).holds(figure.area.bounds()))
   expect_dashes_on_top(elements)
 
-  // No dashes are drawn anywhere else.
+  // No other box is dashed.
   restored = figures.filter(figure => is_dashed(figure.box)).map(figure => figure.box.bounds())
   for rect in elements.filter(
-    each => each.section == "wall" and each.attributes.has("stroke-dasharray")
+    each => each.section == "wall"
+      and each.name == "rect"
+      and each.attributes.has("stroke-dasharray")
   ) {
     expect is_dashed(rect) == restored.has(rect.bounds())
   }
@@ -381,7 +383,13 @@ test "the two directions' walls mirror each other across the whole picture" (
   page = size_of_page(forward)
   expect size_of_page(backward) == page and backward.size == forward.size
 
+  wall_width = lay_out(samples.code_of(wall), :left_to_right, flow).root.area().width()
   for at, element in forward {
+    if element.section == "wall" and element.name == "path" {
+      expect backward[at].points()
+        == element.points().map(point => Point { ..point, x: wall_width - point.x })
+    }
+
     if element.section != "wall" or element.name != "rect" { continue }
     bounds = element.bounds()
     expect backward[at].bounds()
@@ -412,4 +420,11 @@ const approved_picture: [u8] = embed "golden/right-to-left.svg"
 test "a small picture is just as it was when someone last looked at it" {
   picture = draw("sample", lay_out("M17*([#X1:N35#])-[A1:X1*X1!N35]-A1", :right_to_left))
   expect picture.lines() == approved_picture.utf8_lossy().lines()
+}
+
+const approved_columns: [u8] = embed "golden/columns.svg"
+
+test "so is one in columns, with a cartouche and gaps" {
+  picture = draw("sample", lay_out("<N35-[#X1#]*/-[A1>]!M17-//", flow: :columns))
+  expect picture.lines() == approved_columns.utf8_lossy().lines()
 }
