@@ -32,7 +32,31 @@ pub spec fn leaves_of(part: Part) -> [Leaf] {
 }
 
 pub spec fn signs_of(part: Part) -> [Sign] {
-  leaves_of(part).flat_map(leaf => if leaf is :sign(sign) { [sign] } else { [] })
+  match part {
+    :leaf(leaf) => signs_among([leaf])
+    :group(_, parts) => parts.flat_map(inner => signs_of(inner))
+  }
+}
+
+spec fn signs_among(leaves: [Leaf]) -> [Sign] {
+  leaves.flat_map(leaf => if leaf is :sign(sign) { [sign] } else { [] })
+}
+
+// So what's claimed of the leaves and their order holds of the signs too.
+pub proof fn signs_are_among_leaves(part: Part) {
+  claim signs_of(part) == signs_among(leaves_of(part))
+
+  if part is :group(_, parts) { signs_are_among_parts_leaves(parts) }
+}
+
+proof fn signs_are_among_parts_leaves(parts: [Part]) {
+  claim parts.flat_map(part => signs_of(part))
+    == signs_among(parts.flat_map(part => leaves_of(part)))
+
+  if parts.size > 0 {
+    signs_are_among_leaves(parts[0])
+    signs_are_among_parts_leaves(parts[1..])
+  }
 }
 
 pub fn Part.signs(self) -> List<Sign> {
@@ -200,12 +224,12 @@ fn Parser.read_group(edit self, kind: Kind, depth: Size) -> Part {
   :group(kind, parts)
 }
 
-// Why the code can't go on with the item at this position, after a whole block.
-fn problem_after_block(items: [Item], at: Size) -> Problem {
-  match items[at].content {
+// Why an item can't follow the earlier ones, which end in a whole block.
+fn problem_with(extra: Item, earlier: [Item]) -> Problem {
+  match extra.content {
     :mark(:close_group) | :leaf(:ring(:end, _)) => :never_opened
     :leaf(:ring(:start, _)) => :not_whole_block
-    _ if items[at - 1].content is :leaf(:ring(:end, _)) => :not_whole_block
+    _ if earlier.last()?.content is some(:leaf(:ring(:end, _))) => :not_whole_block
     else => :expected_mark
   }
 }
@@ -236,7 +260,7 @@ fn parse(items: [Item], end: Size) -> Part {
   var parser = Parser { items, end }
   inscription = parser.read_group(:inscription, 0)
   extra = items.get(parser.at) else return inscription
-  fail Mistake { problem: problem_after_block(items, parser.at), offset: extra.offset }
+  fail Mistake { problem: problem_with(extra, items[..parser.at]), offset: extra.offset }
 }
 
 // Reads a typed code.

@@ -135,7 +135,11 @@ fn place(part: Part, room: Rect, supplied: Proportions, flow: Flow) -> Node {
       // A stack or a row spreads out to fill its room, but a short line or column ends early.
       area = if kind is :line { room.first_part(axis, weights.sum()) } else { room }
       var nodes = List<Node>()
-      for at, strip in area.cut(axis, weights) {
+      strips = area.cut(axis, weights)
+      for at, strip in strips {
+        invariant nodes.size == at
+          and every i in 0..at { geometry.contains(strips[i], nodes[i].area()) }
+
         is_in_ring = kind is :cartouche and parts[at] is not :leaf(:ring(_, _))
         share = if is_in_ring { strip.narrowed(axis, ring_strip) } else { strip }
         nodes.push(place(parts[at], share, supplied, flow))

@@ -98,10 +98,14 @@ spec fn ends_group(rest: [Piece], kind: Kind) -> Bool {
   ends_part(rest, kind) and not goes_on(rest, kind)
 }
 
+// No part starts with a `>`, so a `-` between blocks isn't taken for one just inside a ring's end.
+spec fn may_start_part(pieces: [Piece]) -> Bool { pieces.size > 0 and pieces[0] != :ring(:end) }
+
 proof fn finds_part(phrase: Phrase, kind: Kind, depth: Int, rest: [Piece]) {
   require is_part_of(phrase, kind, depth), ends_part(rest, kind)
   decreases (written(phrase).size, 4 - Int(kind), 0)
   claim find_part(written(phrase) + rest, kind, depth) == some(Found { phrase, rest })
+  claim may_start_part(written(phrase))
 
   match phrase {
     :sign(_) | :gap(_) => {}
@@ -119,6 +123,7 @@ proof fn finds_parts(parts: [Phrase], kind: Kind, depth: Int, rest: [Piece]) {
   decreases (written_parts(kind, parts).size, 4 - Int(kind), 1)
   claim find_parts(written_parts(kind, parts) + rest, kind, depth)
     == some(FoundParts { parts, rest })
+  claim may_start_part(written_parts(kind, parts))
 
   if parts.size == 1 {
     finds_part(parts[0], kind, depth, rest)
@@ -132,6 +137,7 @@ pub proof fn finds_group(phrase: Phrase, kind: Kind, depth: Int, rest: [Piece]) 
   require is_group(phrase, kind, depth), ends_group(rest, kind)
   decreases (written(phrase).size, 4 - Int(kind), 2)
   claim find_group(written(phrase) + rest, kind, depth) == some(Found { phrase, rest })
+  claim may_start_part(written(phrase))
 
   if phrase is :joined(_, parts) { finds_parts(parts, kind, depth, rest) }
 }
