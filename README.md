@@ -31,7 +31,9 @@ For a picture, in which the signs are numbered in reading order:
     out/tomb layout examples/tomb.json lintel --signs examples/signs.csv \
       --direction right-to-left --format svg > lintel.svg
 
-With `--columns`, each line of the code becomes a column, 1.1 wide and read from the top down.
+With `--columns`, each line of the code becomes a column, 1.1 wide and read from the top down:
+
+    out/tomb layout examples/tomb.json jamb --signs examples/signs.csv --columns
 
 `--signs` names a CSV file with the columns `sign`, `width` and `height`. A full-size sign is 1 high,
 and a length is from 0.0001 to 100, with at most four decimal places. The example's are only rough.

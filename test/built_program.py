@@ -73,6 +73,23 @@ class Tests(unittest.TestCase):
                              "wall: ok: 100,000 signs, 10,000 damaged, 30,000 restored\n")
         self.assertEqual(len(drawn_signs("large.json", "wall", "right-to-left")), 100_000)
 
+    def test_fifty_thousand_cartouches_in_columns(self):
+        column = "-".join(["<-Q3*[X1]:/-//-[#G17>#]"] * 500)
+        inscriptions.put("kings.json", "wall", "!".join([column] * 100))
+        self.assertEqual(run("check", "kings.json", "--signs", SIGNS, "--columns").stdout,
+                         "wall: ok: 150,000 signs, 50,000 damaged, 50,000 restored, "
+                         "100,000 gaps, 50,000 cartouches\n")
+        outline = layout("kings.json", "wall", "--columns").stdout
+        self.assertEqual((outline.count("column at"), outline.count("ring-end damaged")), (100, 50_000))
+
+    def test_the_example_jamb_is_a_picture_with_a_ring_and_gaps(self):
+        picture = layout(EXAMPLE, "jamb", "--columns", "--format", "svg").stdout
+        wall = ElementTree.fromstring(picture).find("{*}g[@id='wall']")
+        numbers = [label.text.split()[1].strip("[]") for label in wall.iterfind("{*}g/{*}text")]
+        self.assertEqual(numbers, inscriptions.read_signs(inscriptions.load(EXAMPLE)["jamb"]))
+        self.assertEqual(len(wall.findall("{*}g[@class='gap']")), 2)
+        self.assertEqual(len(wall.findall("{*}path[@class='tie-bar']")), 1)
+
     def test_a_hundred_thousand_missing_signs_are_all_named(self):
         numbers = [f"Zz{n}" for n in range(100_000, 0, -1)]
         inscriptions.put("missing.json", "wall", "-".join(numbers * 2))
