@@ -1,8 +1,8 @@
 # Tomb inscription code reader
 `tomb` reads a mission's hieroglyph codes, rebuilds their stacked groups, and lays them out as labeled
-boxes for either writing direction, with the damage shaded. It replaces the flat reader in
-mission/inscriptions.py, which still stores the inscriptions, and it checks every sign order against
-that reader.
+boxes, in lines or columns and for either writing direction, with the damage shaded. It replaces the
+flat reader in mission/inscriptions.py, which still stores the inscriptions, and it checks every sign
+order against that reader.
 
 ## Running it
 Building needs Python 3.11 or later and a C compiler. Keep out/tomb.foreign beside the program. It
@@ -39,6 +39,8 @@ With `--columns`, each line of the code becomes a column, 1.1 wide and read from
 and a length is from 0.0001 to 100, with at most four decimal places. The example's are only rough.
 With it, `check` also refuses each inscription that `layout` would, for the same reason, and in columns
 if it's given `--columns` too. Without it, `check` looks at no proportions.
+
+`check` counts each inscription's signs, and then its gaps and cartouches if it has any.
 
 `put` exits with 1, and changes nothing, if the name is already stored with a different code. To
 replace that code, add `--replace`, or from Python call `put(archive, name, code, replace=True)`. It
@@ -82,19 +84,24 @@ Partly damaged signs and ligatures aren't read.
 **Reading a code,** starting from the characters that were typed:
 - A code is read if and only if it's correct: it's spelled in the notation (src/spelling.stet), its
   brackets pair up (src/damage.stet), and its marks make groups, with parentheses at most 100 deep
-  (src/grammar.stet).
-- It's read as exactly its signs, in order, and each is damaged or restored just as the brackets
-  around it say. So a sign between a `[` and its `]` is always restored.
-- It gets the groups that its marks give. Two codes that are read, and have the same signs and marks,
-  get the same groups, wherever their brackets are.
+  and each cartouche a whole block of a line (src/grammar.stet).
+- It's read as exactly its signs, gaps and ring ends, in order. Each sign and ring end is damaged or
+  restored just as the brackets around it say, so one between a `[` and its `]` is always restored.
+  A gap stays a gap.
+- It gets the groups that its marks give, and each cartouche holds just the blocks typed inside it,
+  between its two ends. Two codes that are read, and differ only in their brackets and white space,
+  get the same groups.
 - A code with `-!`, or with a last line end, is read as exactly the same inscription as one that has a
-  plain `!` between those lines, none at the end, and brackets that mark the same signs. That their
-  layouts are equal is tested.
+  plain `!` between those lines, none at the end, and brackets that mark the same signs and ring ends.
+  That their layouts are equal is tested.
 
-**Laying it out,** for any proportions, whenever the inscription isn't refused:
-- The layout has the same groups and signs, in the same order and condition.
-- Each group holds its parts, in order: downward in a stack, and in the writing direction in a row or
-  a line. Each sign's box is inside its own share of the wall, and no two shares overlap.
+**Laying it out,** for any proportions, in lines or columns, whenever the inscription isn't refused:
+- The layout has the same groups, signs, gaps and ring ends, in the same order and condition.
+- Each group holds its parts, in order: downward in a stack or a column, in the writing direction in a
+  row or a line, and the way that its line or column runs in a cartouche. Lines follow one another
+  downward, and columns in the writing direction.
+- Each sign's box is inside its own share of the wall, and no two shares of signs, gaps or ring ends
+  overlap. No gap's share is empty.
 - No sign's box is empty or enlarged, and each has its supplied shape to within 0.0001.
 - Every box of one direction mirrors the other's. If one direction is refused, so is the other, and
   for the same reason.
@@ -104,13 +111,17 @@ has none. The refusal holds all such signs, once each, in the order in which the
 
 **Checking it:** with proportions, the test that `check` gives an inscription passes if and only if the
 code is read and can be laid out with them, in either direction. `check --signs` passes an archive only
-if every inscription loaded from it passed that test, with the file that was named.
+if every inscription loaded from it passed that test, with the file that was named, and in columns
+just if `--columns` was given.
 
 **Showing it:**
 - `layout` prints at most one layout, which is that of the named inscription, with the files, the
-  direction and the format that were asked for.
+  direction and the format that were asked for, and in columns just if those were.
 - The look chosen for a restored sign is cross-hatched and not solid, with its label in brackets, and
   no other sign gets any of that. A damaged sign's look is hatched, and an intact one's is clear.
+- The shading chosen for a gap is cross-hatched, and for a ring's end it's that of a sign in the same
+  condition. The strokes chosen for a ring are solid just at an end that isn't restored, and beside a
+  block with a sign that isn't.
 - The dashes chosen for a box that isn't solid always have gaps, however small the box is.
 - The places chosen for the wall, the heading and the key are inside the picture, and don't overlap.
 
@@ -126,12 +137,16 @@ those, and they don't rule out a crash, such as running out of memory.
 - The SVG. Tests read it back, and check that each sign matches the right entry in the key, that the
   hatching is defined, that just the restored signs are dashed and nothing solid covers their dashes,
   and that everything lands in the picture. The width of text is an estimate, and no test runs a
-  viewer. One small picture, in src/golden/, has been looked at and is compared line by line.
+  viewer. Two small pictures, in src/golden/, have been looked at and are compared line by line.
+- The ring's shape: that it's closed, has its tie bar at the end that's read last, shows its dashes,
+  and crosses no sign's box. Also the key's entry for a gap.
 - The outline, which tests also read back, and the report that `check` prints, including that its line
   for an inscription has the verdict and the reason that `layout` gives.
-- How large each share and each sign is, and that `layout` refuses a correct code only for a sign that
-  has no proportions or would shrink to nothing. Tests draw proportions from 0.0001 to 100.
-- Which mistake is reported for a wrong code, and where, and the wording of each refusal.
+- How large each share and each sign is, including the measures of gaps, cartouches and columns, and
+  that `layout` refuses a correct code only for a sign that has no proportions, or a sign or gap that
+  would shrink to nothing. Tests draw proportions from 0.0001 to 100.
+- Which mistake is reported for a wrong code, and where, and the wording of each refusal. The position
+  is compared with a model's for every first mistake in up to eight signs and marks, without brackets.
 - Reading the archive, the proportions and the command line, and the exit codes. It's proved only
   that a file of proportions with no sign in it is refused.
 - All of the Python, including what `put` refuses, several people storing inscriptions at once, a
