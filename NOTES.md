@@ -1,9 +1,11 @@
 # Notes
 
 ## Open questions
-- Which character is blamed for a `-!` inside a cartouche? `<A1-!B1>` is reported at the `-`, where
-  the line end begins, like any other `-!` that's out of place. The `!` could also be called the first
-  character that doesn't fit, since `<A1-` can still go on correctly.
+- How should `--plain` show a restored ring end in the outline? The ticket drops the word for the
+  condition, which was all that told it from one that survives (rule 4). For now its name is in
+  brackets, like a restored sign's: `[ring-start] at 0,0 size 0.25x1.1`.
+- How should `--plain` show a gap in the picture? The ticket drops the shading, which was all that told
+  it from a blank wall that survives (rule 4). For now its share has a dashed outline and the word "gap".
 
 ## Rules that must always hold
 1. Signs keep exactly their recorded reading order. None is lost, added or moved.
@@ -11,6 +13,7 @@
 3. A damage bracket marks exactly the signs and ring ends typed inside it, even if it cuts across
    groups or a cartouche, and it never changes a grouping. A gap stays a gap inside any bracket.
 4. Nothing lost is shown as surviving on the wall, whether it's a restored sign, a gap or a ring's end.
+   That holds with `--plain` too.
 5. No two shares of signs, gaps or ring ends overlap, so neither do two signs' boxes, and no shading
    covers another sign. A ring crosses no sign's box.
 6. Changing the writing direction mirrors the layout without changing any grouping, in lines and in
@@ -23,6 +26,10 @@
     are given `--columns` or neither is.
 11. Columns change no grouping, reading order or damage.
 12. A cartouche holds exactly what was typed inside it.
+13. Every box has the same place on the wall, and the same size, with `--plain` as without it.
+14. An inscription is refused with `--plain` just when it's refused without it, for the same reason and
+    with the same exit code.
+15. `--plain` changes no output that it isn't given for.
 
 ## Other rules
 - Sign numbers are case-sensitive, and a variant such as N35a needs its own proportions.
@@ -30,8 +37,8 @@
 - `[#]` is read as `[#` and then `]`. To start a restoration where damage ends, type `#][`.
 - A bracket is refused if it's unpaired, has no sign, gap or ring end inside, or opens inside another
   of its kind.
-- White space and brackets may stand between the two marks of a `-!`. One that's out of place is
-  reported at its `-`, since a refusal counts characters in the code as it was typed.
+- White space and brackets may stand between the two marks of a `-!`. One that's out of place, even
+  inside a cartouche, is reported at its `-`. A refusal counts characters in the code as it was typed.
 - An empty line, a code that starts with `-` or `!`, `--`, `!-` and a last `-` alone are refused. So is
   a space alone between two signs, which may be a forgotten `*` or `:`.
 - Parentheses can't hold a `-` or a `!`. They nest at most 100 deep, which protects the stack.
@@ -51,7 +58,10 @@
   appear. A wrong code is reported before those, and those before the first sign or gap that would
   shrink to nothing.
 - `check --signs` prints no report if the file of proportions can't be used, even for an empty archive.
-- A restored sign's dashes are painted on top of any frame or outline that touches them.
+- A restored sign's dashes are painted on top of any frame or outline that touches them. In a
+  plain picture so are a gap's, and the spaces between the dashes are painted white.
+- With `--plain`, a restored sign keeps its brackets and its dashes, and a ring keeps its dashes.
+- With no key, a plain picture is only as wide as its wall or its heading needs.
 - An archive is refused whole if it repeats a name, or has one that's empty or can't be printed.
   So is a file of proportions that lists a sign twice, or lists none.
 - A name with a character that's too new for this Python is read, but `put` needs a Python that knows it.
