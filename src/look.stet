@@ -1,8 +1,12 @@
 // How a leaf is shown, in every kind of output.
 import ./damage { Condition, Leaf, Sign }
+import ./tokens { End }
 
 // Hatching is for a damaged surface, and cross-hatching for one that's gone.
 pub type Shading = clear | hatched | cross_hatched
+
+// A plain layout is one to draw on. It leaves out damage, but still shows what's lost.
+pub type Style = full | plain
 
 // A solid sign is one that can be seen on the wall.
 pub data Look { label: Text, is_solid: Bool, shading: Shading }
@@ -50,4 +54,44 @@ pub fn shading_of(leaf: Leaf) -> Shading {
     :gap(_) => :cross_hatched
     :ring(_, condition) => shading_in(condition)
   }
+}
+
+// With no shading and no word for its condition, a leaf has only its label and its line to show
+// that it's lost.
+pub fn plain(leaf: Leaf) -> Look {
+  claim result.shading == :clear
+  claim result.is_solid == not is_lost(leaf)
+  claim result.label == match leaf {
+    :sign(sign) => if is_lost(leaf) { "[{sign.number}]" } else { sign.number }
+    :gap(_) => "gap"
+    :ring(:start, _) => if is_lost(leaf) { "[ring-start]" } else { "ring-start" }
+    :ring(:end, _) => if is_lost(leaf) { "[ring-end]" } else { "ring-end" }
+  }
+
+  match leaf {
+    :sign(sign) => Look { ..of(sign), shading: :clear }
+    :gap(_) => Look { label: "gap", is_solid: false, shading: :clear }
+    :ring(which, :restored) => Look {
+      label: "[ring-{which.name}]",
+      is_solid: false,
+      shading: :clear,
+    }
+    :ring(which, :intact | :damaged) => Look {
+      label: "ring-{which.name}",
+      is_solid: true,
+      shading: :clear,
+    }
+  }
+}
+
+// The outline has no dashes, so the label alone has to tell a restoration from what survives.
+claim every number: Text, condition: Condition {
+  (plain(:sign(Sign { number, condition })).label
+      == plain(:sign(Sign { number, condition: :intact })).label)
+    == (condition != :restored)
+}
+
+claim every which: End, condition: Condition {
+  (plain(:ring(which, condition)).label == plain(:ring(which, :intact)).label)
+    == (condition != :restored)
 }

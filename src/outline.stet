@@ -3,7 +3,7 @@ import ./boxes { Node }
 import ./damage { Leaf }
 import ./geometry { Flow, Rect }
 import ./layout { Layout }
-import ./look
+import ./look { Style }
 
 // Lengths are written in the unit that the proportions were supplied in.
 type SignHeights = Decimal(4)
@@ -14,7 +14,8 @@ fn position(rect: Rect) -> Text {
   "at {length(rect.left)},{length(rect.top)} size {length(rect.width())}x{length(rect.height())}"
 }
 
-fn title(leaf: Leaf) -> Text {
+fn title(leaf: Leaf, style: Style) -> Text {
+  if style is :plain { return look.plain(leaf).label }
   match leaf {
     :sign(sign) => "{look.of(sign).label} {sign.condition.name}"
     :gap(_) => "gap"
@@ -22,20 +23,20 @@ fn title(leaf: Leaf) -> Text {
   }
 }
 
-fn add_node(edit text: Text, node: Node, depth: Size, flow: Flow) {
+fn add_node(edit text: Text, node: Node, depth: Size, flow: Flow, style: Style) {
   text.add("  ".repeat(depth))
   match node {
-    :leaf(placed) => text.add("{title(placed.leaf)} {position(placed.box)}\n")
+    :leaf(placed) => text.add("{title(placed.leaf, style)} {position(placed.box)}\n")
     :group(kind, area, nodes) => {
       name = if kind is :line and flow is :columns { "column" } else { kind.name }
       text.add("{name} {position(area)}\n")
-      for inner in nodes { add_node(edit text, inner, depth + 1, flow) }
+      for inner in nodes { add_node(edit text, inner, depth + 1, flow, style) }
     }
   }
 }
 
-pub fn write(laid_out: Layout) -> Text {
+pub fn write(laid_out: Layout, style: Style = :full) -> Text {
   var text = ""
-  add_node(edit text, laid_out.root, 0, laid_out.flow)
+  add_node(edit text, laid_out.root, 0, laid_out.flow, style)
   text
 }

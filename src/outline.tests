@@ -68,3 +68,39 @@ test "the outline reads back as the same groups, signs, damage and boxes" (
   expect write(laid_out).lines().map(line => read_line(line))
     == expected_lines(laid_out.root, 0, flow)
 }
+
+// A restored ring end has brackets in place of its word, as a restored sign does.
+table plain_title(full_title: Str) -> Text {
+  "ring-start restored" => "[ring-start]"
+  "ring-end restored"   => "[ring-end]"
+  else                  => full_title.cut(' ').0
+}
+
+test "a plain outline differs only in having no word for a condition" (
+  wall: Wall,
+  drawn: DrawnProportions?,
+  direction: Direction,
+  flow: Flow,
+) {
+  inscription = Reading.of(samples.code_of(wall))
+  supplied = drawn.map(each => samples.supplied_as(each)) else samples.supplied()
+  laid_out = Layout.of(inscription, supplied, direction, flow) catch layout.TooSmall(_) { return }
+
+  expect write(laid_out, :plain).lines().map(line => read_line(line))
+    == expected_lines(laid_out.root, 0, flow)
+      .map(line => Line { ..line, title: plain_title(line.title) })
+}
+
+fn plain_leaves(code: Str) -> Text {
+  laid_out = Layout.of(Reading.of(code), samples.supplied(), :left_to_right, :lines)
+  write(laid_out, :plain).lines()[3..].map(line => read_line(line).title).join(" ")
+}
+
+// Damage is left out, but nothing that's lost reads like what survives.
+test plain_leaves {
+  "<A1>"      => "ring-start A1 ring-end"
+  "[#<A1>#]"  => "ring-start A1 ring-end"
+  "[<A1>]"    => "[ring-start] [A1] [ring-end]"
+  "[<]//>"    => "[ring-start] gap ring-end"
+  "[#</[>]#]" => "ring-start gap [ring-end]"
+}
