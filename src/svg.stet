@@ -1,4 +1,5 @@
 // Draws a layout as an SVG picture, with a heading above the wall and a key below it.
+// A plain picture is black on white, and has no key.
 // Coordinates are in the layout's own units.
 import markup
 import unicode
@@ -6,7 +7,7 @@ import ./boxes { Node, Placed }
 import ./damage { Condition, Leaf, Sign }
 import ./geometry { Direction, Flow, Offset, Rect }
 import ./layout { Layout }
-import ./look { Shading }
+import ./look { Shading, Style }
 import ./ring { Stroke }
 
 const units_per_pixel = 80
@@ -18,6 +19,8 @@ const key_entry_width = 15_000
 const key_height = 2_400
 const widest_outline = 100
 const widest_frame = 180
+const black = "#000000"
+const white = "#ffffff"
 
 // A character of a monospace font is about this wide, as a percentage of the font's size.
 const character_width = 62
@@ -64,9 +67,10 @@ fn dash_array(dashes: Dashes?) -> Text {
   dashes.map(each => "{each.length} {each.gap}") else "none"
 }
 
-table ink(is_solid: Bool) -> Str {
-  true  => "#2b2118"
-  false => "#a31515"
+table ink(is_solid: Bool, style: Style) -> Str {
+  true  | :full  => "#2b2118"
+  false | :full  => "#a31515"
+  _     | :plain => black
 }
 
 // A small box gets a finer line and shorter dashes, or one dash could go all the way around it.
@@ -85,11 +89,11 @@ fn pen_for(box: Rect, is_solid: Bool) -> Pen {
   Pen { width, dashes: if is_solid { none } else { dashes } }
 }
 
-fn draw_box(box: Rect, is_solid: Bool) -> Html {
-  fill = if is_solid { "#fffdf7" } else { "none" }
+fn draw_box(box: Rect, is_solid: Bool, style: Style) -> Html {
+  fill = if is_solid and style is :full { "#fffdf7" } else { "none" }
   pen = pen_for(box, is_solid)
   """
-    <rect x="{box.left}" y="{box.top}" width="{box.width()}" height="{box.height()}" fill="{fill}" fill-opacity="0.55" stroke="{ink(is_solid)}" stroke-width="{pen.width}" stroke-dasharray="{dash_array(pen.dashes)}"/>
+    <rect x="{box.left}" y="{box.top}" width="{box.width()}" height="{box.height()}" fill="{fill}" fill-opacity="0.55" stroke="{ink(is_solid, style)}" stroke-width="{pen.width}" stroke-dasharray="{dash_array(pen.dashes)}"/>
     """
 }
 
@@ -99,22 +103,22 @@ fn label_size(label: Str, along: Int, across: Int) -> Int {
 }
 
 // A label is turned on its side if it can then be much larger, as on a tall, thin sign.
-fn draw_label(label: Str, box: Rect, is_solid: Bool) -> Html {
+fn draw_label(label: Str, box: Rect, is_solid: Bool, style: Style) -> Html {
   level = label_size(label, box.width(), box.height())
   turned = label_size(label, box.height(), box.width())
   (size, angle) = if 2 * turned > 3 * level { (turned, -90) } else { (level, 0) }
   x = box.left + box.width() / 2
   y = box.top + box.height() / 2
   """
-    <text transform="translate({x} {y}) rotate({angle})" y="{size / 3}" font-size="{size}" text-anchor="middle" fill="{ink(is_solid)}">{label}</text>
+    <text transform="translate({x} {y}) rotate({angle})" y="{size / 3}" font-size="{size}" text-anchor="middle" fill="{ink(is_solid, style)}">{label}</text>
     """
 }
 
 fn draw_sign(sign: Sign, placed: Placed, ordinal: Int) -> Html {
   shown = look.of(sign)
   area = draw_area(placed.area, shown.shading)
-  box = draw_box(placed.box, shown.is_solid)
-  label = draw_label("{ordinal} {shown.label}", placed.box, shown.is_solid)
+  box = draw_box(placed.box, shown.is_solid, :full)
+  label = draw_label("{ordinal} {shown.label}", placed.box, shown.is_solid, :full)
   "<g class=\"{sign.condition.name}\">{area}{box}{label}</g>\n"
 }
 
@@ -147,27 +151,29 @@ fn draw_groups(edit drawn: List<Html>, node: Node) {
   }
 }
 
-fn draw_stroke(stroke: Stroke) -> Html {
+fn draw_stroke(stroke: Stroke, style: Style) -> Html {
   dashes = dash_array(if stroke.is_solid { none } else { dashes_along(stroke.length) })
   """
-    <path class="{stroke.name}" d="{stroke.path}" fill="none" stroke="{ink(stroke.is_solid)}" stroke-width="{ring.line_width}" stroke-dasharray="{dashes}"/>
+    <path class="{stroke.name}" d="{stroke.path}" fill="none" stroke="{ink(stroke.is_solid, style)}" stroke-width="{ring.line_width}" stroke-dasharray="{dashes}"/>
 
     """
 }
 
-fn draw_rings(edit drawn: List<Html>, node: Node, direction: Direction, flow: Flow) {
+fn draw_rings(edit drawn: List<Html>, node: Node, direction: Direction, flow: Flow, style: Style) {
   match node {
     :group(:inscription | :line, _, nodes) => for inner in nodes {
-      draw_rings(edit drawn, inner, direction, flow)
+      draw_rings(edit drawn, inner, direction, flow, style)
     }
     :group(:cartouche, area, nodes) => for part in nodes {
-      for stroke in ring.strokes_at(part, area, direction, flow) { drawn.push(draw_stroke(stroke)) }
+      for stroke in ring.strokes_at(part, area, direction, flow) {
+        drawn.push(draw_stroke(stroke, style))
+      }
     }
     :group(:stack | :row, _, _) | :leaf(_) => {}
   }
 }
 
-// Whether a sign has so little margin that a frame, or a neighbor's outline, could reach its own.
+// Whether a box has so little margin that a frame, or a neighbor's outline, could reach its own.
 fn is_crowded(placed: Placed) -> Bool {
   (area, box) = (placed.area, placed.box)
   across = min(box.left - area.left, area.right - box.right)
@@ -190,12 +196,50 @@ fn draw_wall(laid_out: Layout, leaves: [Placed]) -> List<Html> {
   }
 
   draw_groups(edit drawn, laid_out.root)
-  draw_rings(edit drawn, laid_out.root, laid_out.direction, laid_out.flow)
+  draw_rings(edit drawn, laid_out.root, laid_out.direction, laid_out.flow, :full)
 
   // A solid line on top of a restored sign's dashes would outline it as if it survived.
   for placed in leaves {
     if placed.leaf is :sign(sign) and is_crowded(placed) and not look.of(sign).is_solid {
-      drawn.push("{draw_box(placed.box, false)}\n")
+      drawn.push("{draw_box(placed.box, false, :full)}\n")
+    }
+  }
+
+  drawn
+}
+
+// A gap is outlined and labeled too, since with no shading it would pass for a blank, intact wall.
+fn draw_plain_leaf(placed: Placed, prefix: Str) -> Html {
+  shown = look.plain(placed.leaf)
+  box = draw_box(placed.box, shown.is_solid, :plain)
+  label = draw_label("{prefix}{shown.label}", placed.box, shown.is_solid, :plain)
+  "<g class=\"{if shown.is_solid { "surviving" } else { "lost" }}\">{box}{label}</g>\n"
+}
+
+fn draw_plain_wall(laid_out: Layout, leaves: [Placed]) -> List<Html> {
+  var drawn = List<Html>(), sign_count = 0
+  for placed in leaves {
+    match placed.leaf {
+      :sign(_) => {
+        sign_count += 1
+        drawn.push(draw_plain_leaf(placed, "{sign_count} "))
+      }
+      :gap(_) => drawn.push(draw_plain_leaf(placed, ""))
+      :ring(_, _) => {}
+    }
+  }
+
+  :group(_, _, lines) = laid_out.root else panic("an inscription is a group of lines")
+  for line in lines { drawn.push(draw_frame(line.area(), black, widest_frame)) }
+  draw_rings(edit drawn, laid_out.root, laid_out.direction, laid_out.flow, :plain)
+
+  // Black dashes wouldn't show on top of a black line, so their way is cleared first.
+  for placed in leaves {
+    if placed.leaf is not :ring(_, _)
+        and is_crowded(placed)
+        and not look.plain(placed.leaf).is_solid {
+      drawn.push(draw_frame(placed.box, white, pen_for(placed.box, false).width))
+      drawn.push("{draw_box(placed.box, false, :plain)}\n")
     }
   }
 
@@ -213,7 +257,12 @@ fn draw_key_entry(sample: Leaf, words: Str, position: Size) -> Html {
   share = Rect { left, top: 0, right: left + 3_000, bottom: key_height }
   inside = Rect { left: left + 500, top: 500, right: left + 2_500, bottom: 1_900 }
   area = draw_area(share, look.shading_of(sample))
-  box: Html = if sample is :sign(sign) { draw_box(inside, look.of(sign).is_solid) } else { "" }
+  box: Html = if sample is :sign(sign) {
+    draw_box(inside, look.of(sign).is_solid, :full)
+  } else {
+    ""
+  }
+
   "{area}{box}<text x=\"{left + 3_800}\" y=\"1600\">{words}</text>\n"
 }
 
@@ -237,23 +286,33 @@ table described(direction: Direction, flow: Flow) -> Str {
 }
 
 // The room for each part of the picture.
-data Page { whole: Rect, heading: Rect, wall: Rect, key: Rect }
+data Page { whole: Rect, heading: Rect, wall: Rect, key: Rect? }
 
 fn lay_out_page(
   wall: Rect,
   heading_width: Offset,
-  key_width: Offset,
+  key_width: Offset?,
   direction: Direction,
 ) -> Page {
   // Each part gets all the room that it needs, inside the picture and clear of the others.
   claim result.whole.left == 0 and result.whole.top == 0
   claim result.wall.width() == wall.width() and result.wall.height() == wall.height()
-  claim result.heading.width() >= heading_width and result.key.width() >= key_width
-  claim every part in [result.heading, result.wall, result.key] {
-    geometry.contains(result.whole, part)
+  claim result.heading.width() >= heading_width
+  claim every part in [result.heading, result.wall] { geometry.contains(result.whole, part) }
+  claim result.heading.bottom <= result.wall.top
+  claim if key_width is some(needed) {
+    result.key is some(key)
+      and key.width() >= needed
+      and geometry.contains(result.whole, key)
+      and result.wall.bottom <= key.top
   }
 
-  claim result.heading.bottom <= result.wall.top and result.wall.bottom <= result.key.top
+  // A key that's left out takes no room.
+  claim if key_width is none {
+    result.key is none
+      and result.whole.bottom == result.wall.bottom + border
+      and result.whole.right == max(wall.width(), heading_width) + 2 * border
+  }
 
   // The wall begins at the side where the reading does.
   claim if direction is :left_to_right {
@@ -262,10 +321,10 @@ fn lay_out_page(
     result.wall.right == result.heading.right
   }
 
-  right = border + max(wall.width(), max(heading_width, key_width))
+  right = border + max(wall.width(), max(heading_width, key_width else 0))
   wall_top = border + caption_height
   wall_bottom = wall_top + wall.height()
-  bottom = wall_bottom + caption_height
+  bottom = if key_width is none { wall_bottom } else { wall_bottom + caption_height }
   wall_left = if direction is :left_to_right { border } else { right - wall.width() }
   Page {
     whole: Rect { left: 0, top: 0, right: right + border, bottom: bottom + border },
@@ -276,18 +335,27 @@ fn lay_out_page(
       right: wall_left + wall.width(),
       bottom: wall_bottom,
     },
-    key: Rect { left: border, top: bottom - key_height, right, bottom },
+    key: key_width.map(_ => Rect { left: border, top: bottom - key_height, right, bottom }),
   }
 }
 
-pub fn draw(name: Str, laid_out: Layout) -> Text {
+pub fn draw(name: Str, laid_out: Layout, style: Style = :full) -> Text {
   leaves = laid_out.root.leaves()
-  drawn = draw_wall(laid_out, leaves)
-  key = draw_key(leaves.any(placed => placed.leaf is :gap(_)))
+  drawn = if style is :full {
+    draw_wall(laid_out, leaves)
+  } else {
+    draw_plain_wall(laid_out, leaves)
+  }
+
+  key = if style is :full {
+    some(draw_key(leaves.any(placed => placed.leaf is :gap(_))))
+  } else {
+    none
+  }
 
   heading = "{name} ({described(laid_out.direction, laid_out.flow)})"
   heading_width = unicode.display_width(heading) * caption_size * character_width / 100
-  key_width = key.size * key_entry_width
+  key_width = key.map(entries => entries.size * key_entry_width)
   page = lay_out_page(laid_out.root.area(), heading_width, key_width, laid_out.direction)
   (width, height) = (page.whole.width(), page.whole.height())
 
@@ -297,16 +365,20 @@ pub fn draw(name: Str, laid_out: Layout) -> Text {
     :right_to_left => (page.heading.right, "end")
   }
 
+  definitions: Html = if style is :full { "{patterns}\n" } else { "" }
+  below: Html = if key is some(entries) and page.key is some(room) {
+    "<g id=\"key\" transform=\"translate({room.left} {room.top})\">\n{entries}</g>\n"
+  } else {
+    ""
+  }
+
   picture: Html = """
     <svg xmlns="http://www.w3.org/2000/svg" width="{width / units_per_pixel}" height="{height / units_per_pixel}" viewBox="0 0 {width} {height}" font-family="monospace" font-size="{caption_size}">
-    {patterns}
-    <rect width="{width}" height="{height}" fill="#ffffff"/>
+    {definitions}<rect width="{width}" height="{height}" fill="{white}"/>
     <text x="{heading_x}" y="{page.heading.top + caption_height / 2}" text-anchor="{anchor}">{heading}</text>
     <g id="wall" transform="translate({page.wall.left} {page.wall.top})">
     {drawn}</g>
-    <g id="key" transform="translate({page.key.left} {page.key.top})">
-    {key}</g>
-    </svg>
+    {below}</svg>
 
     """
 

@@ -428,3 +428,159 @@ test "so is one in columns, with a cartouche and gaps" {
   picture = draw("sample", lay_out("<N35-[#X1#]*/-[A1>]!M17-//", flow: :columns))
   expect picture.lines() == approved_columns.utf8_lossy().lines()
 }
+
+// Returns none if a sign or a gap would shrink to nothing.
+fn lay_out_drawn(
+  wall: Wall,
+  drawn: DrawnProportions?,
+  direction: Direction,
+  flow: Flow,
+) -> Layout? {
+  inscription = Reading.of(samples.code_of(wall))
+  supplied = drawn.map(each => samples.supplied_as(each)) else samples.supplied()
+  Layout.of(inscription, supplied, direction, flow) catch layout.TooSmall(_) { return none }
+}
+
+fn on_wall(elements: [Element], name: Str) -> List<Element> {
+  elements.filter(each => each.section == "wall" and each.name == name)
+}
+
+// All that's said of an element but its colors.
+fn uncolored(element: Element) -> (Text, List<Text>) {
+  (
+    element.text,
+    element.attributes.filter_map((name, value) => {
+      if name == "fill" or name == "stroke" { none } else { "{name}={value}" }
+    }),
+  )
+}
+
+test "a plain picture is black on white, with nothing filled in and no key" (
+  wall: Wall,
+  direction: Direction,
+  flow: Flow,
+) {
+  laid_out = lay_out(samples.code_of(wall), direction, flow)
+  elements = elements_of(draw("wall", laid_out, :plain))
+  [_, paper, heading, group, ..] = elements else panic("the picture is incomplete")
+  page = size_of_page(elements)
+  expect paper.bounds() == page and paper.get("fill") == "#ffffff"
+  expect heading.text == "wall ({described(direction, flow)})"
+    and not heading.attributes.has("fill")
+
+  for at in 4..elements.size {
+    element = elements[at]
+    expect element.section == "wall"
+    if element.name == "g" { continue }
+    expect element.get("fill") == if element.name == "text" { "#000000" } else { "none" }
+
+    // A white line is only ever the ground for the dashes that come next.
+    if element.attributes.get("stroke") is some(color) and color != "#000000" {
+      dashes = elements[at + 1]
+      expect color == "#ffffff" and is_dashed(dashes) and dashes.bounds() == element.bounds()
+    }
+  }
+
+  // There's only the border below the wall, and beside the wider of it and the heading.
+  (width, height) = (laid_out.root.area().width(), laid_out.root.area().height())
+  expect heading.bounds().bottom < group.origin.y and page.bottom == group.origin.y + height + 2_000
+  needed = max(width, text_width(elements, heading))
+  expect needed + 4_000 <= page.right < needed + 5_000
+  (heading_inset, wall_inset) = match direction {
+    :left_to_right => (heading.bounds().left, group.origin.x)
+    :right_to_left => (page.right - heading.bounds().left, page.right - group.origin.x - width)
+  }
+
+  expect heading_inset == 2_000 and wall_inset == 2_000
+}
+
+test "a plain picture has the full one's boxes, labels, rings and lines, and no other frames" (
+  wall: Wall,
+  drawn: DrawnProportions?,
+  direction: Direction,
+  flow: Flow,
+) {
+  laid_out = lay_out_drawn(wall, drawn, direction, flow) else return
+  full = elements_of(draw("wall", laid_out))
+  plain = elements_of(draw("wall", laid_out, :plain))
+
+  signs = figures_in(plain, "wall").filter(figure => figure.label.text != "gap")
+  expect signs.map(figure => (uncolored(figure.box), uncolored(figure.label)))
+    == figures_in(full, "wall").map(figure => (uncolored(figure.box), uncolored(figure.label)))
+  expect on_wall(plain, "path").map(path => uncolored(path))
+    == on_wall(full, "path").map(path => uncolored(path))
+
+  inked = on_wall(plain, "rect").filter(rect => rect.get("stroke") == "#000000")
+  frames = inked.filter(rect => not rect.attributes.has("stroke-dasharray"))
+  expect frames.map(frame => area_of(frame)) == areas_of(laid_out.root, [:line])
+  outlines = inked.filter(rect => rect.attributes.has("stroke-dasharray"))
+  boxed = laid_out.root.leaves().filter(placed => placed.leaf is not :ring(_, _))
+  expect Set.of(outlines.map(each => area_of(each))) == Set.of(boxed.map(each => each.box))
+}
+
+test "damage makes no difference to a plain picture" (
+  wall: Wall,
+  direction: Direction,
+  flow: Flow,
+) {
+  code = samples.code_of(wall)
+  undamaged = code.replace("[#", "").replace("#]", "")
+  expect draw("wall", lay_out(code, direction, flow), :plain)
+    == draw("wall", lay_out(undamaged, direction, flow), :plain)
+}
+
+// Where a dashed box is last drawn, it's on a white line, or else clear of every earlier outline
+// and frame. After that, only other dashes and the white under them are painted over it.
+fn expect_black_dashes_to_show(elements: [Element]) {
+  rects = on_wall(elements, "rect")
+  dashed = rects.map(rect => rect.attributes.has("stroke-dasharray") and is_dashed(rect))
+  is_white = rects.map(rect => rect.get("stroke") == "#ffffff")
+  for at, box in rects {
+    if not dashed[at] or rects[at + 1..].any(again => again.attributes == box.attributes) {
+      continue
+    }
+
+    if at > 0 and is_white[at - 1] {
+      expect edge_of_line(rects[at - 1], true) == edge_of_line(box, true)
+    } else {
+      expect rects[..at].all(earlier => not paints_over(earlier, box))
+    }
+
+    for later in at + 1..rects.size {
+      expect dashed[later] or is_white[later] or not paints_over(rects[later], box)
+    }
+  }
+}
+
+test "in a plain picture, just the restored signs and the gaps are dashed, and their dashes show" (
+  wall: Wall,
+  drawn: DrawnProportions?,
+  direction: Direction,
+  flow: Flow,
+) {
+  laid_out = lay_out_drawn(wall, drawn, direction, flow) else return
+  elements = elements_of(draw("wall", laid_out, :plain))
+  figures = figures_in(elements, "wall")
+  typed = samples.leaves_in(samples.grouping_of(wall)).filter(leaf => leaf is not :ring(_, _))
+  expect figures.map(figure => is_dashed(figure.box))
+    == typed.map(leaf => samples.condition_of(leaf) is none | some(:restored))
+
+  gaps = figures.filter(figure => figure.label.text == "gap")
+  expect gaps.map(gap => area_of(gap.box))
+    == laid_out.root.leaves().filter(each => each.leaf is :gap(_)).map(each => each.area)
+  expect_black_dashes_to_show(elements)
+}
+
+test "black dashes aren't lost in a frame, or in a neighbor's outline" {
+  supplied = proportions.parse("sign,width,height\nA1,{each("100,100", "20,20")}")
+  code = each("[A1]", "A1*[A1]*A1", "[A1-A1]", "//", "//-//!A1-/")
+  laid_out = Layout.of(Reading.of(code), supplied, :left_to_right, :lines)
+  expect_black_dashes_to_show(elements_of(draw("wall", laid_out, :plain)))
+}
+
+const approved_plain: [u8] = embed "golden/plain.svg"
+
+test "so is a plain one" {
+  laid_out = lay_out("<N35-[#X1#]*/-[A1>]!M17-//-[X1]:[#N35#]", :right_to_left)
+  expect draw("sample", laid_out, :plain).lines() == approved_plain.utf8_lossy().lines()
+}
