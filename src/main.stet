@@ -1,10 +1,12 @@
 // tomb check ARCHIVE [--signs FILE] [--columns]
 // tomb layout ARCHIVE NAME --signs FILE [--columns] [--direction DIRECTION] [--format FORMAT]
+//   [--plain]
 import cli
 import io
 import system
 import ./geometry { Direction, Flow }
 import ./layout { Layout }
+import ./look { Style }
 import ./old_reader { Entry, OldReader }
 import ./outline
 import ./proportions { Proportions }
@@ -29,6 +31,7 @@ data LayoutOptions {
   columns: Bool,                          // make each line a column, read from the top down
   direction: Direction = :left_to_right,  // the way that the lines are read
   format: Format = :text,                 // an outline of the boxes, or a picture
+  plain: Bool,                            // for drawing on: no damage, color, shading or key
 }
 
 type Format = text | svg
@@ -37,7 +40,11 @@ Options is cli.Cli { command as "COMMAND" }
 CheckOptions is cli.Cli { signs as "--signs FILE", columns as "--columns" }
 
 LayoutOptions is cli.Cli {
-  signs as "--signs FILE", columns as "--columns", direction as "--direction", format as "--format"
+  signs as "--signs FILE",
+  columns as "--columns",
+  direction as "--direction",
+  format as "--format",
+  plain as "--plain"
 }
 
 table Cause   | exit_code: u8 {
@@ -78,6 +85,12 @@ fn flow_of(is_in_columns: Bool) -> Flow {
   claim (result == :columns) == is_in_columns
 
   if is_in_columns { :columns } else { :lines }
+}
+
+fn style_of(is_plain: Bool) -> Style {
+  claim (result == :plain) == is_plain
+
+  if is_plain { :plain } else { :full }
 }
 
 fn summary(inscription: Reading) -> Text {
@@ -161,7 +174,7 @@ fn check(archive: cli.File, options: CheckOptions) {
 
 fn lay_out(archive: cli.File, name: Str, options: LayoutOptions) {
   // All that's printed is the layout of the inscription that was named, with the proportions and in
-  // the direction, the flow and the format that were asked for.
+  // the direction, the flow, the format and the style that were asked for.
   claim never uses Stdout except [print]
   claim print.calls.size <= 1 and if succeeds { print returned _ }
   claim before print(output) {
@@ -170,7 +183,11 @@ fn lay_out(archive: cli.File, name: Str, options: LayoutOptions) {
         and (flow == :columns) == options.columns
         and load_proportions(options.signs) returned used
         and output
-          == if options.format is :svg { svg.draw(name, shown) } else { outline.write(shown) }
+          == if options.format is :svg {
+            svg.draw(name, shown, style_of(options.plain))
+          } else {
+            outline.write(shown, style_of(options.plain))
+          }
         and any Reading.of(code) returned checked {
           checked.root == inscription.root and any load_archive(loaded) returned stored {
             loaded == archive and stored.has(Entry { name, code })
@@ -188,9 +205,10 @@ fn lay_out(archive: cli.File, name: Str, options: LayoutOptions) {
     fail Failure { cause: :refused, message: "{name}: {e}" }
   }
 
+  style = style_of(options.plain)
   print(match options.format {
-    :text => outline.write(laid_out)
-    :svg => svg.draw(name, laid_out)
+    :text => outline.write(laid_out, style)
+    :svg => svg.draw(name, laid_out, style)
   })
 }
 

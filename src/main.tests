@@ -454,3 +454,147 @@ test "check passes an inscription just when layout does, and gives the same reas
     }
   })
 }
+
+test "--plain leaves the conditions out of the outline" with scenarios {
+  with_tool(() => {
+    write_file("w.json", `{"wall": "A1-Q1*[#Q1:N1#]!B1"}`)
+    expect run_command("layout w.json wall --signs s.csv --plain") == CommandResult {
+      stdout: """
+        inscription at 0,0 size 2.2x2.2
+          line at 0,0 size 2.2x1.1
+            A1 at 0.05,0.05 size 1x1
+            stack at 1.1,0 size 1.1x1.1
+              row at 1.1,0 size 1.1x0.55
+                Q1 at 1.15,0.05 size 0.45x0.45
+                Q1 at 1.7,0.05 size 0.45x0.45
+              N1 at 1.15,0.6 size 1x0.45
+          line at 0,1.1 size 0.6x1.1
+            B1 at 0.05,1.15 size 0.5x1
+
+        """,
+    }
+
+    write_file("w.json", `{"wall": "B1-<-A1-N1:[#N1->#]"}`)
+    expect run_command("layout w.json wall --signs s.csv --plain --direction right-to-left")
+      == CommandResult {
+        stdout: """
+          inscription at 0,0 size 2.86x1.1
+            line at 0,0 size 2.86x1.1
+              B1 at 2.31,0.05 size 0.5x1
+              cartouche at 0,0 size 2.26x1.1
+                ring-start at 2.01,0 size 0.25x1.1
+                A1 at 1.17,0.15 size 0.8x0.8
+                stack at 0.25,0.11 size 0.88x0.88
+                  N1 at 0.29,0.15 size 0.8x0.36
+                  N1 at 0.29,0.59 size 0.8x0.36
+                ring-end at 0,0 size 0.25x1.1
+
+          """,
+      }
+
+    write_file("w.json", `{"wall": "[#<A1#]-N1>!Q1*Q1-B1"}`)
+    expect run_command(
+      "layout w.json wall --signs s.csv --columns --direction right-to-left --format text --plain"
+    )
+      == CommandResult {
+        stdout: """
+          inscription at 0,0 size 2.2x1.82
+            column at 1.1,0 size 1.1x1.82
+              cartouche at 1.1,0 size 1.1x1.82
+                ring-start at 1.1,0 size 1.1x0.25
+                A1 at 1.25,0.29 size 0.8x0.8
+                N1 at 1.25,1.17 size 0.8x0.36
+                ring-end at 1.1,1.57 size 1.1x0.25
+            column at 0,0 size 1.1x1.65
+              row at 0,0 size 1.1x0.55
+                Q1 at 0.6,0.05 size 0.45x0.45
+                Q1 at 0.05,0.05 size 0.45x0.45
+              B1 at 0.3,0.6 size 0.5x1
+
+          """,
+      }
+  })
+}
+
+test "without --plain, the outline still has them" with scenarios {
+  with_tool(() => {
+    write_file("w.json", `{"wall": "B1-<-A1-N1:[#N1->#]"}`)
+    expect run_command("layout w.json wall --signs s.csv") == CommandResult {
+      stdout: """
+        inscription at 0,0 size 2.86x1.1
+          line at 0,0 size 2.86x1.1
+            B1 intact at 0.05,0.05 size 0.5x1
+            cartouche at 0.6,0 size 2.26x1.1
+              ring-start intact at 0.6,0 size 0.25x1.1
+              A1 intact at 0.89,0.15 size 0.8x0.8
+              stack at 1.73,0.11 size 0.88x0.88
+                N1 intact at 1.77,0.15 size 0.8x0.36
+                N1 damaged at 1.77,0.59 size 0.8x0.36
+              ring-end damaged at 2.61,0 size 0.25x1.1
+
+        """,
+    }
+  })
+}
+
+test "--plain still shows what's lost, in either format" with scenarios {
+  with_tool(() => {
+    write_file("w.json", `{"wall": "[<A1]-//>"}`)
+    expect run_command("layout w.json wall --signs s.csv --plain") == CommandResult {
+      stdout: """
+        inscription at 0,0 size 2.26x1.1
+          line at 0,0 size 2.26x1.1
+            cartouche at 0,0 size 2.26x1.1
+              [ring-start] at 0,0 size 0.25x1.1
+              [A1] at 0.29,0.15 size 0.8x0.8
+              gap at 1.13,0.11 size 0.88x0.88
+              ring-end at 2.01,0 size 0.25x1.1
+
+        """,
+    }
+
+    picture = run_command("layout w.json wall --signs s.csv --plain --format svg").stdout
+    expect picture.contains(">1 [A1]</text>") and picture.contains(">gap</text>")
+    expect not picture.contains("hatched") and not picture.contains(`id="key"`)
+  })
+}
+
+test "layout --plain gives the usual reasons for a refusal" with scenarios {
+  with_tool(() => {
+    format = each("", " --format svg")
+    for (code, reason) in [
+      ("A1-Z9:N1", "no proportions were supplied for Z9"),
+      ("<A1-!B1>", "character 4: expected - or : or * or the > that ends the cartouche"),
+    ] {
+      write_file("w.json", "\{\"wall\": \"{code}\"}")
+      expect run_command("layout w.json wall --signs s.csv --plain{format}")
+        == CommandResult { exit_code: 1, stderr: "tomb: wall: {reason}\n" }
+    }
+  })
+}
+
+test "check doesn't take --plain" with scenarios {
+  with_tool(() => {
+    write_file("w.json", `{"wall": "A1"}`)
+    outcome = run_command("check w.json --plain")
+    expect outcome.exit_code == 2 and outcome.stdout == "" and outcome.stderr.contains("--plain")
+  })
+}
+
+test "an inscription is refused with --plain just as it is without" (
+  wall: Wall,
+  ending: Ending,
+  drawn: DrawnProportions,
+  is_in_columns: Bool,
+  format: Format,
+) with scenarios {
+  with_tool(() => {
+    write_file("w.json", "\{\"wall\": \"{samples.code_of(wall)}{ending.typed}\"}")
+    write_file("drawn.csv", samples.csv_of(drawn))
+    flag = if is_in_columns { " --columns" } else { "" }
+    command = "layout w.json wall --signs drawn.csv --format {format.name}{flag}"
+    (full, plain) = (run_command(command), run_command("{command} --plain"))
+    expect plain.exit_code == full.exit_code and plain.stderr == full.stderr
+    expect plain.stdout.is_empty() == (full.exit_code != 0)
+  })
+}

@@ -82,6 +82,20 @@ class Tests(unittest.TestCase):
         outline = layout("kings.json", "wall", "--columns").stdout
         self.assertEqual((outline.count("column at"), outline.count("ring-end damaged")), (100, 50_000))
 
+    def test_a_large_wall_has_the_same_boxes_when_it_is_plain(self):
+        column = "-".join(["[<Q3]*X1:/-//-[#G17>#]"] * 200)
+        inscriptions.put("plain.json", "wall", "!".join([column] * 100))
+
+        def signs(*style):
+            picture = layout("plain.json", "wall", "--columns", "--direction", "right-to-left",
+                             "--format", "svg", *style).stdout
+            groups = ElementTree.fromstring(picture).iterfind("{*}g[@id='wall']/{*}g[{*}text]")
+            return [(g[-1].text, edges(g[-2])) for g in groups]
+
+        plain = signs("--plain")
+        self.assertEqual(len(plain), 100_000)
+        self.assertEqual([each for each in plain if each[0] != "gap"], signs())
+
     def test_the_example_jamb_is_a_picture_with_a_ring_and_gaps(self):
         picture = layout(EXAMPLE, "jamb", "--columns", "--format", "svg").stdout
         wall = ElementTree.fromstring(picture).find("{*}g[@id='wall']")
