@@ -60,7 +60,6 @@
 - `check --signs` prints no report if the file of proportions can't be used, even for an empty archive.
 - A restored sign's dashes are painted on top of any frame or outline that touches them. In a
   plain picture so are a gap's, and the spaces between the dashes are painted white.
-- With `--plain`, a restored sign keeps its brackets and its dashes, and a ring keeps its dashes.
 - With no key, a plain picture is only as wide as its wall or its heading needs.
 - An archive is refused whole if it repeats a name, or has one that's empty or can't be printed.
   So is a file of proportions that lists a sign twice, or lists none.

@@ -35,6 +35,16 @@ With `--columns`, each line of the code becomes a column, 1.1 wide and read from
 
     out/tomb layout examples/tomb.json jamb --signs examples/signs.csv --columns
 
+With `--plain`, the layout is one to draw on, with every box in its usual place on the wall:
+
+    out/tomb layout examples/tomb.json jamb --signs examples/signs.csv --plain --format svg > jamb.svg
+
+The plain picture is black on white, with no shading, no key, and no frames but those of the lines or
+columns. The plain outline has no word for a condition. Neither shows damage, but both still show
+what's lost. A restored sign keeps its brackets and dashes, and a ring its dashes. In the picture, a gap
+is a dashed outline with the word "gap". In the outline, a restored end is `[ring-start]` or
+`[ring-end]`.
+
 `--signs` names a CSV file with the columns `sign`, `width` and `height`. A full-size sign is 1 high,
 and a length is from 0.0001 to 100, with at most four decimal places. The example's are only rough.
 With it, `check` also refuses each inscription that `layout` would, for the same reason, and in columns
@@ -52,6 +62,7 @@ file, and 3 if its output was lost.
 
 ## The notation
 The grouping marks are listed from the tightest to the loosest. White space around a mark is ignored.
+Shading and boxes are described as they are without `--plain`.
 
 | Code | Meaning |
 |-|-|
@@ -116,14 +127,19 @@ just if `--columns` was given.
 
 **Showing it:**
 - `layout` prints at most one layout, which is that of the named inscription, with the files, the
-  direction and the format that were asked for, and in columns just if those were.
-- The look chosen for a restored sign is cross-hatched and not solid, with its label in brackets, and
-  no other sign gets any of that. A damaged sign's look is hatched, and an intact one's is clear.
-- The shading chosen for a gap is cross-hatched, and for a ring's end it's that of a sign in the same
-  condition. The strokes chosen for a ring are solid just at an end that isn't restored, and beside a
-  block with a sign that isn't.
+  direction and the format that were asked for, and in columns or plain just if that was. Its boxes
+  are worked out without regard to `--plain`.
+- Without `--plain`, the look chosen for a restored sign is cross-hatched and not solid, with its label
+  in brackets, and no other sign gets any of that. A damaged sign's look is hatched, and an intact one's
+  is clear. The shading chosen for a gap is cross-hatched, and for a ring's end it's that of a sign in
+  the same condition.
+- With `--plain`, the look chosen for a sign, a gap or a ring's end is solid just if it isn't lost. A
+  restored sign or end has its label in brackets, and a damaged one has the look of an intact one.
+- The strokes chosen for a ring are solid just at an end that isn't restored, and beside a block with a
+  sign that isn't.
 - The dashes chosen for a box that isn't solid always have gaps, however small the box is.
 - The places chosen for the wall, the heading and the key are inside the picture, and don't overlap.
+  A key that's left out takes no room.
 
 These proofs stop at the boxes, looks and places. They don't cover the text or SVG that's written from
 those, and they don't rule out a crash, such as running out of memory.
@@ -137,9 +153,12 @@ those, and they don't rule out a crash, such as running out of memory.
 - The SVG. Tests read it back, and check that each sign matches the right entry in the key, that the
   hatching is defined, that just the restored signs are dashed and nothing solid covers their dashes,
   and that everything lands in the picture. The width of text is an estimate, and no test runs a
-  viewer. Two small pictures, in src/golden/, have been looked at and are compared line by line.
+  viewer. Three small pictures, in src/golden/, have been looked at and are compared line by line.
 - The ring's shape: that it's closed, has its tie bar at the end that's read last, shows its dashes,
   and crosses no sign's box. Also the key's entry for a gap.
+- That the plain picture is black on white, has the same boxes, labels and rings as the full one, shows
+  no damage, and shows the dashes of what's lost even on top of a frame. Also that `--plain` changes no
+  refusal, and nothing in the outline but the conditions.
 - The outline, which tests also read back, and the report that `check` prints, including that its line
   for an inscription has the verdict and the reason that `layout` gives.
 - How large each share and each sign is, including the measures of gaps, cartouches and columns, and
