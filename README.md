@@ -102,9 +102,9 @@ Partly damaged signs and ligatures aren't read.
 - It gets the groups that its marks give, and each cartouche holds just the blocks typed inside it,
   between its two ends. Two codes that are read, and differ only in their brackets and white space,
   get the same groups.
-- A code with `-!`, or with a last line end, is read as exactly the same inscription as one that has a
-  plain `!` between those lines, none at the end, and brackets that mark the same signs and ring ends.
-  That their layouts are equal is tested.
+- A correct code is read the same whether its lines end in `!` or `-!`, and with or without a last line
+  end, as long as its brackets mark the same signs and ring ends. That the layouts are then equal is
+  only tested.
 
 **Laying it out,** for any proportions, in lines or columns, whenever the inscription isn't refused:
 - The layout has the same groups, signs, gaps and ring ends, in the same order and condition.
@@ -120,29 +120,26 @@ Partly damaged signs and ligatures aren't read.
 **Missing proportions:** a code that's been read is refused for those if and only if one of its signs
 has none. The refusal holds all such signs, once each, in the order in which they first appear.
 
-**Checking it:** with proportions, the test that `check` gives an inscription passes if and only if the
-code is read and can be laid out with them, in either direction. `check --signs` passes an archive only
-if every inscription loaded from it passed that test, with the file that was named, and in columns
-just if `--columns` was given.
+**Checking it:** `check --signs` passes an archive only if every inscription loaded from it is read and
+can be laid out with the named proportions, in columns if `--columns` was given and otherwise in lines.
+The test that it gives each inscription passes just those, and its answer holds for both directions.
 
-**Showing it:**
-- `layout` prints at most one layout, which is that of the named inscription, with the files, the
-  direction and the format that were asked for, and in columns or plain just if that was. Its boxes
-  are worked out without regard to `--plain`.
-- Without `--plain`, the look chosen for a restored sign is cross-hatched and not solid, with its label
-  in brackets, and no other sign gets any of that. A damaged sign's look is hatched, and an intact one's
-  is clear. The shading chosen for a gap is cross-hatched, and for a ring's end it's that of a sign in
-  the same condition.
-- With `--plain`, the look chosen for a sign, a gap or a ring's end is solid just if it isn't lost. A
-  restored sign or end has its label in brackets, and a damaged one has the look of an intact one.
-- The strokes chosen for a ring are solid just at an end that isn't restored, and beside a block with a
-  sign that isn't.
-- The dashes chosen for a box that isn't solid always have gaps, however small the box is.
-- The places chosen for the wall, the heading and the key are inside the picture, and don't overlap.
+**Showing it:** `layout` prints at most one layout. It's made from the named inscription, with the files
+and the options that were given. Its boxes are worked out without regard to `--plain`.
+
+These rules for drawing the boxes are proved too, but only as rules. That the printed outline and
+picture follow them, and use the plain ones just with `--plain`, is only tested.
+- Without `--plain`, a restored sign is cross-hatched and dashed, with its label in brackets, and no
+  other sign gets any of that. A damaged sign is hatched, and an intact one is clear. A gap is
+  cross-hatched, and a ring's end is shaded like a sign in the same condition.
+- With `--plain`, a sign, a gap or a ring's end is dashed if and only if it's lost. A restored sign's
+  label is in brackets, and so is a restored end's name in the outline. What's damaged looks intact.
+- A ring is dashed at a restored end, and beside a block with no surviving sign. Elsewhere it's solid.
+- A dashed box always has spaces between its dashes, however small it is.
+- The room for the wall, the heading and the key is inside the picture, and no two of them overlap.
   A key that's left out takes no room.
 
-These proofs stop at the boxes, looks and places. They don't cover the text or SVG that's written from
-those, and they don't rule out a crash, such as running out of memory.
+None of the proofs rules out a crash, such as running out of memory.
 
 ## What's checked on every run
 - The old Python reader gives the same signs in the same order. It's proved that nothing is laid out
@@ -156,9 +153,9 @@ those, and they don't rule out a crash, such as running out of memory.
   viewer. Three small pictures, in src/golden/, have been looked at and are compared line by line.
 - The ring's shape: that it's closed, has its tie bar at the end that's read last, shows its dashes,
   and crosses no sign's box. Also the key's entry for a gap.
-- That the plain picture is black on white, has the same boxes, labels and rings as the full one, shows
-  no damage, and shows the dashes of what's lost even on top of a frame. Also that `--plain` changes no
-  refusal, and nothing in the outline but the conditions.
+- That the plain picture is black on white with no key, has the same boxes, labels and rings as the
+  full one, shows no damage, and shows the dashes of what's lost even on top of a frame. Also that
+  `--plain` changes no refusal, and nothing in the outline but the conditions.
 - The outline, which tests also read back, and the report that `check` prints, including that its line
   for an inscription has the verdict and the reason that `layout` gives.
 - How large each share and each sign is, including the measures of gaps, cartouches and columns, and
@@ -170,4 +167,4 @@ those, and they don't rule out a crash, such as running out of memory.
   that a file of proportions with no sign in it is refused.
 - All of the Python, including what `put` refuses, several people storing inscriptions at once, a
   failure at each step of a save, and who may write the archive. The tests of owners and groups run
-  only for root.
+  only for root. REVIEWS.md has two open bugs in how `put` treats access lists.
