@@ -57,3 +57,51 @@ named.
   or a leading `-`. A full or closed output. Each was read correctly, or failed with a reason.
 - 60 `put`s at once, some through a symbolic link: none was lost, and one of 20 rivals for a name won.
   A `put` that was killed while saving left the archive whole, and only a `.draft` file beside it.
+
+## 2027-01-09, second review, at 9945836
+One new bug, in `put`. None was found in `tomb`. The two bugs above are still open.
+
+### Bug
+**3. While a private archive is saved, anyone who can list its folder can get a copy of it.**
+- Input: `w.json` has mode 600, in a folder of mode 755, and its owner's umask is the usual 022. The
+  owner runs `python3 mission/inscriptions.py put w.json b B1`. Another process watches the folder with
+  inotify, polling without sleeping. It opens each `.draft` file as soon as it appears, and reads from
+  that descriptor once `put` has ended.
+- Right answer: someone who may not read the archive can't open a file that gets its contents, at any
+  moment of a save. Its owner has made it private, and NOTES.md says that a save keeps its mode.
+- Seen: in 172 of 200 saves, the draft had mode 644 when the watcher opened it, and the watcher then read
+  the whole archive from it. Each `put` exited with 0, and the archive ended with mode 600, so nothing
+  shows that it happened. A watcher that slept between events won 1 save in 300.
+- It takes someone on the same machine who sets out to do it. My watcher ran as the same user, since I
+  can't be another here, so I counted only the opens after which `fstat` still showed that anyone could
+  read the draft.
+
+### For the owner to decide
+- **Should colleagues be able to save in a sticky folder?** That's a common way to share one. With a
+  folder of mode 3775 and an archive of mode 664, both another user's and in my group, `put` exits with 1
+  and `[Errno 1] Operation not permitted: '….draft' -> '…/w.json'`. I may write both, which is all that
+  NOTES.md asks, and the save works at mode 2775. Nothing is lost, but the message doesn't say why.
+- **Should a save keep the archive's other extended attributes?** A file manager's tag, `user.xdg.tags`,
+  was gone after a `put`, with no warning. NOTES.md promises only the mode, the group and the access list.
+
+### What was tried, and held
+- Pictures in a real renderer: librsvg, called from Python through ctypes. I looked at the three in
+  src/golden/, including plain.svg, which is right. I also looked at the lintel and the jamb, touching
+  gaps, partly restored rings, crowded stacks, Arabic names, and the far corner of a wall of 2,400 signs.
+  Dashes, hatching, labels and tie bars were as README.md says. 830 random pictures rendered with no
+  error, and the plain ones had no colored pixel. No browser was at hand.
+- librsvg loses the heading if a name has a character that's in none of its fonts, such as `𓂀` here. It
+  does the same to a hand-written SVG at that scale, so I count it as the viewer's fault.
+- The ticket's "exactly as it is today", against a build of 1e4f6ad: 300 random walls, half of them with
+  proportions from 0.0001 to 100, in lines and columns and in both formats. Output, errors and exit codes
+  were the same, byte for byte. `check --signs` and `--plain` refused just what `layout` did, in the same
+  words. The 22 given cases pass in the release build.
+- 800 runs of `check` during 7,000 saves: each saw a whole archive. A save past a file size limit, and
+  saves to a device, a loop of links, an empty file and a CSV file, failed with a reason.
+- The release build when moved, reached through a link or the PATH, or run with an empty or misleading
+  Python environment. It writes no file, and leaves a shell loop's input alone. If its Python process is
+  killed, it prints no report and exits with 101.
+- 200,000 parts in one row, stack or cartouche, the same row 100 parentheses deep, and a million
+  proportions: about a second at most. A 300 MB archive is checked in 6 s.
+- 26 more files of proportions, mostly with odd numbers such as `5e-1`, `1/2` and `"0,050"`, and repeated
+  or misplaced options. None was misread.
