@@ -1,8 +1,12 @@
 #!/usr/bin/env python3
 """Tests who may use an archive during a save and after it. Needs Linux's access lists, and root."""
 
+import contextlib
+import ctypes
+import itertools
 import json
 import os
+import random
 import shutil
 import struct
 import subprocess
@@ -16,8 +20,9 @@ sys.dont_write_bytecode = True
 sys.path.insert(0, str(Path(__file__).resolve().parent.parent / "mission"))
 import inscriptions
 
-ME, COLLEAGUE = os.geteuid(), 4321
-MY_GROUP = os.getegid()
+USERS = ME, COLLEAGUE, GUEST, STRANGER = os.geteuid(), 4321, 4322, 4323
+GROUPS = MY_GROUP, THEIR_GROUP, THIRD_GROUP, FOURTH_GROUP = os.getegid(), 5001, 5002, 5003
+MEMBERSHIPS = [groups for count in range(5) for groups in itertools.combinations(GROUPS, count)]
 BEFORE, AFTER = {"a": "A1"}, {"a": "A1", "b": "B1"}
 
 LIST, DEFAULT_LIST = "system.posix_acl_access", "system.posix_acl_default"
@@ -59,6 +64,74 @@ def access_to(path):
     entries = {names[tag].format(number): RIGHTS[rights] for tag, rights, number in rows}
     assert len(entries) == len(rows), f"someone is listed twice in {rows}"
     return Access(status.st_uid, status.st_gid, entries)
+
+
+def rights_of(access, user, groups):
+    """A model of Linux's check. Returns which of "r", "w" and "rw" this person can open a file for."""
+    owner, group, entries = access
+    mask = entries.get("mask:", "rwx")
+    if user == owner:
+        matches, mask = [entries["user:"]], "rwx"
+    elif mask == "---":  # Linux then goes by the mode alone.
+        matches = ["---"] if group in groups else []
+    elif f"user:{user}" in entries:
+        matches = [entries[f"user:{user}"]]
+    else:
+        names = [f"group:{each}" for each in groups] + ["group:"] * (group in groups)
+        matches = [entries[name] for name in names if name in entries]
+    granted = [set(rights) & set(mask) for rights in matches] or [set(entries["other:"])]
+    return {wanted for wanted in ["r", "w", "rw"] if any(set(wanted) <= each for each in granted)}
+
+
+def whose_rights_differ(before, after):
+    """Returns such people, whatever groups they're in, apart from the saver and the former owner."""
+    return [(user, groups) for user in USERS if user not in (ME, before.owner) for groups in MEMBERSHIPS
+            if rights_of(before, user, groups) != rights_of(after, user, groups)]
+
+
+@contextlib.contextmanager
+def privileges(are_kept):
+    """Unless they're kept, permissions apply to root as they do to anyone, with no new process."""
+    libc = ctypes.CDLL(None)
+    header, usual = (ctypes.c_uint32 * 2)(0x20080522, 0), (ctypes.c_uint32 * 6)()
+    assert libc.capget(header, usual) == 0
+    lowered = (ctypes.c_uint32 * 6)(0, *usual[1:3], 0, *usual[4:])  # None of them is effective.
+    assert libc.capset(header, usual if are_kept else lowered) == 0
+    try:
+        yield
+    finally:
+        assert libc.capset(header, usual) == 0
+
+
+def draw_entries(draw):
+    """Draws a mode or a list. It's mostly a usual one, but it can be any that Linux allows."""
+    names = ["user:", "group:", "other:"]
+    if draw.random() < 0.75:
+        named = [f"user:{user}" for user in USERS[:3]] + [f"group:{group}" for group in GROUPS]
+        names += ["mask:", *(name for name in named if draw.random() < 0.4)]
+    return {name: draw.choice(RIGHTS + ["rw-"] * 12 + ["r--", "---"] * 3) for name in names}
+
+
+# A folder's group is the one that its new files start in.
+Case = namedtuple("Case", "access folder_group default_list umask is_privileged")
+
+
+def draw_case(draw):
+    return Case(access=Access(draw.choice([ME, COLLEAGUE]), MY_GROUP, draw_entries(draw)),
+                folder_group=draw.choice(GROUPS[:3]),
+                default_list=draw.choice([None, draw_entries(draw)]),
+                umask=draw.choice([0o000, 0o022, 0o077]),
+                is_privileged=draw.random() < 0.2)
+
+
+def access_after(case):
+    """Returns the access that a save should leave, or None if it should be refused."""
+    before = case.access
+    if case.is_privileged:
+        return before
+    if "rw" not in rights_of(before, ME, [MY_GROUP]):
+        return None
+    return before._replace(owner=ME)
 
 
 class ArchiveTest(unittest.TestCase):
@@ -109,6 +182,47 @@ class Examples(ArchiveTest):
         self.assertEqual(self.run_put(), (0, "", ""))
         inherited = listed("user::rw-, user:4321:rw-, group::r-x, mask::rw-, other::---")
         self.assert_holds({"b": "B1"}, Access(ME, MY_GROUP, inherited))
+
+
+class DrawnCases(ArchiveTest):
+    def cases(self, count):
+        """Sets up each case in turn. They're the same on every run of a test."""
+        draw = random.Random(self._testMethodName)
+        for _ in range(count):
+            case = draw_case(draw)
+            os.chown(self.folder, ME, case.folder_group)
+            self.folder.chmod(0o2777)
+            os.setxattr(self.folder, DEFAULT_LIST, packed(case.default_list or {}))
+            os.umask(case.umask)
+            self.create(case.access)
+            yield case
+
+    def is_saved(self, case):
+        with privileges(case.is_privileged), contextlib.suppress(inscriptions.ArchiveError, OSError):
+            inscriptions.put(self.archive, "b", "B1")
+            return True
+        return False
+
+    def test_the_model_gives_me_the_rights_that_linux_does(self):
+        for case in self.cases(3000):
+            opened = set()
+            for wanted, flags in {"r": os.O_RDONLY, "w": os.O_WRONLY, "rw": os.O_RDWR}.items():
+                with privileges(False), contextlib.suppress(PermissionError):
+                    os.close(os.open(self.archive, flags))
+                    opened.add(wanted)
+            self.assertEqual(rights_of(case.access, ME, [MY_GROUP]), opened, case)
+
+    def test_a_save_changes_nobody_elses_rights(self):
+        for case in self.cases(3000):
+            self.is_saved(case)
+            self.assertEqual(whose_rights_differ(case.access, access_to(self.archive)), [], case)
+
+    def test_just_the_right_saves_go_through_and_each_leaves_the_right_access(self):
+        for case in self.cases(3000):
+            expected = access_after(case)
+            with self.subTest(case):
+                self.assertEqual(self.is_saved(case), expected is not None)
+                self.assert_holds(AFTER if expected else BEFORE, expected or case.access)
 
 
 def can_run_here():
