@@ -30,6 +30,7 @@
 14. An inscription is refused with `--plain` just when it's refused without it, for the same reason and
     with the same exit code.
 15. `--plain` changes no output that it isn't given for.
+16. A save changes nobody's right to read or write the archive, except the saver's and the former owner's.
 
 ## Other rules
 - Sign numbers are case-sensitive, and a variant such as N35a needs its own proportions.
@@ -72,7 +73,8 @@
   shows each stored spelling on a line of its own. Names are looked up exactly, so an archive that
   already has two spellings of a name has two inscriptions.
 - `put` needs the right to write both the archive and its folder. The archive keeps its mode, its group
-  and, on Linux, its access list. Its owner becomes whoever saved it, unless that's root.
+  and, on Linux, its access list or its lack of one. Its owner becomes whoever saved it, unless that's
+  root. A new archive gets what any new file in its folder would.
 - Someone outside the archive's group can save it only if that group has the same rights as everyone
   else. It then passes to another group.
 - A `put` that's killed outright can leave a `.draft` file beside the archive, which can be deleted.

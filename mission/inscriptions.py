@@ -83,6 +83,16 @@ def load_to_replace(path):
         return decode(file.read())
 
 
+@contextlib.contextmanager
+def if_it_has_a_list():
+    """Lets it pass if a file has no access list, or its disk keeps none."""
+    try:
+        yield
+    except OSError as error:
+        if error.errno not in (errno.ENODATA, errno.ENOTSUP):
+            raise
+
+
 def copy_access(path, draft):
     """Gives a draft the archive's group and permissions, and its owner too if root is saving.
 
@@ -99,11 +109,10 @@ def copy_access(path, draft):
     os.chmod(draft, stat.S_IMODE(archive.st_mode))
 
     if hasattr(os, "getxattr"):  # Only Linux has it.
-        try:
+        with if_it_has_a_list():
+            os.removexattr(draft, ACCESS_LIST)  # A new file gets its folder's default list.
+        with if_it_has_a_list():
             os.setxattr(draft, ACCESS_LIST, os.getxattr(path, ACCESS_LIST))
-        except OSError as error:
-            if error.errno not in (errno.ENODATA, errno.ENOTSUP):
-                raise
 
 
 def save(path, entries, is_new):
