@@ -3,6 +3,7 @@
 
 import contextlib
 import ctypes
+import io
 import itertools
 import json
 import os
@@ -103,6 +104,21 @@ def privileges(are_kept):
         assert libc.capset(header, usual) == 0
 
 
+@contextlib.contextmanager
+def after_each_step(act):
+    """Acts after each call to the system, as another process could if it were lucky."""
+    def on_call(_frame, event, function):
+        if event == "c_return" and (function.__module__ in ("posix", "fcntl", "io", "_io")
+                                    or isinstance(function.__self__, io.IOBase)):
+            act()
+
+    sys.setprofile(on_call)
+    try:
+        yield
+    finally:
+        sys.setprofile(None)
+
+
 def draw_entries(draw):
     """Draws a mode or a list. It's mostly a usual one, but it can be any that Linux allows."""
     names = ["user:", "group:", "other:"]
@@ -182,6 +198,22 @@ class Examples(ArchiveTest):
         self.assertEqual(self.run_put(), (0, "", ""))
         inherited = listed("user::rw-, user:4321:rw-, group::r-x, mask::rw-, other::---")
         self.assert_holds({"b": "B1"}, Access(ME, MY_GROUP, inherited))
+
+    def test_a_watcher_gets_nothing_from_the_draft_of_a_private_archive(self):
+        self.folder.chmod(0o755)
+        self.create(Access(ME, MY_GROUP, unlisted(0o600)))
+        seen, opened = [], []
+
+        def watch():
+            for draft in self.folder.glob("*.draft"):
+                seen.append(draft)
+                if draft.stat().st_mode & 0o004:
+                    opened.append(self.enterContext(open(draft)))
+
+        with privileges(False), after_each_step(watch):
+            inscriptions.put(self.archive, "b", "B1")
+        self.assertTrue(seen)
+        self.assertEqual({file.read() for file in opened}, set())
 
 
 class DrawnCases(ArchiveTest):
