@@ -90,6 +90,16 @@ def whose_rights_differ(before, after):
             if rights_of(before, user, groups) != rights_of(after, user, groups)]
 
 
+def who_gains(archive, draft):
+    """Returns those who may do more to a draft than to its archive, apart from the saver.
+
+    An owner who's being replaced is left out too, and gets whatever the save leaves them.
+    """
+    users = [user for user in USERS if user != ME and (user != archive.owner or user == draft.owner)]
+    return [(user, groups) for user in users for groups in MEMBERSHIPS
+            if rights_of(draft, user, groups) - rights_of(archive, user, groups)]
+
+
 @contextlib.contextmanager
 def privileges(are_kept):
     """Unless they're kept, permissions apply to root as they do to anyone, with no new process."""
@@ -248,6 +258,23 @@ class DrawnCases(ArchiveTest):
         for case in self.cases(3000):
             self.is_saved(case)
             self.assertEqual(whose_rights_differ(case.access, access_to(self.archive)), [], case)
+
+    def test_nobody_may_ever_do_more_to_the_draft_than_to_the_archive(self):
+        states = []
+
+        def watch():
+            for draft in self.folder.glob("*.draft"):
+                if (state := access_to(draft)) not in states:
+                    states.append(state)
+
+        for case in self.cases(2000):
+            states.clear()
+            with self.subTest(case):
+                with after_each_step(watch):
+                    is_saved = self.is_saved(case)
+                self.assertTrue(states or not is_saved, "the draft wasn't seen")
+                for state in states:
+                    self.assertEqual(who_gains(case.access, state), [], state)
 
     def test_just_the_right_saves_go_through_and_each_leaves_the_right_access(self):
         for case in self.cases(3000):
