@@ -31,6 +31,8 @@
     with the same exit code.
 15. `--plain` changes no output that it isn't given for.
 16. A save changes nobody's right to read or write the archive, except the saver's and the former owner's.
+17. Nobody who may not read an archive can get its contents from a save, at any moment. Someone who may
+    not read or write it is never able to do so to its draft.
 
 ## Other rules
 - Sign numbers are case-sensitive, and a variant such as N35a needs its own proportions.

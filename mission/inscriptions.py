@@ -106,7 +106,6 @@ def copy_access(path, draft):
     group_matters = (archive.st_mode >> 3) & 0o7 != archive.st_mode & 0o7
     if group_matters and os.stat(draft).st_gid != archive.st_gid:
         raise ArchiveError("its group would lose its rights, since a new copy can't be given to it")
-    os.chmod(draft, stat.S_IMODE(archive.st_mode))
 
     if hasattr(os, "getxattr"):  # Only Linux has it.
         with if_it_has_a_list():
@@ -114,11 +113,17 @@ def copy_access(path, draft):
         with if_it_has_a_list():
             os.setxattr(draft, ACCESS_LIST, os.getxattr(path, ACCESS_LIST))
 
+    # This comes last, since with any other list the same mode would let other people in.
+    os.chmod(draft, stat.S_IMODE(archive.st_mode))
+
 
 def save(path, entries, is_new):
     """Writes a draft, and then puts it in the archive's place."""
     draft = f"{path}.{os.urandom(8).hex()}.draft"
-    file = open(draft, "x", encoding="utf-8")
+
+    # Whoever opens a file can go on using it, so the draft of an archive starts shut to everyone.
+    mode = 0o666 if is_new else 0o000
+    file = open(draft, "x", encoding="utf-8", opener=lambda name, flags: os.open(name, flags, mode))
     try:
         with file:
             if not is_new:
