@@ -225,6 +225,21 @@ class Examples(ArchiveTest):
         self.assertTrue(seen)
         self.assertEqual({file.read() for file in opened}, set())
 
+    def test_a_file_that_takes_the_archives_place_doesnt_get_its_contents(self):
+        self.folder.chmod(0o777)
+        self.create(Access(ME, MY_GROUP, unlisted(0o600)))
+        decoy = self.folder / "decoy.json"
+        decoy.write_text("{}")
+        give(decoy, Access(STRANGER, MY_GROUP, unlisted(0o666)))
+
+        def swap():
+            if decoy.exists() and any(self.folder.glob("*.draft")):
+                decoy.replace(self.archive)
+
+        with privileges(False), after_each_step(swap):
+            inscriptions.put(self.archive, "b", "B1")
+        self.assert_holds(AFTER, Access(ME, MY_GROUP, unlisted(0o600)))
+
 
 class DrawnCases(ArchiveTest):
     def cases(self, count):
