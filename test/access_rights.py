@@ -291,6 +291,27 @@ class DrawnCases(ArchiveTest):
                 for state in states:
                     self.assertEqual(who_gains(case.access, state), [], state)
 
+    def test_the_contents_keep_their_own_access_whenever_another_file_takes_their_place(self):
+        decoy = self.folder / "decoy.json"
+        open_to_all = listed("user::rw-, user:4322:rw-, group::rw-, mask::rw-, other::rw-")
+
+        def swap():
+            if next(steps) == step:
+                decoy.replace(self.archive)
+
+        for case in self.cases(100):
+            for step in itertools.count():
+                self.create(case.access)
+                decoy.write_text("{}")
+                give(decoy, Access(STRANGER, MY_GROUP, open_to_all))
+                steps = itertools.count()
+                with after_each_step(swap):
+                    self.is_saved(case)
+                if "a" in inscriptions.load(self.archive):
+                    self.assertEqual(who_gains(case.access, access_to(self.archive)), [], (step, case))
+                if decoy.exists():
+                    break
+
     def test_just_the_right_saves_go_through_and_each_leaves_the_right_access(self):
         for case in self.cases(3000):
             expected = access_after(case)
