@@ -8,16 +8,25 @@ were typed, whether or not they make sense.
 """
 
 import argparse
+import collections
 import contextlib
 import errno
 import json
 import os
 import re
 import stat
+import struct
 import sys
 import unicodedata
 
+# Linux keeps a file's access list as a header and then its rules, each with a tag, rights and an id.
+HAS_ACCESS_LISTS = hasattr(os, "getxattr")
 ACCESS_LIST = "system.posix_acl_access"
+LIST_HEADER = struct.pack("<I", 2)
+RULE = struct.Struct("<HHI")
+
+# Who may use a file. It has no rules unless it has an access list.
+Access = collections.namedtuple("Access", "owner group mode rules")
 
 
 class ArchiveError(Exception):
@@ -71,18 +80,6 @@ def load(path):
         return decode(file.read())
 
 
-def load_to_replace(path):
-    """Returns the codes in an archive that's about to be replaced, or None if it's missing."""
-    try:
-        # Replacing a file takes no right to write it, so that right is asked for here.
-        # A link is left here only if realpath hid a failure, and it mustn't be replaced.
-        descriptor = os.open(path, os.O_RDWR | os.O_NOFOLLOW)
-    except FileNotFoundError:
-        return None
-    with open(descriptor, "rb") as file:
-        return decode(file.read())
-
-
 @contextlib.contextmanager
 def if_it_has_a_list():
     """Lets it pass if a file has no access list, or its disk keeps none."""
@@ -93,41 +90,64 @@ def if_it_has_a_list():
             raise
 
 
-def copy_access(path, draft):
-    """Gives a draft the archive's group and permissions, and its owner too if root is saving.
+def access_to(descriptor):
+    status, rules = os.stat(descriptor), []
+    if HAS_ACCESS_LISTS:
+        with if_it_has_a_list():
+            rules = list(RULE.iter_unpack(os.getxattr(descriptor, ACCESS_LIST)[len(LIST_HEADER):]))
+    return Access(status.st_uid, status.st_gid, stat.S_IMODE(status.st_mode), rules)
+
+
+def load_to_replace(path):
+    """Returns the codes in an archive that's about to be replaced, and its Access, or None if it's new.
+
+    Both come from one open file, since someone else could put another in the place of its name.
+    """
+    try:
+        # Replacing a file takes no right to write it, so that right is asked for here.
+        # A link is left here only if realpath hid a failure, and it mustn't be replaced.
+        descriptor = os.open(path, os.O_RDWR | os.O_NOFOLLOW)
+    except FileNotFoundError:
+        return {}, None
+    with open(descriptor, "rb") as file:
+        return decode(file.read()), access_to(descriptor)
+
+
+def copy_access(archive, draft):
+    """Gives a draft the archive's Access, including its owner if root is saving.
 
     The draft is a descriptor, since someone else could put a link in the place of its name.
     """
-    archive = os.stat(path)
     with contextlib.suppress(OSError):  # Not every writer may, and some disks have no owners.
-        os.chown(draft, -1, archive.st_gid)
-        os.chown(draft, archive.st_uid, -1)
+        os.chown(draft, -1, archive.group)
+        os.chown(draft, archive.owner, -1)
 
-    group_matters = (archive.st_mode >> 3) & 0o7 != archive.st_mode & 0o7
-    if group_matters and os.stat(draft).st_gid != archive.st_gid:
+    group_matters = (archive.mode >> 3) & 0o7 != archive.mode & 0o7
+    if group_matters and os.stat(draft).st_gid != archive.group:
         raise ArchiveError("its group would lose its rights, since a new copy can't be given to it")
 
-    if hasattr(os, "getxattr"):  # Only Linux has it.
+    if archive.rules:
+        packed = b"".join(RULE.pack(*rule) for rule in archive.rules)
+        os.setxattr(draft, ACCESS_LIST, LIST_HEADER + packed)
+    elif HAS_ACCESS_LISTS:
         with if_it_has_a_list():
             os.removexattr(draft, ACCESS_LIST)  # A new file gets its folder's default list.
-        with if_it_has_a_list():
-            os.setxattr(draft, ACCESS_LIST, os.getxattr(path, ACCESS_LIST))
 
     # This comes last, since with any other list the same mode would let other people in.
-    os.chmod(draft, stat.S_IMODE(archive.st_mode))
+    os.chmod(draft, archive.mode)
 
 
-def save(path, entries, is_new):
-    """Writes a draft, and then puts it in the archive's place."""
+def save(path, entries, access):
+    """Writes a draft, and then puts it in the archive's place. A new archive's access is None."""
     draft = f"{path}.{os.urandom(8).hex()}.draft"
 
     # Whoever opens a file can go on using it, so the draft of an archive starts shut to everyone.
-    mode = 0o666 if is_new else 0o000
+    mode = 0o000 if access else 0o666
     file = open(draft, "x", encoding="utf-8", opener=lambda name, flags: os.open(name, flags, mode))
     try:
         with file:
-            if not is_new:
-                copy_access(path, file.fileno())
+            if access:
+                copy_access(access, file.fileno())
             file.write(json.dumps(entries, indent=2, ensure_ascii=False) + "\n")
             file.flush()
             os.fsync(file.fileno())
@@ -169,10 +189,9 @@ def put(path, name, code, replace=False):
     try:
         # The lock is on the folder, since the file itself is about to be replaced.
         fcntl.flock(folder, fcntl.LOCK_EX)
-        stored = load_to_replace(path)
-        entries = stored or {}
+        entries, access = load_to_replace(path)
         check_may_store(entries, name, code, replace)
-        save(path, {**entries, name: code}, is_new=stored is None)
+        save(path, {**entries, name: code}, access)
         os.fsync(folder)
     finally:
         os.close(folder)
