@@ -240,6 +240,28 @@ class Examples(ArchiveTest):
             inscriptions.put(self.archive, "b", "B1")
         self.assert_holds(AFTER, Access(ME, MY_GROUP, unlisted(0o600)))
 
+    def test_the_former_owner_gets_an_entry_if_the_list_names_the_saver(self):
+        shared = listed("user::rw-, user:ME:rw-, group::---, mask::rw-, other::---")
+        for changes, rights in [({}, "rw-"), ({"user:4321": "---", "user:4322": "r--"}, "rw-"),
+                                ({"user:": "r--", "user:4321": "rw-"}, "r--"), ({"user:": "rwx"}, "rwx")]:
+            with self.subTest(changes):
+                self.create(Access(COLLEAGUE, MY_GROUP, shared | changes))
+                self.assert_saved(Access(ME, MY_GROUP, shared | changes | {"user:4321": rights}))
+
+    def test_no_entry_is_added_if_the_list_doesnt_name_the_saver(self):
+        for entries in [unlisted(0o660),
+                        listed("user::rw-, user:4322:rw-, group::rw-, mask::rw-, other::---"),
+                        listed(f"user::rw-, group::---, group:{MY_GROUP}:rw-, mask::rw-, other::---")]:
+            with self.subTest(entries):
+                self.create(Access(COLLEAGUE, MY_GROUP, entries))
+                self.assert_saved(Access(ME, MY_GROUP, entries))
+
+    def test_no_entry_is_added_if_the_owner_stays(self):
+        shared = listed("user::rw-, user:ME:rw-, group::---, mask::rw-, other::---")
+        for owner, is_privileged in [(ME, False), (COLLEAGUE, True)]:
+            self.create(Access(owner, MY_GROUP, shared))
+            self.assert_saved(Access(owner, MY_GROUP, shared), is_privileged)
+
 
 class DrawnCases(ArchiveTest):
     def cases(self, count):
