@@ -157,7 +157,13 @@ def access_after(case):
         return before
     if "rw" not in rights_of(before, ME, [MY_GROUP]):
         return None
-    return before._replace(owner=ME)
+
+    after = before._replace(owner=ME)
+    if before.owner != ME and f"user:{ME}" in before.entries:
+        if before.entries["mask:"] == "---":  # No entry would count, and the mask mustn't change.
+            return None
+        after = after._replace(entries=before.entries | {f"user:{before.owner}": before.entries["user:"]})
+    return after
 
 
 class ArchiveTest(unittest.TestCase):
@@ -295,6 +301,15 @@ class DrawnCases(ArchiveTest):
         for case in self.cases(3000):
             self.is_saved(case)
             self.assertEqual(whose_rights_differ(case.access, access_to(self.archive)), [], case)
+
+    def test_a_save_by_someone_in_the_list_leaves_the_former_owners_rights_as_they_were(self):
+        for case in self.cases(3000):
+            if f"user:{ME}" in case.access.entries and self.is_saved(case):
+                before, after = case.access, access_to(self.archive)
+                with self.subTest(case):
+                    for groups in MEMBERSHIPS:
+                        self.assertEqual(rights_of(after, before.owner, groups),
+                                         rights_of(before, before.owner, groups))
 
     def test_nobody_may_ever_do_more_to_the_draft_than_to_the_archive(self):
         states = []
