@@ -33,6 +33,8 @@
 16. A save changes nobody's right to read or write the archive, except the saver's and the former owner's.
 17. Nobody who may not read an archive can get its contents from a save, at any moment. Someone who may
     not read or write it is never able to do so to its draft.
+18. When someone whom the access list names saves the archive, its former owner may still read and write
+    it as before.
 
 ## Other rules
 - Sign numbers are case-sensitive, and a variant such as N35a needs its own proportions.
@@ -77,6 +79,9 @@
 - `put` needs the right to write both the archive and its folder. The archive keeps its mode, its group
   and, on Linux, its access list or its lack of one. Its owner becomes whoever saved it, unless that's
   root. A new archive gets what any new file in its folder would.
+- The list names the saver only if it has an entry for that user. One for a group of theirs doesn't count.
+- If the list names the saver and the owner would change, the save is refused unless the mask allows
+  reading and writing, as it doesn't after `chmod g=`. The former owner's entry wouldn't count (rule 18).
 - Someone outside the archive's group can save it only if that group has the same rights as everyone
   else. It then passes to another group.
 - A `put` that's killed outright can leave a `.draft` file beside the archive, which can be deleted.

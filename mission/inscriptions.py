@@ -24,8 +24,11 @@ HAS_ACCESS_LISTS = hasattr(os, "getxattr")
 ACCESS_LIST = "system.posix_acl_access"
 LIST_HEADER = struct.pack("<I", 2)
 RULE = struct.Struct("<HHI")
+NAMED_USER = 0x02
+READ_AND_WRITE = 0o6
 
-# Who may use a file. It has no rules unless it has an access list.
+# Who may use a file. It has no rules unless it has an access list. With one, the mode's bits for the
+# group are the list's mask, which limits the rules for groups and named users.
 Access = collections.namedtuple("Access", "owner group mode rules")
 
 
@@ -113,6 +116,20 @@ def load_to_replace(path):
         return decode(file.read()), access_to(descriptor)
 
 
+def rules_for_new_owner(archive, new_owner):
+    """Returns the archive's rules, with one for its former owner if they name the new one."""
+    if new_owner not in (who for tag, _, who in archive.rules if tag == NAMED_USER):
+        return archive.rules
+    if (archive.mode >> 3) & READ_AND_WRITE != READ_AND_WRITE:
+        raise ArchiveError("its owner's rights can't be kept, since the mask of its access list "
+                           "doesn't allow reading and writing")
+
+    rules = [(tag, rights, who) for tag, rights, who in archive.rules
+             if (tag, who) != (NAMED_USER, archive.owner)]
+    rules.append((NAMED_USER, (archive.mode >> 6) & 0o7, archive.owner))
+    return sorted(rules, key=lambda rule: (rule[0], rule[2]))  # They're kept by tag, and then by id.
+
+
 def copy_access(archive, draft):
     """Gives a draft the archive's Access, including its owner if root is saving.
 
@@ -122,13 +139,17 @@ def copy_access(archive, draft):
         os.chown(draft, -1, archive.group)
         os.chown(draft, archive.owner, -1)
 
+    status = os.stat(draft)
     group_matters = (archive.mode >> 3) & 0o7 != archive.mode & 0o7
-    if group_matters and os.stat(draft).st_gid != archive.group:
+    if group_matters and status.st_gid != archive.group:
         raise ArchiveError("its group would lose its rights, since a new copy can't be given to it")
 
-    if archive.rules:
-        packed = b"".join(RULE.pack(*rule) for rule in archive.rules)
-        os.setxattr(draft, ACCESS_LIST, LIST_HEADER + packed)
+    rules = archive.rules
+    if status.st_uid != archive.owner:
+        rules = rules_for_new_owner(archive, status.st_uid)
+
+    if rules:
+        os.setxattr(draft, ACCESS_LIST, LIST_HEADER + b"".join(RULE.pack(*rule) for rule in rules))
     elif HAS_ACCESS_LISTS:
         with if_it_has_a_list():
             os.removexattr(draft, ACCESS_LIST)  # A new file gets its folder's default list.

@@ -194,6 +194,12 @@ class Examples(ArchiveTest):
         self.assertEqual(self.run_put(is_privileged), (0, "", ""))
         self.assert_holds(AFTER, access)
 
+    def assert_refused(self, reason):
+        access, contents = access_to(self.archive), self.archive.read_bytes()
+        self.assertEqual(self.run_put(), (1, "", f"{self.archive}: {reason}\n"))
+        self.assert_holds(BEFORE, access)
+        self.assertEqual(self.archive.read_bytes(), contents)
+
     def share_folder(self):
         default = listed("user::rwx, user:4321:rw-, group::r-x, mask::rwx, other::---")
         os.setxattr(self.folder, DEFAULT_LIST, packed(default))
@@ -267,6 +273,14 @@ class Examples(ArchiveTest):
         for owner, is_privileged in [(ME, False), (COLLEAGUE, True)]:
             self.create(Access(owner, MY_GROUP, shared))
             self.assert_saved(Access(owner, MY_GROUP, shared), is_privileged)
+
+    def test_a_save_is_refused_if_the_mask_would_cancel_the_former_owners_entry(self):
+        os.chown(self.folder, ME, THEIR_GROUP)
+        self.folder.chmod(0o2777)
+        masked = listed("user::rw-, user:ME:rw-, group::rw-, mask::---, other::rw-")
+        self.create(Access(COLLEAGUE, THEIR_GROUP, masked))
+        self.assert_refused("its owner's rights can't be kept, since the mask of its access list "
+                            "doesn't allow reading and writing")
 
 
 class DrawnCases(ArchiveTest):
