@@ -26,6 +26,9 @@ GROUPS = MY_GROUP, THEIR_GROUP, THIRD_GROUP, FOURTH_GROUP = os.getegid(), 5001, 
 MEMBERSHIPS = [groups for count in range(5) for groups in itertools.combinations(GROUPS, count)]
 BEFORE, AFTER = {"a": "A1"}, {"a": "A1", "b": "B1"}
 
+GROUP_WOULD_LOSE = "its group would lose its rights, since a new copy can't be given to it"
+RIGHTS_WOULD_CHANGE = "someone's rights to it would change, since a new copy can't be given to its group"
+
 LIST, DEFAULT_LIST = "system.posix_acl_access", "system.posix_acl_default"
 TAGS = {"user:": 1, "user:{}": 2, "group:": 4, "group:{}": 8, "mask:": 16, "other:": 32}
 RIGHTS = ["---", "--x", "-w-", "-wx", "r--", "r-x", "rw-", "rwx"]
@@ -281,6 +284,25 @@ class Examples(ArchiveTest):
         self.create(Access(COLLEAGUE, THEIR_GROUP, masked))
         self.assert_refused("its owner's rights can't be kept, since the mask of its access list "
                             "doesn't allow reading and writing")
+
+    def test_an_outsider_may_save_if_the_group_has_the_same_rights_as_everyone(self):
+        for rights in ["r--", "---"]:
+            with self.subTest(rights):
+                entries = listed(f"user::rw-, user:ME:rw-, group::{rights}, mask::rw-, other::{rights}")
+                self.create(Access(COLLEAGUE, THEIR_GROUP, entries))
+                self.assert_saved(Access(ME, MY_GROUP, entries | {"user:4321": "rw-"}))
+
+    def test_an_outsider_is_refused_if_a_group_that_is_shut_out_would_get_in(self):
+        entries = listed("user::rw-, user:ME:rw-, group::---, mask::rw-, other::rw-")
+        self.create(Access(COLLEAGUE, THEIR_GROUP, entries))
+        self.assert_refused(RIGHTS_WOULD_CHANGE)
+
+    def test_an_outsider_is_refused_if_the_group_would_lose_its_rights(self):
+        for access in [Access(ME, THEIR_GROUP, unlisted(0o660)),
+                       Access(COLLEAGUE, THEIR_GROUP,
+                              listed("user::rw-, user:ME:rw-, group::rw-, mask::rw-, other::r--"))]:
+            self.create(access)
+            self.assert_refused(GROUP_WOULD_LOSE)
 
 
 class DrawnCases(ArchiveTest):
