@@ -32,6 +32,7 @@ RIGHTS_WOULD_CHANGE = "someone's rights to it would change, since a new copy can
 LIST, DEFAULT_LIST = "system.posix_acl_access", "system.posix_acl_default"
 TAGS = {"user:": 1, "user:{}": 2, "group:": 4, "group:{}": 8, "mask:": 16, "other:": 32}
 RIGHTS = ["---", "--x", "-w-", "-wx", "r--", "r-x", "rw-", "rwx"]
+TO_OPEN = {"r", "w", "rw"}
 
 # The entries are as getfacl shows them, so a file with no list has the three that its mode gives.
 Access = namedtuple("Access", "owner group entries")
@@ -71,7 +72,7 @@ def access_to(path):
 
 
 def rights_of(access, user, groups):
-    """A model of Linux's check. Returns which of "r", "w" and "rw" this person can open a file for."""
+    """A model of Linux's check. Returns each set of rights that this person can get at once."""
     owner, group, entries = access
     mask = entries.get("mask:", "rwx")
     if user == owner:
@@ -84,7 +85,8 @@ def rights_of(access, user, groups):
         names = [f"group:{each}" for each in groups] + ["group:"] * (group in groups)
         matches = [entries[name] for name in names if name in entries]
     granted = [set(rights) & set(mask) for rights in matches] or [set(entries["other:"])]
-    return {wanted for wanted in ["r", "w", "rw"] if any(set(wanted) <= each for each in granted)}
+    return {wanted for wanted in ["r", "w", "x", "rw", "rx", "wx", "rwx"]
+            if any(set(wanted) <= each for each in granted)}
 
 
 def whose_rights_differ(before, after):
@@ -146,7 +148,8 @@ Case = namedtuple("Case", "access folder_group default_list umask is_privileged"
 
 
 def draw_case(draw):
-    return Case(access=Access(draw.choice([ME, COLLEAGUE]), MY_GROUP, draw_entries(draw)),
+    owner, group = draw.choice([ME, COLLEAGUE]), draw.choice([MY_GROUP, THEIR_GROUP, THEIR_GROUP])
+    return Case(access=Access(owner, group, draw_entries(draw)),
                 folder_group=draw.choice(GROUPS[:3]),
                 default_list=draw.choice([None, draw_entries(draw)]),
                 umask=draw.choice([0o000, 0o022, 0o077]),
@@ -161,7 +164,9 @@ def access_after(case):
     if "rw" not in rights_of(before, ME, [MY_GROUP]):
         return None
 
-    after = before._replace(owner=ME)
+    after = before._replace(owner=ME, group=MY_GROUP if before.group == MY_GROUP else case.folder_group)
+    if whose_rights_differ(before, after):
+        return None
     if before.owner != ME and f"user:{ME}" in before.entries:
         if before.entries["mask:"] == "---":  # No entry would count, and the mask mustn't change.
             return None
@@ -331,7 +336,7 @@ class DrawnCases(ArchiveTest):
                 with privileges(False), contextlib.suppress(PermissionError):
                     os.close(os.open(self.archive, flags))
                     opened.add(wanted)
-            self.assertEqual(rights_of(case.access, ME, [MY_GROUP]), opened, case)
+            self.assertEqual(rights_of(case.access, ME, [MY_GROUP]) & TO_OPEN, opened, case)
 
     def test_a_save_changes_nobody_elses_rights(self):
         for case in self.cases(3000):
@@ -344,8 +349,8 @@ class DrawnCases(ArchiveTest):
                 before, after = case.access, access_to(self.archive)
                 with self.subTest(case):
                     for groups in MEMBERSHIPS:
-                        self.assertEqual(rights_of(after, before.owner, groups),
-                                         rights_of(before, before.owner, groups))
+                        self.assertEqual(rights_of(after, before.owner, groups) & TO_OPEN,
+                                         rights_of(before, before.owner, groups) & TO_OPEN)
 
     def test_nobody_may_ever_do_more_to_the_draft_than_to_the_archive(self):
         states = []
@@ -384,6 +389,19 @@ class DrawnCases(ArchiveTest):
                     self.assertEqual(who_gains(case.access, access_to(self.archive)), [], (step, case))
                 if decoy.exists():
                     break
+
+    def test_a_refusal_says_that_the_group_would_lose_its_rights_just_if_it_would(self):
+        for case in self.cases(3000):
+            try:
+                with privileges(case.is_privileged), contextlib.suppress(PermissionError):
+                    inscriptions.put(self.archive, "b", "B1")
+            except inscriptions.ArchiveError as refusal:
+                before, moved = case.access, case.access._replace(group=case.folder_group)
+                had, left = (rights_of(each, STRANGER, [before.group]) for each in (before, moved))
+                with self.subTest(case):
+                    self.assertEqual(str(refusal) == GROUP_WOULD_LOSE, bool(had - left))
+                    if str(refusal) == RIGHTS_WOULD_CHANGE:
+                        self.assertTrue(whose_rights_differ(before, moved))
 
     def test_just_the_right_saves_go_through_and_each_leaves_the_right_access(self):
         for case in self.cases(3000):
