@@ -82,6 +82,8 @@
 - The list names the saver only if it has an entry for that user. One for a group of theirs doesn't count.
 - If the list names the saver and the owner would change, the save is refused unless the mask allows
   reading and writing, as it doesn't after `chmod g=`. The former owner's entry wouldn't count (rule 18).
-- Someone outside the archive's group can save it only if that group has the same rights as everyone
-  else. It then passes to another group.
+- A save by someone outside the archive's group passes it to the group that a new file would get, and is
+  refused if that could change anyone's rights, even to execute it. So its group needs the same rights as
+  everyone else, and no group in its list may have less. Or else the list has to name both the old group
+  and the new one, with at least the group's rights. Rights are counted after the mask.
 - A `put` that's killed outright can leave a `.draft` file beside the archive, which can be deleted.

@@ -24,7 +24,7 @@ HAS_ACCESS_LISTS = hasattr(os, "getxattr")
 ACCESS_LIST = "system.posix_acl_access"
 LIST_HEADER = struct.pack("<I", 2)
 RULE = struct.Struct("<HHI")
-NAMED_USER = 0x02
+NAMED_USER, OWN_GROUP, NAMED_GROUP = 0x02, 0x04, 0x08
 READ_AND_WRITE = 0o6
 
 # Who may use a file. It has no rules unless it has an access list. With one, the mode's bits for the
@@ -116,6 +116,27 @@ def load_to_replace(path):
         return decode(file.read()), access_to(descriptor)
 
 
+def check_group_may_change(archive, new_group):
+    """Refuses unless everyone would keep their rights, whichever groups they're in."""
+    mask, everyone = (archive.mode >> 3) & 0o7, archive.mode & 0o7
+    rules = archive.rules if mask else []  # Linux ignores a list whose mask is empty.
+    own = next((rights & mask for tag, rights, _ in rules if tag == OWN_GROUP), mask)
+    named = {who: rights & mask for tag, rights, who in rules if tag == NAMED_GROUP}
+
+    if own & ~named.get(archive.group, everyone):
+        raise ArchiveError("its group would lose its rights, since a new copy can't be given to it")
+
+    # The group's own rights pass from one set of people to another, so they have to matter to neither.
+    # Someone who's in a named group gets that group's rights in place of everyone's, even if they're less.
+    if archive.group in named and new_group in named:
+        matters = own & ~named[new_group]
+    else:
+        matters = own != everyone or any(own & ~rights for rights in named.values())
+    if matters:
+        raise ArchiveError("someone's rights to it would change, since a new copy can't be given to "
+                           "its group")
+
+
 def rules_for_new_owner(archive, new_owner):
     """Returns the archive's rules, with one for its former owner if they name the new one."""
     if new_owner not in (who for tag, _, who in archive.rules if tag == NAMED_USER):
@@ -140,9 +161,8 @@ def copy_access(archive, draft):
         os.chown(draft, archive.owner, -1)
 
     status = os.stat(draft)
-    group_matters = (archive.mode >> 3) & 0o7 != archive.mode & 0o7
-    if group_matters and status.st_gid != archive.group:
-        raise ArchiveError("its group would lose its rights, since a new copy can't be given to it")
+    if status.st_gid != archive.group:
+        check_group_may_change(archive, status.st_gid)
 
     rules = archive.rules
     if status.st_uid != archive.owner:

@@ -302,6 +302,12 @@ class Examples(ArchiveTest):
         self.create(Access(COLLEAGUE, THEIR_GROUP, entries))
         self.assert_refused(RIGHTS_WOULD_CHANGE)
 
+    def test_an_outsider_is_refused_if_a_named_group_has_less_than_the_archives(self):
+        # Someone who's in that group and in mine would get in.
+        entries = listed("user::rw-, user:ME:rw-, group::r--, group:5002:---, mask::rw-, other::r--")
+        self.create(Access(COLLEAGUE, THEIR_GROUP, entries))
+        self.assert_refused(RIGHTS_WOULD_CHANGE)
+
     def test_an_outsider_is_refused_if_the_group_would_lose_its_rights(self):
         for access in [Access(ME, THEIR_GROUP, unlisted(0o660)),
                        Access(COLLEAGUE, THEIR_GROUP,
