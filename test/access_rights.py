@@ -28,6 +28,7 @@ BEFORE, AFTER = {"a": "A1"}, {"a": "A1", "b": "B1"}
 
 GROUP_WOULD_LOSE = "its group would lose its rights, since a new copy can't be given to it"
 RIGHTS_WOULD_CHANGE = "someone's rights to it would change, since a new copy can't be given to its group"
+FOLDER_IS_STICKY = "its folder is sticky, so only the archive's owner or the folder's can save there"
 
 LIST, DEFAULT_LIST = "system.posix_acl_access", "system.posix_acl_default"
 TAGS = {"user:": 1, "user:{}": 2, "group:": 4, "group:{}": 8, "mask:": 16, "other:": 32}
@@ -314,6 +315,21 @@ class Examples(ArchiveTest):
                               listed("user::rw-, user:ME:rw-, group::rw-, mask::rw-, other::r--"))]:
             self.create(access)
             self.assert_refused(GROUP_WOULD_LOSE)
+
+    def test_a_refusal_in_a_sticky_folder_says_why(self):
+        os.chown(self.folder, COLLEAGUE, MY_GROUP)
+        self.folder.chmod(0o3775)
+        self.create(Access(COLLEAGUE, MY_GROUP, unlisted(0o664)))
+        self.assert_refused(FOLDER_IS_STICKY)
+
+    def test_either_owner_or_root_can_save_in_a_sticky_folder(self):
+        for folder_owner, owner, is_privileged in [(COLLEAGUE, ME, False), (ME, COLLEAGUE, False),
+                                                   (COLLEAGUE, COLLEAGUE, True)]:
+            os.chown(self.folder, folder_owner, MY_GROUP)
+            self.folder.chmod(0o3775)
+            self.create(Access(owner, MY_GROUP, unlisted(0o664)))
+            new_owner = owner if is_privileged else ME
+            self.assert_saved(Access(new_owner, MY_GROUP, unlisted(0o664)), is_privileged)
 
 
 class DrawnCases(ArchiveTest):
