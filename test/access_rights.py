@@ -28,6 +28,8 @@ BEFORE, AFTER = {"a": "A1"}, {"a": "A1", "b": "B1"}
 
 GROUP_WOULD_LOSE = "its group would lose its rights, since a new copy can't be given to it"
 RIGHTS_WOULD_CHANGE = "someone's rights to it would change, since a new copy can't be given to its group"
+MASK_IS_NARROW = ("its owner's rights can't be kept, since the mask of its access list doesn't allow "
+                  "reading and writing")
 FOLDER_IS_STICKY = "its folder is sticky, so only the archive's owner or the folder's can save there"
 
 LIST, DEFAULT_LIST = "system.posix_acl_access", "system.posix_acl_default"
@@ -145,13 +147,15 @@ def draw_entries(draw):
 
 
 # A folder's group is the one that its new files start in.
-Case = namedtuple("Case", "access folder_group default_list umask is_privileged")
+Case = namedtuple("Case", "access folder_owner folder_group is_sticky default_list umask is_privileged")
 
 
 def draw_case(draw):
     owner, group = draw.choice([ME, COLLEAGUE]), draw.choice([MY_GROUP, THEIR_GROUP, THEIR_GROUP])
     return Case(access=Access(owner, group, draw_entries(draw)),
+                folder_owner=draw.choice([ME, COLLEAGUE]),
                 folder_group=draw.choice(GROUPS[:3]),
+                is_sticky=draw.random() < 0.25,
                 default_list=draw.choice([None, draw_entries(draw)]),
                 umask=draw.choice([0o000, 0o022, 0o077]),
                 is_privileged=draw.random() < 0.2)
@@ -164,6 +168,8 @@ def access_after(case):
         return before
     if "rw" not in rights_of(before, ME, [MY_GROUP]):
         return None
+    if case.is_sticky and ME not in (before.owner, case.folder_owner):
+        return None
 
     after = before._replace(owner=ME, group=MY_GROUP if before.group == MY_GROUP else case.folder_group)
     if whose_rights_differ(before, after):
@@ -173,6 +179,21 @@ def access_after(case):
             return None
         after = after._replace(entries=before.entries | {f"user:{before.owner}": before.entries["user:"]})
     return after
+
+
+def true_reasons(case, path):
+    """Yields the reasons that a refusal may give."""
+    before, moved = case.access, case.access._replace(group=case.folder_group)
+    if "rw" not in rights_of(before, ME, [MY_GROUP]):
+        yield f"[Errno 13] Permission denied: '{path}'"
+    if rights_of(before, STRANGER, [before.group]) - rights_of(moved, STRANGER, [before.group]):
+        yield GROUP_WOULD_LOSE
+    elif whose_rights_differ(before, moved):
+        yield RIGHTS_WOULD_CHANGE
+    if before.entries.get("mask:") == "---":
+        yield MASK_IS_NARROW
+    if case.is_sticky and ME not in (before.owner, case.folder_owner):
+        yield FOLDER_IS_STICKY
 
 
 class ArchiveTest(unittest.TestCase):
@@ -288,8 +309,7 @@ class Examples(ArchiveTest):
         self.folder.chmod(0o2777)
         masked = listed("user::rw-, user:ME:rw-, group::rw-, mask::---, other::rw-")
         self.create(Access(COLLEAGUE, THEIR_GROUP, masked))
-        self.assert_refused("its owner's rights can't be kept, since the mask of its access list "
-                            "doesn't allow reading and writing")
+        self.assert_refused(MASK_IS_NARROW)
 
     def test_an_outsider_may_save_if_the_group_has_the_same_rights_as_everyone(self):
         for rights in ["r--", "---"]:
@@ -338,8 +358,8 @@ class DrawnCases(ArchiveTest):
         draw = random.Random(self._testMethodName)
         for _ in range(count):
             case = draw_case(draw)
-            os.chown(self.folder, ME, case.folder_group)
-            self.folder.chmod(0o2777)
+            os.chown(self.folder, case.folder_owner, case.folder_group)
+            self.folder.chmod(0o3777 if case.is_sticky else 0o2777)
             os.setxattr(self.folder, DEFAULT_LIST, packed(case.default_list or {}))
             os.umask(case.umask)
             self.create(case.access)
@@ -400,6 +420,7 @@ class DrawnCases(ArchiveTest):
                 decoy.replace(self.archive)
 
         for case in self.cases(100):
+            self.folder.chmod(0o2777)  # In a sticky folder, a stranger couldn't make the swap.
             for step in itertools.count():
                 self.create(case.access)
                 decoy.write_text("{}")
@@ -412,18 +433,14 @@ class DrawnCases(ArchiveTest):
                 if decoy.exists():
                     break
 
-    def test_a_refusal_says_that_the_group_would_lose_its_rights_just_if_it_would(self):
+    def test_each_refusal_gives_a_reason_that_is_true(self):
         for case in self.cases(3000):
             try:
-                with privileges(case.is_privileged), contextlib.suppress(PermissionError):
+                with privileges(case.is_privileged):
                     inscriptions.put(self.archive, "b", "B1")
-            except inscriptions.ArchiveError as refusal:
-                before, moved = case.access, case.access._replace(group=case.folder_group)
-                had, left = (rights_of(each, STRANGER, [before.group]) for each in (before, moved))
+            except (inscriptions.ArchiveError, OSError) as refusal:
                 with self.subTest(case):
-                    self.assertEqual(str(refusal) == GROUP_WOULD_LOSE, bool(had - left))
-                    if str(refusal) == RIGHTS_WOULD_CHANGE:
-                        self.assertTrue(whose_rights_differ(before, moved))
+                    self.assertIn(str(refusal), list(true_reasons(case, self.archive)))
 
     def test_just_the_right_saves_go_through_and_each_leaves_the_right_access(self):
         for case in self.cases(3000):
