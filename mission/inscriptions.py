@@ -178,6 +178,19 @@ def copy_access(archive, draft):
     os.chmod(draft, archive.mode)
 
 
+def move_into_place(draft, path):
+    try:
+        os.replace(draft, path)
+    except PermissionError as error:
+        # This isn't asked beforehand, since only the system knows whose privileges overrule it.
+        folder = os.stat(os.path.dirname(path))
+        if error.errno == errno.EPERM and folder.st_mode & stat.S_ISVTX:
+            if os.geteuid() not in (folder.st_uid, os.stat(path).st_uid):
+                raise ArchiveError("its folder is sticky, so only the archive's owner or the folder's "
+                                   "can save there") from error
+        raise
+
+
 def save(path, entries, access):
     """Writes a draft, and then puts it in the archive's place. A new archive's access is None."""
     draft = f"{path}.{os.urandom(8).hex()}.draft"
@@ -192,7 +205,7 @@ def save(path, entries, access):
             file.write(json.dumps(entries, indent=2, ensure_ascii=False) + "\n")
             file.flush()
             os.fsync(file.fileno())
-        os.replace(draft, path)
+        move_into_place(draft, path)
     except BaseException:
         with contextlib.suppress(FileNotFoundError):
             os.remove(draft)

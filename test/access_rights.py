@@ -3,6 +3,7 @@
 
 import contextlib
 import ctypes
+import errno
 import io
 import itertools
 import json
@@ -16,6 +17,7 @@ import tempfile
 import unittest
 from collections import namedtuple
 from pathlib import Path
+from unittest import mock
 
 sys.dont_write_bytecode = True
 sys.path.insert(0, str(Path(__file__).resolve().parent.parent / "mission"))
@@ -350,6 +352,16 @@ class Examples(ArchiveTest):
             self.create(Access(owner, MY_GROUP, unlisted(0o664)))
             new_owner = owner if is_privileged else ME
             self.assert_saved(Access(new_owner, MY_GROUP, unlisted(0o664)), is_privileged)
+
+    def test_stickiness_isnt_blamed_for_another_failure(self):
+        for folder_owner, mode, owner in [(COLLEAGUE, 0o2775, COLLEAGUE), (ME, 0o3775, COLLEAGUE),
+                                          (COLLEAGUE, 0o3775, ME)]:
+            os.chown(self.folder, folder_owner, MY_GROUP)
+            self.folder.chmod(mode)
+            self.create(Access(owner, MY_GROUP, unlisted(0o664)))
+            with mock.patch("os.replace", side_effect=OSError(errno.EPERM, "it's locked")):
+                with privileges(False), self.assertRaisesRegex(PermissionError, "it's locked"):
+                    inscriptions.put(self.archive, "b", "B1")
 
 
 class DrawnCases(ArchiveTest):
