@@ -1,11 +1,10 @@
 # Notes
 
 ## Open questions
-- How should `--plain` show a restored ring end in the outline? The ticket drops the word for the
-  condition, which was all that told it from one that survives (rule 4). For now its name is in
-  brackets, like a restored sign's: `[ring-start] at 0,0 size 0.25x1.1`.
-- How should `--plain` show a gap in the picture? The ticket drops the shading, which was all that told
-  it from a blank wall that survives (rule 4). For now its share has a dashed outline and the word "gap".
+- Should a save be refused if the archive's owner has given themselves less than others, as with mode 460
+  or 060? If the list doesn't name the saver, the former owner gets what the mode or the list gives them,
+  which is then more than they had. For now that's allowed, as the one exception to rule 17, since an
+  owner could have changed the mode at any time.
 
 ## Rules that must always hold
 1. Signs keep exactly their recorded reading order. None is lost, added or moved.

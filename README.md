@@ -57,6 +57,10 @@ replace that code, add `--replace`, or from Python call `put(archive, name, code
 also refuses another Unicode spelling of a stored name, such as `Ḥr` with two characters for `Ḥ`, and
 shows the stored one for you to copy.
 
+A save writes a draft beside the archive, and then puts it in the archive's place. So it parts the
+archive from its other hard links, which keep the old contents, and it keeps no extended attribute but
+the access list.
+
 `tomb` writes no file. It exits with 1 if an inscription is refused, 2 for a bad command line or input
 file, and 3 if its output was lost.
 

@@ -116,6 +116,25 @@ test "an archive that can't be used exits with 2" with scenarios {
   })
 }
 
+test "one unprintable name has the whole archive refused" with scenarios {
+  with_tool(() => {
+    write_file("w.json", `{"wall": "A1", "TT\u00a0100": "A1"}`)
+    expect run_command(each("check w.json", "layout w.json wall --signs s.csv")) == CommandResult {
+      exit_code: 2,
+      stderr: "tomb: w.json: the name 'TT\\xa0100' is empty or can't be printed\n",
+    }
+  })
+}
+
+test "a draft that was left beside the archive is ignored" with scenarios {
+  with_tool(() => {
+    write_file("w.json", `{"a": "A1"}`)
+    write_file("w.json.0123456789abcdef.draft", `{"a": "A1", "b": "B`)
+    expect run_command("check w.json")
+      == CommandResult { stdout: "a: ok: 1 sign, 0 damaged, 0 restored\n" }
+  })
+}
+
 test "layout prints the nested boxes, in either direction" with scenarios {
   with_tool(() => {
     expect run_command("layout tomb.json sky --signs signs.csv") == CommandResult {
@@ -556,6 +575,51 @@ test "--plain still shows what's lost, in either format" with scenarios {
     picture = run_command("layout w.json wall --signs s.csv --plain --format svg").stdout
     expect picture.contains(">1 [A1]</text>") and picture.contains(">gap</text>")
     expect not picture.contains("hatched") and not picture.contains(`id="key"`)
+  })
+}
+
+test "a plain outline brackets just the restored ring ends, and never a gap" with scenarios {
+  with_tool(() => {
+    write_file("w.json", `{"wall": "[<A1]-B1[>]"}`)
+    expect run_command("layout w.json wall --signs s.csv --plain") == CommandResult {
+      stdout: """
+        inscription at 0,0 size 1.86x1.1
+          line at 0,0 size 1.86x1.1
+            cartouche at 0,0 size 1.86x1.1
+              [ring-start] at 0,0 size 0.25x1.1
+              [A1] at 0.29,0.15 size 0.8x0.8
+              B1 at 1.17,0.15 size 0.4x0.8
+              [ring-end] at 1.61,0 size 0.25x1.1
+
+        """,
+    }
+
+    write_file("w.json", `{"wall": "[#<N1#]-[A1>]"}`)
+    expect run_command("layout w.json wall --signs s.csv --plain --columns") == CommandResult {
+      stdout: """
+        inscription at 0,0 size 1.1x1.82
+          column at 0,0 size 1.1x1.82
+            cartouche at 0,0 size 1.1x1.82
+              ring-start at 0,0 size 1.1x0.25
+              N1 at 0.15,0.29 size 0.8x0.36
+              [A1] at 0.15,0.73 size 0.8x0.8
+              [ring-end] at 0,1.57 size 1.1x0.25
+
+        """,
+    }
+
+    write_file("w.json", `{"wall": "//-[B1]-[#/#]"}`)
+    expect run_command("layout w.json wall --signs s.csv --plain --direction right-to-left")
+      == CommandResult {
+        stdout: """
+          inscription at 0,0 size 2.25x1.1
+            line at 0,0 size 2.25x1.1
+              gap at 1.15,0 size 1.1x1.1
+              [B1] at 0.6,0.05 size 0.5x1
+              gap at 0,0 size 0.55x1.1
+
+          """,
+      }
   })
 }
 

@@ -328,6 +328,23 @@ class Tests(unittest.TestCase):
         self.assertEqual(os.getxattr(self.archive, "system.posix_acl_access"), access_list)
         self.assertGreater(self.archive.stat().st_mtime, 0)
 
+    def test_a_save_leaves_another_hard_link_with_the_old_contents(self):
+        inscriptions.put(self.archive, "west", "A1")
+        backup = self.archive.with_name("backup.json")
+        backup.hardlink_to(self.archive)
+        inscriptions.put(self.archive, "east", "B1")
+        self.assertEqual(inscriptions.load(self.archive), {"west": "A1", "east": "B1"})
+        self.assertEqual(inscriptions.load(backup), {"west": "A1"})
+
+    def test_a_save_keeps_no_other_extended_attribute(self):
+        inscriptions.put(self.archive, "west", "A1")
+        try:
+            os.setxattr(self.archive, "user.xdg.tags", b"tomb")
+        except (AttributeError, OSError):
+            self.skipTest("this system has no such attributes")
+        inscriptions.put(self.archive, "east", "B1")
+        self.assertNotIn("user.xdg.tags", os.listxattr(self.archive))
+
     def test_a_name_that_a_later_python_stored_doesnt_spoil_the_archive(self):
         # This hieroglyph came with Unicode 15, so Python 3.12 knows it and 3.11 doesn't.
         entries = {"west": "A1", "cartouche \U0001342f": "B1"}
