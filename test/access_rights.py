@@ -253,6 +253,24 @@ class Examples(ArchiveTest):
         inherited = listed("user::rw-, user:4321:rw-, group::r-x, mask::rw-, other::---")
         self.assert_holds({"b": "B1"}, Access(ME, MY_GROUP, inherited))
 
+    def test_a_disk_that_keeps_no_lists_still_keeps_the_mode(self):
+        self.create(Access(ME, MY_GROUP, unlisted(0o640)))
+        unsupported = mock.Mock(side_effect=OSError(errno.ENOTSUP, "there are no lists here"))
+        with mock.patch.multiple(os, getxattr=unsupported, setxattr=unsupported, removexattr=unsupported):
+            inscriptions.put(self.archive, "b", "B1")
+        self.assert_holds(AFTER, Access(ME, MY_GROUP, unlisted(0o640)))
+
+    def test_a_save_is_refused_if_the_drafts_list_cant_be_put_right(self):
+        self.share_folder()
+        shared = listed("user::rw-, user:4322:rw-, group::---, mask::rw-, other::---")
+        for entries, call, code in [(shared, "os.getxattr", errno.EIO),
+                                    (shared, "os.setxattr", errno.ENOTSUP),
+                                    (unlisted(0o660), "os.removexattr", errno.EIO)]:
+            self.create(Access(ME, MY_GROUP, entries))
+            with mock.patch(call, side_effect=OSError(code, "it failed")), self.assertRaises(OSError):
+                inscriptions.put(self.archive, "b", "B1")
+            self.assert_holds(BEFORE, Access(ME, MY_GROUP, entries))
+
     def test_a_watcher_gets_nothing_from_the_draft_of_a_private_archive(self):
         self.folder.chmod(0o755)
         self.create(Access(ME, MY_GROUP, unlisted(0o600)))
