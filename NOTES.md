@@ -75,14 +75,11 @@
 - `put` refuses a new name that's canonically equivalent to a stored one, even with `--replace`, and
   shows each stored spelling on a line of its own. Names are looked up exactly, so an archive that
   already has two spellings of a name has two inscriptions.
-- `put` needs the right to write both the archive and its folder. The archive keeps its mode, its group
-  and, on Linux, its access list or its lack of one. Its owner becomes whoever saved it, unless that's
-  root. A new archive gets what any new file in its folder would.
 - The list names the saver only if it has an entry for that user. One for a group of theirs doesn't count.
-- If the list names the saver and the owner would change, the save is refused unless the mask allows
-  reading and writing, as it doesn't after `chmod g=`. The former owner's entry wouldn't count (rule 18).
-- A save by someone outside the archive's group passes it to the group that a new file would get, and is
-  refused if that could change anyone's rights, even to execute it. So its group needs the same rights as
-  everyone else, and no group in its list may have less. Or else the list has to name both the old group
-  and the new one, with at least the group's rights. Rights are counted after the mask.
+- The former owner's new entry replaces any that they had. No other entry changes, not even the mask. So a
+  save that would add one is refused if the mask doesn't allow reading and writing, as after `chmod g=`.
+- The archive keeps its group, unless the saver is outside it. It then gets the group that a new file
+  would, and the save is refused if that could change anyone's rights, even to execute it. So its group
+  needs the same rights as everyone else, and no group in its list may have less. Or else the list has to
+  name both groups, with at least the old one's own rights. Rights are counted after the mask.
 - A `put` that's killed outright can leave a `.draft` file beside the archive, which can be deleted.

@@ -64,6 +64,25 @@ the access list.
 `tomb` writes no file. It exits with 1 if an inscription is refused, 2 for a bad command line or input
 file, and 3 if its output was lost.
 
+## Sharing an archive
+`put` needs the right to write both the archive and its folder. A save changes nobody's right to read or
+write the archive, except the saver's and the former owner's, and gives nobody else more rights to the
+draft. The archive keeps its mode and, on Linux, its access list or its lack of one. A new archive gets
+what any new file in its folder would.
+
+Whoever saves the archive becomes its owner, unless that's root. If the access list names the saver, as
+after `setfacl -m u:NAME:rw`, the former owner gets an entry with the rights that they had as owner.
+**Otherwise the former owner has only what the mode or the list gives them,** which may be nothing.
+
+In these cases `put` gives the reason, exits with 1 and changes nothing:
+- The saver is outside the archive's group, and passing it to another group would change someone's rights.
+- The list's mask would cancel the former owner's entry.
+- The folder is sticky, and the saver isn't root, the archive's owner or the folder's. So once the folder's
+  owner has saved there, the archive's former owner no longer can.
+
+Only Linux's own access lists are understood, and not those of macOS or NFSv4. A change of permissions
+that's made in the middle of a save can be lost.
+
 ## The notation
 The grouping marks are listed from the tightest to the loosest. White space around a mark is ignored.
 Shading and boxes are described as they are without `--plain`.
@@ -169,6 +188,8 @@ None of the proofs rules out a crash, such as running out of memory.
   is compared with a model's for every first mistake in up to eight signs and marks, without brackets.
 - Reading the archive, the proportions and the command line, and the exit codes. It's proved only
   that a file of proportions with no sign in it is refused.
-- All of the Python, including what `put` refuses, several people storing inscriptions at once, a
-  failure at each step of a save, and who may write the archive. The tests of owners and groups run
-  only for root. REVIEWS.md has two open bugs in how `put` treats access lists.
+- All of the Python, including what `put` refuses, several people storing inscriptions at once, and a
+  failure at each step of a save.
+- Who may use the archive after a save, and its draft after each step, on thousands of drawn modes, lists
+  and folders. Other people's rights come from a model of Linux's check, which is compared with the real
+  one only for the user who runs the tests. The tests of owners, groups and lists run only for root.

@@ -1,4 +1,5 @@
 # Reviews
+Bugs 1 to 3 below have since been fixed, and the owner has answered each question that's put to them.
 
 ## 2027-01-09, at 45f03a6
 Two bugs, both in how `put` treats access lists on Linux. None was found in `tomb`.

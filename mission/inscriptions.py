@@ -33,7 +33,7 @@ Access = collections.namedtuple("Access", "owner group mode rules")
 
 
 class ArchiveError(Exception):
-    """The archive, or an entry that was meant for it, isn't valid."""
+    """The archive or an entry that was meant for it isn't valid, or a save is refused."""
 
 
 def read_signs(code):
@@ -102,7 +102,7 @@ def access_to(descriptor):
 
 
 def load_to_replace(path):
-    """Returns the codes in an archive that's about to be replaced, and its Access, or None if it's new.
+    """Returns the codes and Access of an archive that's about to be replaced. A missing one has none.
 
     Both come from one open file, since someone else could put another in the place of its name.
     """
@@ -127,7 +127,7 @@ def check_group_may_change(archive, new_group):
         raise ArchiveError("its group would lose its rights, since a new copy can't be given to it")
 
     # The group's own rights pass from one set of people to another, so they have to matter to neither.
-    # Someone who's in a named group gets that group's rights in place of everyone's, even if they're less.
+    # Someone in a named group gets its rights in place of everyone's, even if they're less.
     if archive.group in named and new_group in named:
         matters = own & ~named[new_group]
     else:
