@@ -1,4 +1,4 @@
-// The harm that rule 4 guards against, stated in the characters that the editor typed.
+// States the harm of showing something lost as surviving, in the characters that the editor typed.
 import ./damage { Leaf, are_brackets_paired, depth, is_leaf, recorded_leaves }
 import ./spelling { end_of }
 import ./tokens { Symbol, Token }
