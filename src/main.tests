@@ -13,6 +13,8 @@ fn with_tool(scene: fn()) {
     ("empty.csv", ""),
     ("headless.csv", "M17,0.3,1\n"),
     ("thin.csv", "sign,width,height\nM17,0.0001,2\n"),
+    ("twice.csv", "sign,width,height\nA1,1,1\nB1,0.5,1\nN1,1,0.45\nW1,20,20\nB1,0.5,1\n"),
+    ("large.csv", "sign,width,height\nA1,1,1\nB1,0.5,1\nN1,1,0.45\nW1,20,20\n"),
     ("s.csv", "sign,width,height\nA1,1,1\nB1,0.5,1\nN1,1,0.45\nQ1,0.45,0.45\nW1,100,0.0001\n"),
   ]
 
@@ -41,6 +43,51 @@ test "check goes on past a mistake, and exits with 1" with scenarios {
 
         """,
       stderr: "tomb: refused 1 of 2 inscriptions\n",
+    }
+  })
+}
+
+test "check counts a sign inside both kinds of bracket as restored" with scenarios {
+  with_tool(() => {
+    write_file(
+      "w.json",
+      `{"a": "[#A1-[B1#]-A1]", "b": "[A1[#]-B1#]", "c": "[#A1#][-B1]", "d": "Aa15-N35a"}`,
+    )
+    expect run_command("check w.json") == CommandResult {
+      stdout: """
+        a: ok: 3 signs, 1 damaged, 2 restored
+        b: ok: 2 signs, 1 damaged, 1 restored
+        c: ok: 2 signs, 1 damaged, 1 restored
+        d: ok: 2 signs, 0 damaged, 0 restored
+
+        """,
+    }
+  })
+}
+
+test "check says what's wrong with a bracket or a character, and where" with scenarios {
+  with_tool(() => {
+    write_file(
+      "w.json",
+      `
+        {"a": "A1-[B1", "b": "A1]", "c": "[[A1]]", "d": "A1[-]B1", "e": "A1-b1", "f": "A1&B1",
+         "g": "///", "h": ":[A1"}
+        `,
+    )
+    expect run_command("check w.json") == CommandResult {
+      exit_code: 1,
+      stdout: """
+        a: refused: character 4: this bracket is never closed
+        b: refused: character 3: this bracket was never opened
+        c: refused: character 2: a bracket of this kind is already open
+        d: refused: character 3: this bracket has no sign inside it
+        e: refused: character 4: expected a sign number, such as A1, Aa15 or N35a
+        f: refused: character 3: this character isn't part of the notation
+        g: refused: character 3: expected one of the marks - : * !
+        h: refused: character 2: this bracket is never closed
+
+        """,
+      stderr: "tomb: refused 8 of 8 inscriptions\n",
     }
   })
 }
@@ -158,6 +205,46 @@ test "layout prints the nested boxes, in either direction" with scenarios {
   })
 }
 
+test "layout keeps a restoration that starts inside parentheses and ends outside" with scenarios {
+  with_tool(() => {
+    write_file("w.json", `{"wall": "B1*(N1:[N1)-A1]"}`)
+    expect run_command("layout w.json wall --signs s.csv") == CommandResult {
+      stdout: """
+        inscription at 0,0 size 2.8x1.1
+          line at 0,0 size 2.8x1.1
+            row at 0,0 size 1.7x1.1
+              B1 intact at 0.05,0.05 size 0.5x1
+              stack at 0.6,0 size 1.1x1.1
+                N1 intact at 0.65,0.05 size 1x0.45
+                [N1] restored at 0.65,0.6 size 1x0.45
+            [A1] restored at 1.75,0.05 size 1x1
+
+        """,
+    }
+  })
+}
+
+// Each of these has a ring, a damaged sign, a gap, and a restored sign with next to no margin.
+const full_picture: [u8] = embed "golden/command-full.svg"
+const plain_picture: [u8] = embed "golden/command-plain.svg"
+
+test "layout prints a whole picture in the full style" with scenarios {
+  with_tool(() => {
+    write_file("w.json", `{"wall": "[<]B1>-[#A1#]-/-[W1]"}`)
+    expect run_command("layout w.json wall --signs large.csv --format svg")
+      == CommandResult { stdout: full_picture.utf8_lossy() }
+  })
+}
+
+test "layout prints a whole picture in the plain style" with scenarios {
+  with_tool(() => {
+    write_file("w.json", `{"wall": "[<]B1>-[#A1#]!/-[W1]"}`)
+    options = "--format svg --plain --columns --direction right-to-left"
+    expect run_command("layout w.json wall --signs large.csv {options}")
+      == CommandResult { stdout: plain_picture.utf8_lossy() }
+  })
+}
+
 test "layout prints nothing but the reason when it can't go on" with scenarios {
   with_tool(() => {
     for (arguments, exit_code, reason) in [
@@ -169,6 +256,7 @@ test "layout prints nothing but the reason when it can't go on" with scenarios {
       ("tomb.json reed --signs signs.csv", 1, "reed: no proportions were supplied for M17"),
       ("tomb.json reed --signs thin.csv", 1, "reed: M17 would shrink to nothing in its group"),
       ("tomb.json sky --signs latin.csv", 2, "latin.csv: it isn't UTF-8"),
+      ("tomb.json sky --signs twice.csv", 2, "twice.csv: line 6: B1 is listed twice"),
       ("tomb.json roof --signs signs.csv", 2, "tomb.json: there's no inscription named roof"),
       (
         "tomb.json sky --signs flat.csv",
