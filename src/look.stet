@@ -8,33 +8,14 @@ pub type Shading = clear | hatched | cross_hatched
 // A plain layout is one to draw on. It leaves out damage, but still shows what's lost.
 pub type Style = full | plain
 
-// A solid sign is one that can be seen on the wall.
-pub data Look { label: Text, is_solid: Bool, shading: Shading }
-
-table shading_in(condition: Condition) -> Shading {
-  :intact   => :clear
-  :damaged  => :hatched
-  :restored => :cross_hatched
+pub data Look {
+  label: Text,
+  condition: Condition?,  // none if no word for it is shown
+  is_solid: Bool,         // whether its line is solid, and not dashed
+  shading: Shading,
 }
 
-pub fn of(sign: Sign) -> Look {
-  // A restored sign never passes for one that survives, nor the other way around.
-  claim result.is_solid == (sign.condition != :restored)
-  claim result.label == if result.is_solid { sign.number } else { "[{sign.number}]" }
-
-  // Damage is always shaded, and nothing else is.
-  claim (result.shading == :clear) == (sign.condition == :intact)
-
-  // A lost surface is never shaded like one that's only damaged, nor the other way around.
-  claim (result.shading == :cross_hatched) == (sign.condition == :restored)
-
-  shading = shading_in(sign.condition)
-  match sign.condition {
-    :intact | :damaged => Look { label: sign.number, is_solid: true, shading }
-    :restored => Look { label: "[{sign.number}]", is_solid: false, shading }
-  }
-}
-
+// The code goes by `survives`. The claims go by this, so that a slip there can't change them too.
 pub spec fn is_lost(leaf: Leaf) -> Bool {
   match leaf {
     :sign(sign) => sign.condition == :restored
@@ -43,55 +24,84 @@ pub spec fn is_lost(leaf: Leaf) -> Bool {
   }
 }
 
-pub fn shading_of(leaf: Leaf) -> Shading {
-  // Whatever is lost is shaded as a lost surface, and nothing else is.
-  claim (result == :cross_hatched) == is_lost(leaf)
-  claim if leaf is :sign(sign) { result == of(sign).shading }
-  claim if leaf is :ring(_, condition) { (result == :clear) == (condition == :intact) }
-
+fn condition_of(leaf: Leaf) -> Condition? {
   match leaf {
-    :sign(sign) => shading_in(sign.condition)
-    :gap(_) => :cross_hatched
-    :ring(_, condition) => shading_in(condition)
+    :sign(sign) => sign.condition
+    :gap(_) => none
+    :ring(_, condition) => condition
   }
 }
 
-// With no shading and no word for its condition, a leaf has only its label and its line to show
-// that it's lost.
-pub fn plain(leaf: Leaf) -> Look {
-  claim result.shading == :clear
+// Whether a leaf can be seen on the wall.
+pub fn survives(leaf: Leaf) -> Bool {
+  claim result == not is_lost(leaf)
+
+  condition_of(leaf) is some(:intact | :damaged)
+}
+
+table shading_in(condition: Condition?, style: Style) -> Shading {
+  _                       | :plain => :clear
+  some(:intact)           | :full  => :clear
+  some(:damaged)          | :full  => :hatched
+  some(:restored) or none | :full  => :cross_hatched
+}
+
+// A plain outline has no word for a condition, so there a restored ring end needs brackets too.
+fn label_of(leaf: Leaf, style: Style) -> Text {
+  match leaf {
+    :sign(sign) => if survives(leaf) { sign.number } else { "[{sign.number}]" }
+    :gap(_) => "gap"
+    :ring(which, :restored) if style is :plain => "[ring-{which.name}]"
+    :ring(which, _) => "ring-{which.name}"
+  }
+}
+
+pub fn of(leaf: Leaf, style: Style) -> Look {
+  // What's lost never passes for what survives, nor the other way around.
   claim result.is_solid == not is_lost(leaf)
   claim result.label == match leaf {
     :sign(sign) => if is_lost(leaf) { "[{sign.number}]" } else { sign.number }
     :gap(_) => "gap"
-    :ring(:start, _) => if is_lost(leaf) { "[ring-start]" } else { "ring-start" }
-    :ring(:end, _) => if is_lost(leaf) { "[ring-end]" } else { "ring-end" }
+    :ring(:start, _) => if is_lost(leaf) and style is :plain {
+      "[ring-start]"
+    } else {
+      "ring-start"
+    }
+    :ring(:end, _) => if is_lost(leaf) and style is :plain { "[ring-end]" } else { "ring-end" }
   }
 
-  match leaf {
-    :sign(sign) => Look { ..of(sign), shading: :clear }
-    :gap(_) => Look { label: "gap", is_solid: false, shading: :clear }
-    :ring(which, :restored) => Look {
-      label: "[ring-{which.name}]",
-      is_solid: false,
-      shading: :clear,
-    }
-    :ring(which, :intact | :damaged) => Look {
-      label: "ring-{which.name}",
-      is_solid: true,
-      shading: :clear,
-    }
+  // In the full style, whatever is lost is shaded as a lost surface, and nothing else is.
+  claim if style is :full { (result.shading == :cross_hatched) == is_lost(leaf) }
+
+  // It also shades all damage and nothing that's intact, and gives each condition its word.
+  claim if style is :full and leaf is :sign(Sign { condition, .. }) | :ring(_, condition) {
+    (result.shading == :clear) == (condition == :intact) and result.condition == some(condition)
+  }
+
+  claim if style is :plain { result.shading == :clear and result.condition is none }
+
+  condition = condition_of(leaf)
+  Look {
+    label: label_of(leaf, style),
+    condition: if style is :full { condition } else { none },
+    is_solid: survives(leaf),
+    shading: shading_in(condition, style),
   }
 }
 
-// The outline has no dashes, so the label alone has to tell a restoration from what survives.
+// The label, and then any word for the condition.
+pub fn Look.title(self) -> Text {
+  if @condition is some(condition) { "{@label} {condition.name}" } else { @label }
+}
+
+// A plain outline has no dashes, so the label alone has to tell a restoration from what survives.
 claim every number: Text, condition: Condition {
-  (plain(:sign(Sign { number, condition })).label
-      == plain(:sign(Sign { number, condition: :intact })).label)
+  (of(:sign(Sign { number, condition }), :plain).label
+      == of(:sign(Sign { number, condition: :intact }), :plain).label)
     == (condition != :restored)
 }
 
 claim every which: End, condition: Condition {
-  (plain(:ring(which, condition)).label == plain(:ring(which, :intact)).label)
+  (of(:ring(which, condition), :plain).label == of(:ring(which, :intact), :plain).label)
     == (condition != :restored)
 }

@@ -1,6 +1,5 @@
 // Writes a layout as indented text, with a line for each box.
 import ./boxes { Node }
-import ./damage { Leaf }
 import ./geometry { Flow, Rect }
 import ./layout { Layout }
 import ./look { Style }
@@ -14,19 +13,10 @@ fn position(rect: Rect) -> Text {
   "at {length(rect.left)},{length(rect.top)} size {length(rect.width())}x{length(rect.height())}"
 }
 
-fn title(leaf: Leaf, style: Style) -> Text {
-  if style is :plain { return look.plain(leaf).label }
-  match leaf {
-    :sign(sign) => "{look.of(sign).label} {sign.condition.name}"
-    :gap(_) => "gap"
-    :ring(which, condition) => "ring-{which.name} {condition.name}"
-  }
-}
-
 fn add_node(edit text: Text, node: Node, depth: Size, flow: Flow, style: Style) {
   text.add("  ".repeat(depth))
   match node {
-    :leaf(placed) => text.add("{title(placed.leaf, style)} {position(placed.box)}\n")
+    :leaf(placed) => text.add("{look.of(placed.leaf, style).title()} {position(placed.box)}\n")
     :group(kind, area, nodes) => {
       name = if kind is :line and flow is :columns { "column" } else { kind.name }
       text.add("{name} {position(area)}\n")

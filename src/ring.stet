@@ -64,6 +64,6 @@ pub fn strokes_at(part: Node, cartouche: Rect, direction: Direction, flow: Flow)
     else => [("ring", stretch.side(near_side, length)), ("ring", stretch.side(far_side, length))]
   }
 
-  is_solid = part.leaves().any(placed => look.shading_of(placed.leaf) != :cross_hatched)
+  is_solid = part.leaves().any(placed => look.survives(placed.leaf))
   paths.map(((name, path)) => Stroke { name, path, length, is_solid })
 }

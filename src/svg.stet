@@ -7,7 +7,7 @@ import ./boxes { Node, Placed }
 import ./damage { Condition, Leaf, Sign }
 import ./geometry { Direction, Flow, Offset, Rect }
 import ./layout { Layout }
-import ./look { Shading, Style }
+import ./look { Look, Shading, Style }
 import ./ring { Stroke }
 
 const units_per_pixel = 80
@@ -114,17 +114,32 @@ fn draw_label(label: Str, box: Rect, is_solid: Bool, style: Style) -> Html {
     """
 }
 
-fn draw_sign(sign: Sign, placed: Placed, ordinal: Int) -> Html {
-  shown = look.of(sign)
-  area = draw_area(placed.area, shown.shading)
-  box = draw_box(placed.box, shown.is_solid, :full)
-  label = draw_label("{ordinal} {shown.label}", placed.box, shown.is_solid, :full)
-  "<g class=\"{sign.condition.name}\">{area}{box}{label}</g>\n"
+// A plain picture gives a gap a box too. With no shading, it would pass for a blank, intact wall.
+table has_box(leaf: Leaf, style: Style) -> Bool {
+  :sign(_)    | _      => true
+  :gap(_)     | :full  => false
+  :gap(_)     | :plain => true
+  :ring(_, _) | _      => false
 }
 
-// Only a sign has a box, so any other leaf is just its share of the wall.
-fn draw_share(placed: Placed, class: Str) -> Html {
-  "<g class=\"{class}\">{draw_area(placed.area, look.shading_of(placed.leaf))}</g>\n"
+fn class_of(leaf: Leaf, shown: Look, style: Style) -> Text {
+  match style {
+    :full => if leaf is :sign(sign) { "{sign.condition.name}" } else { shown.title() }
+    :plain => if shown.is_solid { "surviving" } else { "lost" }
+  }
+}
+
+// `ordinal` is the leaf's number in reading order, if it's a sign.
+fn draw_leaf(placed: Placed, ordinal: Int, style: Style) -> Html {
+  shown = look.of(placed.leaf, style)
+  class = class_of(placed.leaf, shown, style)
+  share: Html = if style is :full { draw_area(placed.area, shown.shading) } else { "" }
+  if not has_box(placed.leaf, style) { return "<g class=\"{class}\">{share}</g>\n" }
+
+  words = if placed.leaf is :sign(_) { "{ordinal} {shown.label}" } else { shown.label }
+  box = draw_box(placed.box, shown.is_solid, style)
+  label = draw_label(words, placed.box, shown.is_solid, style)
+  "<g class=\"{class}\">{share}{box}{label}</g>\n"
 }
 
 fn draw_frame(area: Rect, stroke: Str, stroke_width: Int) -> Html {
@@ -137,9 +152,9 @@ fn draw_frame(area: Rect, stroke: Str, stroke_width: Int) -> Html {
 fn draw_block_frame(block: Node) -> Html { draw_frame(block.area(), "#8a7650", 90) }
 
 // Inner groups come first, so that the heavier frames of outer ones cover theirs.
-fn draw_groups(edit drawn: List<Html>, node: Node) {
+fn draw_group_frames(edit drawn: List<Html>, node: Node) {
   :group(kind, area, nodes) = node else return
-  for inner in nodes { draw_groups(edit drawn, inner) }
+  for inner in nodes { draw_group_frames(edit drawn, inner) }
   match kind {
     :inscription => {}
     :line => {
@@ -148,6 +163,16 @@ fn draw_groups(edit drawn: List<Html>, node: Node) {
     }
     :cartouche => for block in nodes[1..nodes.size - 1] { drawn.push(draw_block_frame(block)) }
     :stack | :row => drawn.push(draw_frame(area, "#3d7ea6", 60))
+  }
+}
+
+fn draw_frames(edit drawn: List<Html>, inscription: Node, style: Style) {
+  match style {
+    :full => draw_group_frames(edit drawn, inscription)
+    :plain => {
+      :group(_, _, lines) = inscription else panic("an inscription is a group of lines")
+      for line in lines { drawn.push(draw_frame(line.area(), black, widest_frame)) }
+    }
   }
 }
 
@@ -181,65 +206,33 @@ fn is_crowded(placed: Placed) -> Bool {
   2 * min(across, down) < widest_outline + widest_frame
 }
 
-fn draw_wall(laid_out: Layout, leaves: [Placed]) -> List<Html> {
-  var drawn = List<Html>(), sign_count = 0
-  for placed in leaves {
-    match placed.leaf {
-      :sign(sign) => {
-        sign_count += 1
-        drawn.push(draw_sign(sign, placed, sign_count))
-      }
-      :gap(_) => drawn.push(draw_share(placed, "gap"))
-      :ring(which, condition) =>
-        drawn.push(draw_share(placed, "ring-{which.name} {condition.name}"))
-    }
-  }
-
-  draw_groups(edit drawn, laid_out.root)
-  draw_rings(edit drawn, laid_out.root, laid_out.direction, laid_out.flow, :full)
-
-  // A solid line on top of a restored sign's dashes would outline it as if it survived.
-  for placed in leaves {
-    if placed.leaf is :sign(sign) and is_crowded(placed) and not look.of(sign).is_solid {
-      drawn.push("{draw_box(placed.box, false, :full)}\n")
-    }
-  }
-
-  drawn
-}
-
-// A gap is outlined and labeled too, since with no shading it would pass for a blank, intact wall.
-fn draw_plain_leaf(placed: Placed, prefix: Str) -> Html {
-  shown = look.plain(placed.leaf)
-  box = draw_box(placed.box, shown.is_solid, :plain)
-  label = draw_label("{prefix}{shown.label}", placed.box, shown.is_solid, :plain)
-  "<g class=\"{if shown.is_solid { "surviving" } else { "lost" }}\">{box}{label}</g>\n"
-}
-
-fn draw_plain_wall(laid_out: Layout, leaves: [Placed]) -> List<Html> {
-  var drawn = List<Html>(), sign_count = 0
-  for placed in leaves {
-    match placed.leaf {
-      :sign(_) => {
-        sign_count += 1
-        drawn.push(draw_plain_leaf(placed, "{sign_count} "))
-      }
-      :gap(_) => drawn.push(draw_plain_leaf(placed, ""))
-      :ring(_, _) => {}
-    }
-  }
-
-  :group(_, _, lines) = laid_out.root else panic("an inscription is a group of lines")
-  for line in lines { drawn.push(draw_frame(line.area(), black, widest_frame)) }
-  draw_rings(edit drawn, laid_out.root, laid_out.direction, laid_out.flow, :plain)
-
+fn redraw_dashes(edit drawn: List<Html>, box: Rect, style: Style) {
   // Black dashes wouldn't show on top of a black line, so their way is cleared first.
+  if style is :plain {
+    drawn.push(draw_frame(box, white, pen_for(box, false).width))
+  }
+
+  drawn.push("{draw_box(box, false, style)}\n")
+}
+
+fn draw_wall(laid_out: Layout, leaves: [Placed], style: Style) -> List<Html> {
+  var drawn = List<Html>(), sign_count = 0
   for placed in leaves {
-    if placed.leaf is not :ring(_, _)
-        and is_crowded(placed)
-        and not look.plain(placed.leaf).is_solid {
-      drawn.push(draw_frame(placed.box, white, pen_for(placed.box, false).width))
-      drawn.push("{draw_box(placed.box, false, :plain)}\n")
+    if placed.leaf is :sign(_) { sign_count += 1 }
+
+    // With no shading, a leaf that has no box has nothing to draw.
+    if style is :full or has_box(placed.leaf, style) {
+      drawn.push(draw_leaf(placed, sign_count, style))
+    }
+  }
+
+  draw_frames(edit drawn, laid_out.root, style)
+  draw_rings(edit drawn, laid_out.root, laid_out.direction, laid_out.flow, style)
+
+  // A solid line on top of a lost leaf's dashes would outline it as if it survived.
+  for placed in leaves {
+    if has_box(placed.leaf, style) and not look.survives(placed.leaf) and is_crowded(placed) {
+      redraw_dashes(edit drawn, placed.box, style)
     }
   }
 
@@ -256,13 +249,9 @@ fn draw_key_entry(sample: Leaf, words: Str, position: Size) -> Html {
   left = position * key_entry_width
   share = Rect { left, top: 0, right: left + 3_000, bottom: key_height }
   inside = Rect { left: left + 500, top: 500, right: left + 2_500, bottom: 1_900 }
-  area = draw_area(share, look.shading_of(sample))
-  box: Html = if sample is :sign(sign) {
-    draw_box(inside, look.of(sign).is_solid, :full)
-  } else {
-    ""
-  }
-
+  shown = look.of(sample, :full)
+  area = draw_area(share, shown.shading)
+  box: Html = if has_box(sample, :full) { draw_box(inside, shown.is_solid, :full) } else { "" }
   "{area}{box}<text x=\"{left + 3_800}\" y=\"1600\">{words}</text>\n"
 }
 
@@ -341,16 +330,12 @@ fn lay_out_page(
 
 pub fn draw(name: Str, laid_out: Layout, style: Style = :full) -> Text {
   leaves = laid_out.root.leaves()
-  drawn = if style is :full {
-    draw_wall(laid_out, leaves)
-  } else {
-    draw_plain_wall(laid_out, leaves)
-  }
+  drawn = draw_wall(laid_out, leaves, style)
 
-  key = if style is :full {
-    some(draw_key(leaves.any(placed => placed.leaf is :gap(_))))
-  } else {
-    none
+  // Only a full picture has shading, which needs its patterns and a key to explain it.
+  (definitions, key): (Html, List<Html>?) = match style {
+    :full => ("{patterns}\n", draw_key(leaves.any(placed => placed.leaf is :gap(_))))
+    :plain => ("", none)
   }
 
   heading = "{name} ({described(laid_out.direction, laid_out.flow)})"
@@ -365,7 +350,6 @@ pub fn draw(name: Str, laid_out: Layout, style: Style = :full) -> Text {
     :right_to_left => (page.heading.right, "end")
   }
 
-  definitions: Html = if style is :full { "{patterns}\n" } else { "" }
   below: Html = if key is some(entries) and page.key is some(room) {
     "<g id=\"key\" transform=\"translate({room.left} {room.top})\">\n{entries}</g>\n"
   } else {
