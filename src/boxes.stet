@@ -1,8 +1,7 @@
 // An inscription as nested boxes, and what it means for those to be right.
-import ./damage { Leaf }
 import ./geometry { Axis, Direction, Flow, Offset, Rect }
-import ./grouping { Kind, Part }
 import ./proportions { Proportion, Proportions }
+import ./tree { Kind, Leaf, Part }
 
 // `area` is the leaf's share of the wall. `box` is a sign itself, inside that. Any other leaf has
 // the whole share for its box.
@@ -178,11 +177,11 @@ proof fn parts_stay_apart(nodes: [Node]) {
 
 pub proof fn grouping_keeps_leaves(node: Node, part: Part) {
   require has_grouping(node, part)
-  claim placed_in(node).map(placed => placed.leaf) == grouping.leaves_of(part)
+  claim placed_in(node).map(placed => placed.leaf) == tree.leaves_of(part)
 
   if node is :group(_, _, nodes) and part is :group(_, parts) {
     prove every i in 0..nodes.size {
-      placed_in(nodes[i]).map(placed => placed.leaf) == grouping.leaves_of(parts[i])
+      placed_in(nodes[i]).map(placed => placed.leaf) == tree.leaves_of(parts[i])
     } by {
       grouping_keeps_leaves(nodes[i], parts[i])
     }
@@ -194,11 +193,11 @@ pub proof fn grouping_keeps_leaves(node: Node, part: Part) {
 proof fn parts_keep_leaves(nodes: [Node], parts: [Part]) {
   require nodes.size == parts.size
   require every i in 0..nodes.size {
-    placed_in(nodes[i]).map(placed => placed.leaf) == grouping.leaves_of(parts[i])
+    placed_in(nodes[i]).map(placed => placed.leaf) == tree.leaves_of(parts[i])
   }
 
   claim nodes.flat_map(node => placed_in(node)).map(placed => placed.leaf)
-    == parts.flat_map(part => grouping.leaves_of(part))
+    == parts.flat_map(part => tree.leaves_of(part))
 
   if nodes.size > 0 {
     parts_keep_leaves(nodes[..nodes.size - 1], parts[..parts.size - 1])

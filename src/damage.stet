@@ -4,12 +4,7 @@
 // They're removed here, before anything is grouped, and so they can't affect a grouping.
 import ./mistakes { Mistake }
 import ./tokens { Bracket, End, Gap, Mark, Symbol, Token }
-
-pub type Condition = intact | damaged | restored
-pub data Sign { number: Text, condition: Condition }
-
-// Whatever has a share of the wall, and no parts.
-pub type Leaf = sign(Sign) | gap(Gap) | ring(End, Condition)
+import ./tree { Condition, Leaf, Sign }
 
 // A token that isn't a bracket.
 pub type Content = leaf(Leaf) | mark(Mark)

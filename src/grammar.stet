@@ -2,8 +2,8 @@
 // It goes from the groups to the marks, which is the opposite way to the reader, and it has no
 // damage brackets in it at all.
 import ./damage { Piece }
-import ./grouping { Kind, Part }
 import ./tokens { Gap }
+import ./tree { Kind, Part }
 
 // A code as its author thinks of it. `enclosed` is in parentheses, and a cartouche's Bools say
 // whether a `-` is typed just inside its `<` and its `>`.

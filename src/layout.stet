@@ -1,12 +1,11 @@
 // Works out an inscription's boxes. Sizes are measured from the signs upward, and then the wall is
 // divided from the top down, so no rounding in a size can make two boxes overlap.
 import ./boxes { Node, Placed }
-import ./damage { Leaf, Sign }
 import ./geometry { Direction, Extent, Flow, Rect }
-import ./grouping { Kind, Part }
 import ./proportions { Proportions }
 import ./reading { Reading }
 import ./tokens { Gap }
+import ./tree { Kind, Leaf, Part, Sign }
 
 // A full-size sign is this many units high, which makes a unit the last place of a proportion.
 pub const sign_height = 10_000
@@ -160,11 +159,11 @@ pub fn Layout.of(
   claim if succeeds { boxes.has_grouping(result.root, inscription.root) }
   claim if succeeds { boxes.has_shapes(result.root, supplied) }
   claim if succeeds {
-    boxes.placed_in(result.root).map(placed => placed.leaf) == grouping.leaves_of(inscription.root)
+    boxes.placed_in(result.root).map(placed => placed.leaf) == tree.leaves_of(inscription.root)
   }
 
   // If any sign has no proportions, that's the reason given, and all such signs are named.
-  spec missing = proportions.missing_from(supplied, grouping.signs_of(inscription.root))
+  spec missing = proportions.missing_from(supplied, tree.signs_of(inscription.root))
   claim (missing.size > 0) == fails proportions.Unlisted(_)
   claim if fails proportions.Unlisted(unlisted) { unlisted.numbers == missing }
 

@@ -3,7 +3,7 @@
 // The brackets are gone by now, so one can stand inside a `-!`.
 import ./damage { Item, Piece, pieces_of, leaves_among }
 import ./grammar { Phrase }
-import ./grouping { Kind }
+import ./tree { Kind }
 
 // Turns each `-!` into a `!`, at the offset of its `-`.
 pub fn shorten(take items: List<Item>) -> List<Item> {

@@ -1,6 +1,6 @@
 // How a leaf is shown, in every kind of output.
-import ./damage { Condition, Leaf, Sign }
 import ./tokens { End }
+import ./tree { Condition, Leaf, Sign }
 
 // Hatching is for a damaged surface, and cross-hatching for one that's gone.
 pub type Shading = clear | hatched | cross_hatched

@@ -2,7 +2,7 @@
 // The reader's proof goes through this, but what's claimed of `grouping.read` doesn't depend on it.
 import ./damage { Piece }
 import ./grammar { Phrase, dash_if, is_group, is_part_of, mark_between, written, written_parts }
-import ./grouping { Kind }
+import ./tree { Kind }
 
 // What's at the start of some pieces, and what's left after it.
 pub spec data Found { phrase: Phrase, rest: List<Piece> }

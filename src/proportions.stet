@@ -1,7 +1,7 @@
 // The width and height of each sign, which the mission supplies as a CSV file.
 import csv
-import ./damage { Sign }
 import ./tokens
+import ./tree { Sign }
 
 // A fraction of the height of a full-size sign.
 pub type Length = Decimal(4) where 0 < it <= 100, "must be more than 0 and at most 100"

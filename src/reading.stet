@@ -1,8 +1,9 @@
 // An inscription that the new reader and the old one agree on.
 import ./damage
-import ./grouping { Part }
+import ./grouping
 import ./old_reader { OldReader }
 import ./tokens
+import ./tree { Part }
 
 // Only `Reading.of` can make one, so code that takes a Reading never sees an unchecked inscription.
 pub type Reading { pub readonly root: Part }
@@ -33,19 +34,19 @@ fn first_difference(ours: [Text], theirs: [Text]) -> Disagreement? {
 pub fn Reading.of(code: Str) -> Reading {
   claim if succeeds { result.root == grouping.read(code) }
   claim if succeeds {
-    grouping.leaves_of(result.root) == damage.recorded_leaves(tokens.split(code))
+    tree.leaves_of(result.root) == damage.recorded_leaves(tokens.split(code))
   }
 
   claim if succeeds {
     any OldReader.flat_signs(asked) returned numbers {
-      asked == code and numbers == grouping.signs_of(result.root).map(sign => sign.number)
+      asked == code and numbers == tree.signs_of(result.root).map(sign => sign.number)
     }
   }
 
   // A code that can be read is refused only if the old reader disagrees.
   claim if fails and grouping.read(code) returns readable {
     any OldReader.flat_signs(asked) returned numbers {
-      asked == code and numbers != grouping.signs_of(readable).map(sign => sign.number)
+      asked == code and numbers != tree.signs_of(readable).map(sign => sign.number)
     }
   }
 

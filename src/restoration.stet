@@ -1,7 +1,8 @@
 // States the harm of showing something lost as surviving, in the characters that the editor typed.
-import ./damage { Leaf, are_brackets_paired, depth, is_leaf, recorded_leaves }
+import ./damage { are_brackets_paired, depth, is_leaf, recorded_leaves }
 import ./spelling { end_of }
 import ./tokens { Symbol, Token }
+import ./tree { Leaf }
 
 // There's a `[` at `start` that isn't a `[#`, and every `]` from there to `end` is that of a `#]`.
 pub spec fn is_still_open(code: [u8], start: Int, end: Int) -> Bool {

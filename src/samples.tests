@@ -1,10 +1,9 @@
 // Generates inscriptions for tests, and types them out as the mission would.
 import ./boxes { Node }
-import ./damage { Condition, Leaf, Sign }
 import ./geometry { Rect }
-import ./grouping { Kind, Part }
 import ./proportions { Length, Proportions }
 import ./tokens { Gap }
+import ./tree { Condition, Kind, Leaf, Part, Sign }
 
 pub table Glyph | number: Str {
   square        | "A1"

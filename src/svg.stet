@@ -4,11 +4,11 @@
 import markup
 import unicode
 import ./boxes { Node, Placed }
-import ./damage { Condition, Leaf, Sign }
 import ./geometry { Direction, Flow, Offset, Rect }
 import ./layout { Layout }
 import ./look { Look, Shading, Style }
 import ./ring { Stroke }
+import ./tree { Condition, Leaf, Sign }
 
 const units_per_pixel = 80
 const border = 2_000

@@ -1,8 +1,8 @@
-import ./grouping { Kind }
 import ./picture { Bounds, Element, Point, elements_of }
 import ./reading { Reading }
 import ./proportions
 import ./samples { DrawnProportions, Wall }
+import ./tree { Kind }
 
 fn lay_out(code: Str, direction: Direction = :left_to_right, flow: Flow = :lines) -> Layout {
   Layout.of(Reading.of(code), samples.supplied(), direction, flow)
