@@ -1,3 +1,4 @@
+import ./mistakes { Mistake }
 import ./samples { Insertions, Wall }
 
 fn outline(part: Part) -> Text {

@@ -1,9 +1,12 @@
-// Reads the line ends of the Manuel de Codage, so that the parser sees just a `!` between lines.
+// Reads the line ends of the Manuel de Codage, so that the parser sees just a `!` between lines,
+// and proves that the way they're typed makes no difference to what's read.
 //
 // The brackets are gone by now, so one can stand inside a `-!`.
 import ./damage { Item, Piece, pieces_of, leaves_among }
 import ./grammar { Phrase }
-import ./tree { Kind }
+import ./grouping { read }
+import ./tokens
+import ./tree { Kind, Leaf, Part, leaves_of }
 
 // Turns each `-!` into a `!`, at the offset of its `-`.
 pub fn shorten(take items: List<Item>) -> List<Item> {
@@ -78,4 +81,56 @@ pub proof fn plain_codes_are_correct(phrase: Phrase, pieces: [Piece]) {
 
   if phrase is :joined(_, lines) { parts_are_plain(lines, :inscription, 0) }
   plain_is_already_short(pieces, pieces.size)
+}
+
+// Take a code with a plain `!` between its lines and none at the end. If another differs only in
+// its line ends, and its brackets mark the same leaves, the two are read as exactly the same
+// inscription.
+pub proof fn line_ends_keep_reading(plain: Str, other: Str, phrase: Phrase) {
+  claim if read(plain) returns inscription and tokens.split(other) returns typed {
+    if grammar.is_plainly_typed_as(phrase, damage.without_brackets(tokens.split(plain)))
+        and grammar.is_typed_as(phrase, damage.without_brackets(typed))
+        and damage.are_brackets_paired(typed)
+        and damage.recorded_leaves(typed) == leaves_of(inscription) {
+      read(other) returns same and same == inscription
+    }
+  }
+
+  if grammar.is_plainly_typed_as(phrase, grammar.written(phrase)) {
+    plain_codes_are_correct(phrase, grammar.written(phrase))
+  }
+
+  if read(plain) returns first and read(other) returns second {
+    groups_and_leaves_settle_part(first, second, [], [])
+  }
+}
+
+// The rests are whatever leaves follow each part.
+proof fn groups_and_leaves_settle_part(a: Part, b: Part, a_rest: [Leaf], b_rest: [Leaf]) {
+  claim if grammar.groups_of(a) == grammar.groups_of(b)
+      and leaves_of(a) + a_rest == leaves_of(b) + b_rest {
+    a == b and a_rest == b_rest
+  }
+
+  if a is :group(_, parts) and b is :group(_, others) {
+    groups_and_leaves_settle_parts(parts, others, a_rest, b_rest)
+  }
+}
+
+proof fn groups_and_leaves_settle_parts(a: [Part], b: [Part], a_rest: [Leaf], b_rest: [Leaf]) {
+  claim if a.map(part => grammar.groups_of(part)) == b.map(part => grammar.groups_of(part))
+      and a.flat_map(part => leaves_of(part)) + a_rest
+        == b.flat_map(part => leaves_of(part)) + b_rest {
+    a == b and a_rest == b_rest
+  }
+
+  if a.size > 0 and b.size > 0 {
+    groups_and_leaves_settle_part(
+      a[0],
+      b[0],
+      a[1..].flat_map(part => leaves_of(part)) + a_rest,
+      b[1..].flat_map(part => leaves_of(part)) + b_rest,
+    )
+    groups_and_leaves_settle_parts(a[1..], b[1..], a_rest, b_rest)
+  }
 }
