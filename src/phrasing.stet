@@ -8,8 +8,19 @@ import ./tree { Kind }
 pub spec data Found { phrase: Phrase, rest: List<Piece> }
 pub spec data FoundParts { parts: List<Phrase>, rest: List<Piece> }
 
+// How many marks bind more tightly than this kind's. It shows that a search ends, since one that
+// comes back to the same function has either used up a piece or gone on to a tighter mark.
+pub spec fn looseness(kind: Kind) -> Int {
+  match kind {
+    :inscription => 3
+    :line | :cartouche => 2
+    :stack => 1
+    :row => 0
+  }
+}
+
 pub spec fn find_part(pieces: [Piece], kind: Kind, depth: Int) -> Found? {
-  decreases (pieces.size, 4 - Int(kind), 0)
+  decreases (pieces.size, looseness(kind), 0)
   claim if result is some(found) {
     is_part_of(found.phrase, kind, depth) and written(found.phrase) + found.rest == pieces
   }
@@ -60,7 +71,7 @@ pub spec fn goes_on(rest: [Piece], kind: Kind) -> Bool {
 }
 
 pub spec fn find_parts(pieces: [Piece], kind: Kind, depth: Int) -> FoundParts? {
-  decreases (pieces.size, 4 - Int(kind), 1)
+  decreases (pieces.size, looseness(kind), 1)
   claim if result is some(found) {
     found.parts.size > 0
       and (every part in found.parts { is_part_of(part, kind, depth) })
@@ -77,7 +88,7 @@ pub spec fn find_parts(pieces: [Piece], kind: Kind, depth: Int) -> FoundParts? {
 }
 
 pub spec fn find_group(pieces: [Piece], kind: Kind, depth: Int) -> Found? {
-  decreases (pieces.size, 4 - Int(kind), 2)
+  decreases (pieces.size, looseness(kind), 2)
   claim if result is some(found) {
     is_group(found.phrase, kind, depth) and written(found.phrase) + found.rest == pieces
   }
@@ -86,11 +97,10 @@ pub spec fn find_group(pieces: [Piece], kind: Kind, depth: Int) -> Found? {
   Found { phrase: :joined(kind, found.parts), rest: found.rest }
 }
 
-// The rest doesn't begin with a mark that binds more tightly than this kind's. A cartouche is left
-// out, since its `>` ends it whatever follows.
+// The rest doesn't begin with a mark that binds more tightly than this kind's.
 spec fn ends_part(rest: [Piece], kind: Kind) -> Bool {
   every inner: Kind {
-    if Int(inner) > Int(kind) and inner != :cartouche { not goes_on(rest, inner) }
+    if looseness(inner) < looseness(kind) { not goes_on(rest, inner) }
   }
 }
 
@@ -103,7 +113,7 @@ spec fn may_start_part(pieces: [Piece]) -> Bool { pieces.size > 0 and pieces[0] 
 
 proof fn finds_part(phrase: Phrase, kind: Kind, depth: Int, rest: [Piece]) {
   require is_part_of(phrase, kind, depth), ends_part(rest, kind)
-  decreases (written(phrase).size, 4 - Int(kind), 0)
+  decreases (written(phrase).size, looseness(kind), 0)
   claim find_part(written(phrase) + rest, kind, depth) == some(Found { phrase, rest })
   claim may_start_part(written(phrase))
 
@@ -120,7 +130,7 @@ proof fn finds_part(phrase: Phrase, kind: Kind, depth: Int, rest: [Piece]) {
 proof fn finds_parts(parts: [Phrase], kind: Kind, depth: Int, rest: [Piece]) {
   require parts.size > 0, every part in parts { is_part_of(part, kind, depth) }
   require ends_group(rest, kind)
-  decreases (written_parts(kind, parts).size, 4 - Int(kind), 1)
+  decreases (written_parts(kind, parts).size, looseness(kind), 1)
   claim find_parts(written_parts(kind, parts) + rest, kind, depth)
     == some(FoundParts { parts, rest })
   claim may_start_part(written_parts(kind, parts))
@@ -135,7 +145,7 @@ proof fn finds_parts(parts: [Phrase], kind: Kind, depth: Int, rest: [Piece]) {
 
 pub proof fn finds_group(phrase: Phrase, kind: Kind, depth: Int, rest: [Piece]) {
   require is_group(phrase, kind, depth), ends_group(rest, kind)
-  decreases (written(phrase).size, 4 - Int(kind), 2)
+  decreases (written(phrase).size, looseness(kind), 2)
   claim find_group(written(phrase) + rest, kind, depth) == some(Found { phrase, rest })
   claim may_start_part(written(phrase))
 
