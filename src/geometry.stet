@@ -72,7 +72,7 @@ pub fn Rect.mirrored(self, wall_width: Offset) -> Rect {
 }
 
 // Returns `part / whole` of a length, rounded down.
-fn share(length: Offset, part: Offset, whole: Positive) -> Offset {
+fn fraction_of(length: Offset, part: Offset, whole: Positive) -> Offset {
   require part <= whole
   claim result * whole <= length * part < (result + 1) * whole
 
@@ -116,7 +116,7 @@ pub fn Rect.cut(self, axis: Axis, weights: [Positive]) -> List<Rect> {
   for weight in weights {
     // Each edge comes from the running total, so that rounding errors don't add up.
     weight_so_far += weight
-    end = share(length, weight_so_far, total)
+    end = fraction_of(length, weight_so_far, total)
     strips.push(match axis {
       :across => Rect { ..self, left: @left + start, right: @left + end }
       :down => Rect { ..self, top: @top + start, bottom: @top + end }
@@ -147,8 +147,8 @@ pub fn Rect.fit(self, shape: Extent, margin: Offset) -> Rect {
     (room_down, wanted.height)
   }
 
-  width = share(shape.width, part, whole)
-  height = share(shape.height, part, whole)
+  width = fraction_of(shape.width, part, whole)
+  height = fraction_of(shape.height, part, whole)
   left = @left + (@width() - width) / 2
   top = @top + (@height() - height) / 2
   Rect { left, top, right: left + width, bottom: top + height }

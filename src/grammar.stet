@@ -71,9 +71,9 @@ pub spec fn is_part_of(phrase: Phrase, kind: Kind, depth: Int) -> Bool {
   }
 }
 
-// The phrase is a correct inscription, and is typed as just these pieces, with a plain `!`
-// between its lines and none at the end.
-pub spec fn is_plainly_typed_as(phrase: Phrase, pieces: [Piece]) -> Bool {
+// The phrase is a correct inscription, and these pieces are its normal form. That has just a `!`
+// between its lines, and none at the end.
+pub spec fn has_normal_form(phrase: Phrase, pieces: [Piece]) -> Bool {
   is_group(phrase, :inscription, 0) and written(phrase) == pieces
 }
 
@@ -91,7 +91,7 @@ pub spec fn without_last_line_end(pieces: [Piece]) -> [Piece] {
 
 // Any line may end in `-!`, and the last may have a line end too.
 pub spec fn is_typed_as(phrase: Phrase, pieces: [Piece]) -> Bool {
-  is_plainly_typed_as(phrase, without_last_line_end(with_short_line_ends(pieces)))
+  has_normal_form(phrase, without_last_line_end(with_short_line_ends(pieces)))
 }
 
 // A Part without its damage.

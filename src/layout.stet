@@ -140,8 +140,8 @@ fn place(part: Part, room: Rect, supplied: Proportions, flow: Flow) -> Node {
           and every i in 0..at { geometry.contains(strips[i], nodes[i].area()) }
 
         is_in_ring = kind is :cartouche and parts[at] is not :leaf(:ring(_, _))
-        share = if is_in_ring { strip.narrowed(axis, ring_strip) } else { strip }
-        nodes.push(place(parts[at], share, supplied, flow))
+        part_room = if is_in_ring { strip.narrowed(axis, ring_strip) } else { strip }
+        nodes.push(place(parts[at], part_room, supplied, flow))
       }
 
       :group(kind, area, nodes)

@@ -126,7 +126,7 @@ test outcome_with {
   "100,0.009", "A1:A1"     => "A1 would shrink to nothing in its group"
 }
 
-// The parts of a group leave no gap, so no stretch of a damaged wall goes unshaded.
+// The parts of a group fill it, so no stretch of a damaged wall goes unshaded.
 fn expect_filled(node: Node, flow: Flow) {
   :group(kind, area, nodes) = node else return
   for inner in nodes { expect_filled(inner, flow) }
@@ -232,7 +232,7 @@ test "a ring's ends take 0.25 each, and its blocks are centered at 0.8 of their 
   drawn: DrawnProportions,
   flow: Flow,
 ) {
-  code = samples.code_of([inside.map(shape => samples.Block.plain(shape))])
+  code = samples.code_of([inside.map(shape => samples.Block.shape(shape))])
   inscription = Reading.of("<{code}>-{code}")
   laid_out = Layout.of(
     inscription,
@@ -265,9 +265,9 @@ test "brackets move no box, and the old reader isn't put off by them" (
   expect leaves.map(each => samples.condition_of(each.leaf)) == typed.conditions
 }
 
-// Retypes a correct code with a plain `!` between its lines and none at the end. Every bracket
+// Retypes a correct code with just a `!` between its lines and none at the end. Every bracket
 // stays.
-fn with_plain_line_ends(code: Str) -> Text {
+fn with_normal_line_ends(code: Str) -> Text {
   lines = code.split('!').map(line => match line.cut_last('-') {
     (before, some(after)) if not has_leaf(after) => "{before} {after}"
     else => "{line}"
@@ -290,9 +290,9 @@ test "the way that lines end changes no layout, whatever is typed inside a -!" (
   root = lay_out(typed.code, direction, flow).root
   expect root.leaves().map(each => samples.condition_of(each.leaf)) == typed.conditions
 
-  plain = with_plain_line_ends(typed.code)
-  expect plain.split_in(ascii_set("[]# ")).join("") == samples.bare_code_of(wall)
-  expect root == lay_out(plain, direction, flow).root
+  normal = with_normal_line_ends(typed.code)
+  expect normal.split_in(ascii_set("[]# ")).join("") == samples.bare_code_of(wall)
+  expect root == lay_out(normal, direction, flow).root
 }
 
 const notation = ascii_set("!-:*()[]#/<>")

@@ -38,7 +38,7 @@ pub fn remove_last(edit items: List<Item>) -> Size? {
 }
 
 // No `-` comes just before a `!`, and the last piece is neither of those.
-spec fn is_plain(pieces: [Piece]) -> Bool {
+spec fn has_normal_line_ends(pieces: [Piece]) -> Bool {
   pieces.size > 0
     and pieces[0] is not :mark(:next_line)
     and pieces[pieces.size - 1] is not :mark(:next_line | :next_block)
@@ -47,48 +47,47 @@ spec fn is_plain(pieces: [Piece]) -> Bool {
     }
 }
 
-proof fn part_is_plain(phrase: Phrase, kind: Kind, depth: Int) {
+proof fn part_is_normal(phrase: Phrase, kind: Kind, depth: Int) {
   require grammar.is_part_of(phrase, kind, depth)
-  claim is_plain(grammar.written(phrase))
+  claim has_normal_line_ends(grammar.written(phrase))
 
   match phrase {
     :sign(_) | :gap(_) => {}
-    :enclosed(inner) => part_is_plain(inner, :line, depth + 1)
-    :cartouche(_, blocks, _) => parts_are_plain(blocks, :cartouche, depth)
-    :joined(inner, parts) => parts_are_plain(parts, inner, depth)
+    :enclosed(inner) => part_is_normal(inner, :line, depth + 1)
+    :cartouche(_, blocks, _) => parts_are_normal(blocks, :cartouche, depth)
+    :joined(inner, parts) => parts_are_normal(parts, inner, depth)
   }
 }
 
-proof fn parts_are_plain(parts: [Phrase], kind: Kind, depth: Int) {
+proof fn parts_are_normal(parts: [Phrase], kind: Kind, depth: Int) {
   require parts.size > 0, every part in parts { grammar.is_part_of(part, kind, depth) }
-  claim is_plain(grammar.written_parts(kind, parts))
+  claim has_normal_line_ends(grammar.written_parts(kind, parts))
 
-  part_is_plain(parts[0], kind, depth)
-  if parts.size > 1 { parts_are_plain(parts[1..], kind, depth) }
+  part_is_normal(parts[0], kind, depth)
+  if parts.size > 1 { parts_are_normal(parts[1..], kind, depth) }
 }
 
-proof fn plain_is_already_short(pieces: [Piece], count: Int) {
-  require is_plain(pieces), 0 <= count <= pieces.size
+proof fn normal_is_already_short(pieces: [Piece], count: Int) {
+  require has_normal_line_ends(pieces), 0 <= count <= pieces.size
   claim grammar.with_short_line_ends(pieces[..count]) == pieces[..count]
 
-  if count > 0 { plain_is_already_short(pieces, count - 1) }
+  if count > 0 { normal_is_already_short(pieces, count - 1) }
 }
 
-// A code with plain line ends is correct just as it's typed, so none of its marks is dropped.
-pub proof fn plain_codes_are_correct(phrase: Phrase, pieces: [Piece]) {
-  require grammar.is_plainly_typed_as(phrase, pieces)
+// A code in normal form is correct just as it's typed, so none of its marks is dropped.
+pub proof fn normal_forms_are_correct(phrase: Phrase, pieces: [Piece]) {
+  require grammar.has_normal_form(phrase, pieces)
   claim grammar.is_typed_as(phrase, pieces)
 
-  if phrase is :joined(_, lines) { parts_are_plain(lines, :inscription, 0) }
-  plain_is_already_short(pieces, pieces.size)
+  if phrase is :joined(_, lines) { parts_are_normal(lines, :inscription, 0) }
+  normal_is_already_short(pieces, pieces.size)
 }
 
-// Take a code with a plain `!` between its lines and none at the end. If another differs only in
-// its line ends, and its brackets mark the same leaves, the two are read as exactly the same
-// inscription.
-pub proof fn line_ends_keep_reading(plain: Str, other: Str, phrase: Phrase) {
-  claim if read(plain) returns inscription and tokens.split(other) returns typed {
-    if grammar.is_plainly_typed_as(phrase, damage.without_brackets(tokens.split(plain)))
+// Take a code in normal form. If another differs only in its line ends, and its brackets mark the
+// same leaves, the two are read as exactly the same inscription.
+pub proof fn line_ends_keep_reading(normal: Str, other: Str, phrase: Phrase) {
+  claim if read(normal) returns inscription and tokens.split(other) returns typed {
+    if grammar.has_normal_form(phrase, damage.without_brackets(tokens.split(normal)))
         and grammar.is_typed_as(phrase, damage.without_brackets(typed))
         and damage.are_brackets_paired(typed)
         and damage.recorded_leaves(typed) == leaves_of(inscription) {
@@ -96,11 +95,11 @@ pub proof fn line_ends_keep_reading(plain: Str, other: Str, phrase: Phrase) {
     }
   }
 
-  if grammar.is_plainly_typed_as(phrase, grammar.written(phrase)) {
-    plain_codes_are_correct(phrase, grammar.written(phrase))
+  if grammar.has_normal_form(phrase, grammar.written(phrase)) {
+    normal_forms_are_correct(phrase, grammar.written(phrase))
   }
 
-  if read(plain) returns first and read(other) returns second {
+  if read(normal) returns first and read(other) returns second {
     groups_and_leaves_settle_part(first, second, [], [])
   }
 }

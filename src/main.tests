@@ -533,7 +533,7 @@ test "a cartouche that's out of place is refused at the first character that doe
 }
 
 table Ending | typed: Str {
-  plain      | ""
+  nothing    | ""
   line_end   | "-!"
   unlisted   | "-Z9*Z8"
   unfinished | "-Z9:"

@@ -173,18 +173,18 @@ fn problem_with(extra: Item, earlier: [Item]) -> Problem {
 pub fn parse(items: [Item], end: Size) -> Part {
   claim if succeeds { leaves_of(result) == damage.leaves_among(items) }
   claim if succeeds {
-    any phrase: Phrase { grammar.is_plainly_typed_as(phrase, damage.pieces_of(items)) }
+    any phrase: Phrase { grammar.has_normal_form(phrase, damage.pieces_of(items)) }
   }
 
   claim every phrase: Phrase {
-    if grammar.is_plainly_typed_as(phrase, damage.pieces_of(items)) {
+    if grammar.has_normal_form(phrase, damage.pieces_of(items)) {
       succeeds and grammar.groups_of(result) == grammar.meaning(phrase)
     }
   }
 
   // Whatever phrase these items were written from, it's the one that's found.
   prove every phrase: Phrase {
-    if grammar.is_plainly_typed_as(phrase, damage.pieces_of(items)) {
+    if grammar.has_normal_form(phrase, damage.pieces_of(items)) {
       phrasing.find_group(damage.pieces_of(items), :inscription, 0)
         == some(Found { phrase, rest: [] })
     }

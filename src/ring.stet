@@ -58,7 +58,7 @@ pub fn strokes_at(part: Node, cartouche: Rect, direction: Direction, flow: Flow)
     :leaf(Placed { leaf: :ring(:start, _), .. }) => [("ring", stretch.bend(length, tip))]
     :leaf(Placed { leaf: :ring(:end, _), .. }) => [
       ("ring", stretch.bend(0, length - tip)),
-      // The bar only touches the tip, or their dashes could fill each other's gaps.
+      // The bar only touches the tip, or their dashes could fill each other's spaces.
       ("tie-bar", stretch.bar(length - tip + line_width)),
     ]
     else => [("ring", stretch.side(near_side, length)), ("ring", stretch.side(far_side, length))]

@@ -54,13 +54,13 @@ fn do_meet(a: Rect, b: Rect) -> Bool {
   max(a.left, b.left) < min(a.right, b.right) and max(a.top, b.top) < min(a.bottom, b.bottom)
 }
 
-// The path shows a whole dash and a whole gap, even if it runs straight between its two ends.
+// The path shows a whole dash and a whole space, even if it runs straight between its two ends.
 fn is_dashed(path: Element) -> Bool {
   if path.get("stroke-dasharray") == "none" { return false }
-  [dash, gap] = path.numbers("stroke-dasharray") else return false
+  [dash, space] = path.numbers("stroke-dasharray") else return false
   points = path.points()
   (first, last) = (points[0], points[points.size - 1])
-  dash > 0 and gap > 0 and dash + gap <= max((last.x - first.x).abs(), (last.y - first.y).abs())
+  dash > 0 and space > 0 and dash + space <= max((last.x - first.x).abs(), (last.y - first.y).abs())
 }
 
 // A letter for each path in reading order, which is `d` if it's dashed and `s` if it's solid.

@@ -65,7 +65,7 @@ pub data Shapes { first: Shape, second: Shape, third: Shape? }
 pub type Inside = List<Shape> where 1 <= it.size <= 3
 
 // A cartouche's conditions are those of its ring's two ends.
-pub type Block = plain(Shape) | cartouche(Condition, Inside, Condition)
+pub type Block = shape(Shape) | cartouche(Condition, Inside, Condition)
 pub type Line = List<Block> where 1 <= it.size <= 5
 pub type Wall = List<Line> where 1 <= it.size <= 3
 
@@ -86,7 +86,7 @@ fn Shape.part(self) -> Part {
 
 fn Block.part(self) -> Part {
   match self {
-    :plain(shape) => shape.part()
+    :shape(shape) => shape.part()
     :cartouche(first, inside, last) => {
       var parts = inside.map(shape => shape.part())
       parts.insert(0, :leaf(:ring(:start, first)))

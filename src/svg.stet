@@ -50,21 +50,21 @@ fn draw_area(area: Rect, shading: Shading) -> Html {
     """
 }
 
-data Dashes { length: Int, gap: Int }
+data Dashes { length: Int, space: Int }
 data Pen { width: Int, dashes: Dashes? }
 
 // Dashes that are short enough to break a line of this length.
 fn dashes_along(length: Offset) -> Dashes {
   claim if length >= 2 {
-    result.length > 0 and result.gap > 0 and result.length + result.gap <= length
+    result.length > 0 and result.space > 0 and result.length + result.space <= length
   }
 
   longest = length.ceil_div(4)
-  Dashes { length: min(350, longest), gap: min(250, longest) }
+  Dashes { length: min(350, longest), space: min(250, longest) }
 }
 
 fn dash_array(dashes: Dashes?) -> Text {
-  dashes.map(each => "{each.length} {each.gap}") else "none"
+  dashes.map(each => "{each.length} {each.space}") else "none"
 }
 
 table ink(is_solid: Bool, style: Style) -> Str {
@@ -77,11 +77,11 @@ table ink(is_solid: Bool, style: Style) -> Str {
 fn pen_for(box: Rect, is_solid: Bool) -> Pen {
   claim (result.dashes is none) == is_solid
 
-  // A dashed outline is broken at least twice, by gaps that are as wide as its line or wider.
+  // A dashed outline is broken at least twice, by spaces that are as wide as its line or wider.
   claim if box.left < box.right and box.top < box.bottom and result.dashes is some(dashes) {
     dashes.length > 0
-      and dashes.gap >= result.width > 0
-      and dashes.length + dashes.gap <= (box.right - box.left) + (box.bottom - box.top)
+      and dashes.space >= result.width > 0
+      and dashes.length + dashes.space <= (box.right - box.left) + (box.bottom - box.top)
   }
 
   width = min(widest_outline, min(box.width(), box.height()).ceil_div(10))
@@ -247,10 +247,10 @@ table meaning(condition: Condition) -> Str {
 
 fn draw_key_entry(sample: Leaf, words: Str, position: Size) -> Html {
   left = position * key_entry_width
-  share = Rect { left, top: 0, right: left + 3_000, bottom: key_height }
+  swatch = Rect { left, top: 0, right: left + 3_000, bottom: key_height }
   inside = Rect { left: left + 500, top: 500, right: left + 2_500, bottom: 1_900 }
   shown = look.of(sample, :full)
-  area = draw_area(share, shown.shading)
+  area = draw_area(swatch, shown.shading)
   box: Html = if has_box(sample, :full) { draw_box(inside, shown.is_solid, :full) } else { "" }
   "{area}{box}<text x=\"{left + 3_800}\" y=\"1600\">{words}</text>\n"
 }

@@ -142,15 +142,15 @@ fn Figure.colors(self) -> (Text, Text, Text) {
   (@area.get("fill"), @box.get("fill"), @box.get("stroke"))
 }
 
-// The outline shows at least two dashes, with gaps that are wider than its line.
+// The outline shows at least two dashes, with spaces that are wider than its line.
 fn is_dashed(box: Element) -> Bool {
   if box.get("stroke-dasharray") == "none" { return false }
-  [dash, gap] = box.numbers("stroke-dasharray") else return false
+  [dash, space] = box.numbers("stroke-dasharray") else return false
   perimeter = 2 * (box.number("width") + box.number("height"))
-  dash > 0 and gap >= box.number("stroke-width") > 0 and 2 * (dash + gap) <= perimeter
+  dash > 0 and space >= box.number("stroke-width") > 0 and 2 * (dash + space) <= perimeter
 }
 
-// In how many directions a surface is hatched, which is 0 for a plain color.
+// In how many directions a surface is hatched, which is 0 for an even color.
 fn hatching(elements: [Element], area: Element) -> Int {
   reference = area.get("fill").strip_prefix("url(#") else return 0
   id = reference.trim_suffix(")")
@@ -228,13 +228,13 @@ test "each share is shaded as what was typed, and only signs have boxes and numb
 }
 
 test "the key has an entry for a gap, with no box, only if the wall has one" {
-  plain = elements_of(draw("wall", lay_out("[A1]"))).filter(each => each.section == "key")
+  usual = elements_of(draw("wall", lay_out("[A1]"))).filter(each => each.section == "key")
   elements = elements_of(draw("wall", lay_out(each("//", "A1-[#X1:/#]"))))
   key = elements.filter(each => each.section == "key")
-  expect plain.size == 9 and key[..9] == plain
+  expect usual.size == 9 and key[..9] == usual
   [sample, words] = key[9..] else panic("the entry is a surface and some words")
   expect hatching(elements, sample) == 2 and words.text == "lost, a gap"
-  expect plain[8].bounds().left + text_width(elements, plain[8]) < sample.bounds().left
+  expect usual[8].bounds().left + text_width(elements, usual[8]) < sample.bounds().left
   expect sample.bounds().right < words.bounds().left
 }
 
