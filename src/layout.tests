@@ -1,9 +1,5 @@
 import ./mistakes
-import ./samples { DrawnProportions, Insertions, LineEnds, Wall }
-
-fn lay_out(code: Str, direction: Direction = :left_to_right, flow: Flow = :lines) -> Layout {
-  Layout.of(Reading.of(code), samples.supplied(), direction, flow)
-}
+import ./samples { DrawnProportions, Insertions, LineEnds, Wall, lay_out, lay_out_if_it_fits }
 
 // Each leaf's box, as left, top, width and height.
 fn described(laid_out: Layout) -> Text {
@@ -32,7 +28,7 @@ test sign_boxes {
 
 fn boxes_in_columns(code: Str) -> Text { described(lay_out(code, flow: :columns)) }
 
-// So were these.
+// These were worked out by hand.
 test boxes_in_columns {
   "A1-X1"      => "500,500 10000x10000; 3500,11500 4000x3000"
   "X1!N35-N35" => "3500,500 4000x3000; 11500,500 10000x2000; 11500,3500 10000x2000"
@@ -106,13 +102,12 @@ test "mirroring the right-to-left layout gives the other one back" (wall: Wall, 
 }
 
 fn outcome_with(proportion: Str, code: Str) -> Text {
-  supplied = proportions.parse("sign,width,height\nA1,{proportion}")
-  laid_out = Layout.of(Reading.of(code), supplied, :left_to_right, :lines) catch e { return "{e}" }
+  supplied = samples.supplied_for_a1(proportion)
+  laid_out = lay_out(code, using: supplied) catch e { return "{e}" }
   described(laid_out)
 }
 
-// These were worked out by hand too. A sign that's 100 high shrinks by 1.1 / 100.1, which is 1
-// / 91.
+// These were worked out by hand. A sign that's 100 high shrinks by 1.1/100.1, which is 1/91.
 test outcome_with {
   "0.0001,0.0001", "A1-A1" => "500,5499 1x1; 1501,5499 1x1"
   "100,100", "A1-A1"       => "5,5 10989x10989; 11005,5 10989x10989"
@@ -188,10 +183,7 @@ test "with any proportions, signs fill the wall and fit their shares, in both di
 
 // The share of every leaf, or none if something would shrink to nothing.
 fn shares(code: Str, supplied: Proportions, flow: Flow) -> List<Rect>? {
-  laid_out = Layout.of(Reading.of(code), supplied, :left_to_right, flow) catch TooSmall(_) {
-    return none
-  }
-
+  laid_out = try lay_out_if_it_fits(code, :left_to_right, flow, supplied)
   laid_out.root.leaves().map(placed => placed.area)
 }
 
@@ -233,16 +225,8 @@ test "a ring's ends take 0.25 each, and its blocks are centered at 0.8 of their 
   flow: Flow,
 ) {
   code = samples.code_of([inside.map(shape => samples.Block.shape(shape))])
-  inscription = Reading.of("<{code}>-{code}")
-  laid_out = Layout.of(
-    inscription,
-    samples.supplied_as(drawn),
-    :left_to_right,
-    flow,
-  ) catch TooSmall(_) {
-    return
-  }
-
+  supplied = samples.supplied_as(drawn)
+  laid_out = lay_out_if_it_fits("<{code}>-{code}", :left_to_right, flow, supplied) else return
   blocks = parts_of(parts_of(laid_out.root)[0])
   ring = parts_of(blocks[0]).map(node => measures(node, flow))
   expect ring.size == inside.size + 2

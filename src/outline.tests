@@ -1,6 +1,5 @@
 import ./geometry { Direction }
-import ./reading { Reading }
-import ./samples { DrawnProportions, Wall }
+import ./samples { DrawnProportions, Wall, lay_out, lay_out_drawn }
 
 // A line of the outline, as a reader takes it. Lengths are in the layout's units.
 data Line { indent: Int, title: Text, numbers: List<Int> }
@@ -55,16 +54,7 @@ test "the outline reads back as the same groups, signs, damage and boxes" (
   direction: Direction,
   flow: Flow,
 ) {
-  inscription = Reading.of(samples.code_of(wall))
-  laid_out = Layout.of(
-    inscription,
-    samples.supplied_as(drawn),
-    direction,
-    flow,
-  ) catch layout.TooSmall(_) {
-    return
-  }
-
+  laid_out = lay_out_drawn(wall, drawn, direction, flow) else return
   expect write(laid_out).lines().map(line => read_line(line))
     == expected_lines(laid_out.root, 0, flow)
 }
@@ -82,18 +72,14 @@ test "a plain outline differs only in having no word for a condition" (
   direction: Direction,
   flow: Flow,
 ) {
-  inscription = Reading.of(samples.code_of(wall))
-  supplied = drawn.map(each => samples.supplied_as(each)) else samples.supplied()
-  laid_out = Layout.of(inscription, supplied, direction, flow) catch layout.TooSmall(_) { return }
-
+  laid_out = lay_out_drawn(wall, drawn, direction, flow) else return
   expect write(laid_out, :plain).lines().map(line => read_line(line))
     == expected_lines(laid_out.root, 0, flow)
       .map(line => Line { ..line, title: plain_title(line.title) })
 }
 
 fn plain_leaves(code: Str) -> Text {
-  laid_out = Layout.of(Reading.of(code), samples.supplied(), :left_to_right, :lines)
-  write(laid_out, :plain).lines()[3..].map(line => read_line(line).title).join(" ")
+  write(lay_out(code), :plain).lines()[3..].map(line => read_line(line).title).join(" ")
 }
 
 // Damage is left out, but nothing that's lost reads like what survives.

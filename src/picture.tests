@@ -94,3 +94,8 @@ pub fn elements_of(picture: Str) -> List<Element> {
   expect open.size == 1
   elements
 }
+
+// The wall's elements that have this name, such as "rect".
+pub fn on_wall(elements: [Element], name: Str) -> List<Element> {
+  elements.filter(each => each.section == "wall" and each.name == name)
+}

@@ -1,18 +1,11 @@
 // These tests read the rings back from whole pictures.
 import ./layout { Layout }
-import ./picture { Element, Point, elements_of }
-import ./proportions { Proportions }
-import ./reading { Reading }
-import ./samples { DrawnProportions, Wall }
+import ./picture { Element, Point, elements_of, on_wall }
+import ./samples { DrawnProportions, Wall, lay_out, lay_out_drawn }
 import ./svg
 
-fn lay_out(code: Str, supplied: Proportions, direction: Direction, flow: Flow) -> Layout {
-  Layout.of(Reading.of(code), supplied, direction, flow)
-}
-
 fn paths_in(laid_out: Layout) -> List<Element> {
-  elements_of(svg.draw("wall", laid_out))
-    .filter(each => each.section == "wall" and each.name == "path")
+  on_wall(elements_of(svg.draw("wall", laid_out)), "path")
 }
 
 // Points along a path, close enough together that it hardly bends between them.
@@ -65,7 +58,7 @@ fn is_dashed(path: Element) -> Bool {
 
 // A letter for each path in reading order, which is `d` if it's dashed and `s` if it's solid.
 fn dashing(code: Str) -> Text {
-  paths = paths_in(lay_out(code, samples.supplied(), :left_to_right, :lines))
+  paths = paths_in(lay_out(code))
   paths.map(path => if is_dashed(path) { "d" } else { "s" }).join("")
 }
 
@@ -84,10 +77,8 @@ test dashing {
 
 test "a ring is dashed even beside a block that's shorter than one dash" {
   flow = each(Flow.all)
-  supplied = proportions.parse(
-    "sign,width,height\nA1,{if flow is :lines { "0.02,100" } else { "100,0.02" }}"
-  )
-  paths = paths_in(lay_out("<[A1]>", supplied, :left_to_right, flow))
+  supplied = samples.supplied_for_a1(if flow is :lines { "0.02,100" } else { "100,0.02" })
+  paths = paths_in(lay_out("<[A1]>", :left_to_right, flow, supplied))
   expect paths.map(path => is_dashed(path)) == [false, true, true, false, false]
 }
 
@@ -145,11 +136,7 @@ test "each cartouche has a closed ring, dashed where nothing survives, that cros
   direction: Direction,
   flow: Flow,
 ) {
-  supplied = drawn.map(each => samples.supplied_as(each)) else samples.supplied()
-  laid_out = lay_out(samples.code_of(wall), supplied, direction, flow) catch layout.TooSmall(_) {
-    return
-  }
-
+  laid_out = lay_out_drawn(wall, drawn, direction, flow) else return
   paths = paths_in(laid_out)
   var used = 0
   for parts in cartouches_in(laid_out.root) {

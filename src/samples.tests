@@ -1,7 +1,9 @@
-// Generates inscriptions for tests, and types them out as the mission would.
+// Generates inscriptions for tests, types them out as the mission would, and lays them out.
 import ./boxes { Node }
-import ./geometry { Rect }
+import ./geometry { Direction, Flow, Rect }
+import ./layout { Layout }
 import ./proportions { Length, Proportions }
+import ./reading { Reading }
 import ./tokens { Gap }
 import ./tree { Condition, Kind, Leaf, Part, Sign }
 
@@ -59,6 +61,11 @@ pub fn csv_of(drawn: DrawnProportions) -> Text {
 }
 
 pub fn supplied_as(drawn: DrawnProportions) -> Proportions { proportions.parse(csv_of(drawn)) }
+
+// Proportions for A1 alone, such as "1,0.5".
+pub fn supplied_for_a1(proportion: Str) -> Proportions {
+  proportions.parse("sign,width,height\nA1,{proportion}")
+}
 
 pub type Shape = sign(Glyph, Condition) | gap(Gap) | stack(Shapes) | row(Shapes)
 pub data Shapes { first: Shape, second: Shape, third: Shape? }
@@ -175,6 +182,36 @@ pub fn code_of(wall: Wall) -> Text {
   var code = "", current = Condition.intact
   type_out(grouping_of(wall), edit code, edit current)
   code + brackets(current).1
+}
+
+pub fn lay_out(
+  code: Str,
+  direction: Direction = :left_to_right,
+  flow: Flow = :lines,
+  using: Proportions = supplied(),
+) -> Layout {
+  Layout.of(Reading.of(code), using, direction, flow)
+}
+
+// Returns none if a sign or a gap would shrink to nothing. Any other refusal is a failure.
+pub fn lay_out_if_it_fits(
+  code: Str,
+  direction: Direction,
+  flow: Flow,
+  using: Proportions,
+) -> Layout? {
+  lay_out(code, direction, flow, using) catch layout.TooSmall(_) { return none }
+}
+
+// Does the same for a wall, with the usual proportions if none were drawn.
+pub fn lay_out_drawn(
+  wall: Wall,
+  drawn: DrawnProportions?,
+  direction: Direction,
+  flow: Flow,
+) -> Layout? {
+  using = drawn.map(each => supplied_as(each)) else supplied()
+  lay_out_if_it_fits(code_of(wall), direction, flow, using)
 }
 
 // What may be typed between any two leaves or marks. A bracket closes if one of its kind is open.

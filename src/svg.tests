@@ -1,12 +1,6 @@
-import ./picture { Bounds, Element, Point, elements_of }
-import ./reading { Reading }
-import ./proportions
-import ./samples { DrawnProportions, Wall }
+import ./picture { Bounds, Element, Point, elements_of, on_wall }
+import ./samples { DrawnProportions, Wall, lay_out, lay_out_drawn }
 import ./tree { Kind }
-
-fn lay_out(code: Str, direction: Direction = :left_to_right, flow: Flow = :lines) -> Layout {
-  Layout.of(Reading.of(code), samples.supplied(), direction, flow)
-}
 
 // Each sign is drawn on a line of its own.
 fn drawn_signs(picture: Str) -> List<Str> {
@@ -219,12 +213,12 @@ test "each share is shaded as what was typed, and only signs have boxes and numb
 
   expect shares.map(share => area_of(share)) == laid_out.root.leaves().map(each => each.area)
 
-  on_wall = elements.filter(each => each.section == "wall")
-  expect on_wall.count(each => each.name == "text") == typed.signs().size
+  expect on_wall(elements, "text").size == typed.signs().size
 
   // A crowded sign's dashes are drawn a second time, in the same place.
-  outlined = on_wall.filter(each => each.attributes.has("fill-opacity")).map(each => area_of(each))
-  expect Set.of(outlined) == Set.of(samples.signs_in(laid_out.root).map(each => each.box))
+  outlined = elements.filter(each => each.section == "wall" and each.attributes.has("fill-opacity"))
+  expect Set.of(outlined.map(each => area_of(each)))
+    == Set.of(samples.signs_in(laid_out.root).map(each => each.box))
 }
 
 test "the key has an entry for a gap, with no box, only if the wall has one" {
@@ -238,9 +232,8 @@ test "the key has an entry for a gap, with no box, only if the wall has one" {
   expect sample.bounds().right < words.bounds().left
 }
 
-fn drawn_with(proportion: Str, code: Str) -> List<Element> {
-  supplied = proportions.parse("sign,width,height\nA1,{proportion}")
-  elements_of(draw("wall", Layout.of(Reading.of(code), supplied, :left_to_right, :lines)))
+fn drawn_with(proportion: Str, code: Str, style: Style = :full) -> List<Element> {
+  elements_of(draw("wall", lay_out(code, using: samples.supplied_for_a1(proportion)), style))
 }
 
 test "a restored sign that's smaller than one dash still has a broken outline" {
@@ -268,20 +261,31 @@ fn paints_over(later: Element, box: Element) -> Bool {
 }
 
 // Nothing but other dashes is painted over a dashed box, after the last time that it's drawn.
-fn expect_dashes_on_top(elements: [Element]) {
-  rects = elements.filter(each => each.section == "wall" and each.name == "rect")
+// Black dashes also need a white line under them, unless they're clear of every earlier outline and
+// frame, and that line counts as part of them.
+fn expect_dashes_to_show(elements: [Element], style: Style) {
+  rects = on_wall(elements, "rect")
   dashed = rects.map(rect => rect.attributes.has("stroke-dasharray") and is_dashed(rect))
+  is_white = rects.map(rect => style is :plain and rect.get("stroke") == "#ffffff")
   for at, box in rects {
     if not dashed[at] or rects[at + 1..].any(again => again.attributes == box.attributes) {
       continue
     }
 
-    for later in at + 1..rects.size { expect dashed[later] or not paints_over(rects[later], box) }
+    if at > 0 and is_white[at - 1] {
+      expect edge_of_line(rects[at - 1], true) == edge_of_line(box, true)
+    } else if style is :plain {
+      expect rects[..at].all(earlier => not paints_over(earlier, box))
+    }
+
+    for later in at + 1..rects.size {
+      expect dashed[later] or is_white[later] or not paints_over(rects[later], box)
+    }
   }
 }
 
 test "a restored sign with next to no margin isn't outlined by a frame or by its neighbor" {
-  expect_dashes_on_top(drawn_with(each("100,100", "20,20"), each("[A1]", "A1*[A1]*A1")))
+  expect_dashes_to_show(drawn_with(each("100,100", "20,20"), each("[A1]", "A1*[A1]*A1")), :full)
 }
 
 test "with any proportions, just the restored signs are dashed, and all are in the picture" (
@@ -290,30 +294,17 @@ test "with any proportions, just the restored signs are dashed, and all are in t
   direction: Direction,
   flow: Flow,
 ) {
-  inscription = Reading.of(samples.code_of(wall))
-  laid_out = Layout.of(
-    inscription,
-    samples.supplied_as(drawn),
-    direction,
-    flow,
-  ) catch layout.TooSmall(_) {
-    return
-  }
-
+  laid_out = lay_out_drawn(wall, drawn, direction, flow) else return
   elements = elements_of(draw("wall", laid_out))
   figures = figures_in(elements, "wall")
   expect figures.map(figure => is_dashed(figure.box))
     == samples.grouping_of(wall).signs().map(sign => sign.condition == :restored)
   expect figures.all(figure => size_of_page(elements).holds(figure.area.bounds()))
-  expect_dashes_on_top(elements)
+  expect_dashes_to_show(elements, :full)
 
   // No other box is dashed.
   restored = figures.filter(figure => is_dashed(figure.box)).map(figure => figure.box.bounds())
-  for rect in elements.filter(
-    each => each.section == "wall"
-      and each.name == "rect"
-      and each.attributes.has("stroke-dasharray")
-  ) {
+  for rect in on_wall(elements, "rect").filter(each => each.attributes.has("stroke-dasharray")) {
     expect is_dashed(rect) == restored.has(rect.bounds())
   }
 }
@@ -355,7 +346,7 @@ test "the heading, the wall and the key are all in the picture, one below the ot
   first = shares_in(elements)[0].bounds()
   expect anchor.left == if direction is :left_to_right { first.left } else { first.right }
 
-  for rect in elements.filter(each => each.section == "wall" and each.name == "rect") {
+  for rect in on_wall(elements, "rect") {
     bounds = rect.bounds()
     expect page.holds(bounds)
     expect anchor.bottom < bounds.top and bounds.bottom < key[0].bounds().top
@@ -427,22 +418,6 @@ const approved_columns: [u8] = embed "golden/columns.svg"
 test "so is one in columns, with a cartouche and gaps" {
   picture = draw("sample", lay_out("<N35-[#X1#]*/-[A1>]!M17-//", flow: :columns))
   expect picture.lines() == approved_columns.utf8_lossy().lines()
-}
-
-// Returns none if a sign or a gap would shrink to nothing.
-fn lay_out_drawn(
-  wall: Wall,
-  drawn: DrawnProportions?,
-  direction: Direction,
-  flow: Flow,
-) -> Layout? {
-  inscription = Reading.of(samples.code_of(wall))
-  supplied = drawn.map(each => samples.supplied_as(each)) else samples.supplied()
-  Layout.of(inscription, supplied, direction, flow) catch layout.TooSmall(_) { return none }
-}
-
-fn on_wall(elements: [Element], name: Str) -> List<Element> {
-  elements.filter(each => each.section == "wall" and each.name == name)
 }
 
 // All that's said of an element but its colors.
@@ -529,29 +504,6 @@ test "damage makes no difference to a plain picture" (
     == draw("wall", lay_out(undamaged, direction, flow), :plain)
 }
 
-// Where a dashed box is last drawn, it's on a white line, or else clear of every earlier outline
-// and frame. After that, only other dashes and the white under them are painted over it.
-fn expect_black_dashes_to_show(elements: [Element]) {
-  rects = on_wall(elements, "rect")
-  dashed = rects.map(rect => rect.attributes.has("stroke-dasharray") and is_dashed(rect))
-  is_white = rects.map(rect => rect.get("stroke") == "#ffffff")
-  for at, box in rects {
-    if not dashed[at] or rects[at + 1..].any(again => again.attributes == box.attributes) {
-      continue
-    }
-
-    if at > 0 and is_white[at - 1] {
-      expect edge_of_line(rects[at - 1], true) == edge_of_line(box, true)
-    } else {
-      expect rects[..at].all(earlier => not paints_over(earlier, box))
-    }
-
-    for later in at + 1..rects.size {
-      expect dashed[later] or is_white[later] or not paints_over(rects[later], box)
-    }
-  }
-}
-
 test "in a plain picture, just the restored signs and the gaps are dashed, and their dashes show" (
   wall: Wall,
   drawn: DrawnProportions?,
@@ -568,14 +520,13 @@ test "in a plain picture, just the restored signs and the gaps are dashed, and t
   gaps = figures.filter(figure => figure.label.text == "gap")
   expect gaps.map(gap => area_of(gap.box))
     == laid_out.root.leaves().filter(each => each.leaf is :gap(_)).map(each => each.area)
-  expect_black_dashes_to_show(elements)
+  expect_dashes_to_show(elements, :plain)
 }
 
 test "black dashes aren't lost in a frame, or in a neighbor's outline" {
-  supplied = proportions.parse("sign,width,height\nA1,{each("100,100", "20,20")}")
+  proportion = each("100,100", "20,20")
   code = each("[A1]", "A1*[A1]*A1", "[A1-A1]", "//", "//-//!A1-/")
-  laid_out = Layout.of(Reading.of(code), supplied, :left_to_right, :lines)
-  expect_black_dashes_to_show(elements_of(draw("wall", laid_out, :plain)))
+  expect_dashes_to_show(drawn_with(proportion, code, :plain), :plain)
 }
 
 const approved_plain: [u8] = embed "golden/plain.svg"
