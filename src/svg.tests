@@ -2,6 +2,8 @@ import ./picture { Bounds, Element, Point, elements_of, on_wall }
 import ./samples { DrawnProportions, Wall, lay_out, lay_out_drawn }
 import ./tree { Kind }
 
+// ## Reading a picture back
+
 // Each sign is drawn on a line of its own.
 fn drawn_signs(picture: Str) -> List<Str> {
   picture.lines().filter(line => line.starts_with("<g class=") and line.contains("<text"))
@@ -9,94 +11,6 @@ fn drawn_signs(picture: Str) -> List<Str> {
 
 fn rect_at(rect: Rect) -> Text {
   "<rect x=\"{rect.left}\" y=\"{rect.top}\" width=\"{rect.right - rect.left}\" height=\"{rect.bottom - rect.top}\""
-}
-
-test "each sign is drawn in its box, in order, and as what it is" (
-  wall: Wall,
-  direction: Direction,
-  flow: Flow,
-) {
-  laid_out = lay_out(samples.code_of(wall), direction, flow)
-  picture = draw("wall", laid_out)
-  signs = samples.signs_in(laid_out.root)
-  expect drawn_signs(picture).size == signs.size
-
-  for index, drawn in drawn_signs(picture) {
-    placed = signs[index]
-    (surface, fill, label) = match placed.sign.condition {
-      :intact => ("#f6eedb", "#fffdf7", "{placed.sign.number}")
-      :damaged => ("url(#hatched)", "#fffdf7", "{placed.sign.number}")
-      :restored => ("url(#cross-hatched)", "none", "[{placed.sign.number}]")
-    }
-
-    expect drawn.contains("{rect_at(placed.area)} fill=\"{surface}\"")
-    expect drawn.contains("{rect_at(placed.box)} fill=\"{fill}\"")
-    expect drawn.contains(">{index + 1} {label}</text>")
-    expect drawn.contains(`stroke-dasharray="none"`) == (placed.sign.condition != :restored)
-  }
-}
-
-test "each line, block and inner group has a frame" {
-  picture = draw("wall", lay_out("A1-X1*X1:N35"))
-  expect picture.count(`fill="none" stroke="#5c4a2e"`) == 1
-  expect picture.count(`fill="none" stroke="#8a7650"`) == 2
-  expect picture.count(`fill="none" stroke="#3d7ea6"`) == 2
-}
-
-// The area of each group of these kinds, with inner groups first.
-fn areas_of(node: Node, kinds: [Kind]) -> List<Rect> {
-  :group(kind, area, nodes) = node else return []
-  var areas = nodes.flat_map(inner => areas_of(inner, kinds))
-  if kinds.has(kind) { areas.push(area) }
-  areas
-}
-
-// The area of each block of a line or a cartouche, with inner ones first.
-fn blocks_in(node: Node) -> List<Rect> {
-  :group(kind, _, nodes) = node else return []
-  var areas = nodes.flat_map(inner => blocks_in(inner))
-  for inner in nodes {
-    is_ring_end = inner is :leaf(placed) and placed.leaf is :ring(_, _)
-    if kind is :line | :cartouche and not is_ring_end { areas.push(inner.area()) }
-  }
-
-  areas
-}
-
-test "the frames are around just the layout's lines, blocks and inner groups" (
-  wall: Wall,
-  direction: Direction,
-  flow: Flow,
-) {
-  laid_out = lay_out(samples.code_of(wall), direction, flow)
-  drawn = draw("wall", laid_out).lines()
-  for (color, areas) in [
-    ("#5c4a2e", areas_of(laid_out.root, [:line])),
-    ("#8a7650", blocks_in(laid_out.root)),
-    ("#3d7ea6", areas_of(laid_out.root, [:stack, :row])),
-  ] {
-    frames = drawn.filter(line => line.contains("fill=\"none\" stroke=\"{color}\""))
-    expect frames.size == areas.size
-    for at, area in areas { expect frames[at].contains(rect_at(area)) }
-  }
-}
-
-test "only a thin sign's label is turned" {
-  picture = draw("wall", lay_out("A1-M17-N35"))
-  expect drawn_signs(picture).map(drawn => drawn.contains("rotate(-90)")) == [false, true, false]
-}
-
-test "the heading is escaped, and says which way to read" {
-  picture = draw("<north> & east", lay_out("A1", :right_to_left))
-  expect picture.contains(">&lt;north&gt; &amp; east (← read right to left)</text>")
-  expect draw("east", lay_out("A1")).contains(">east (read left to right →)</text>")
-}
-
-test "the heading says when the wall is in columns" {
-  expect draw("jamb", lay_out("A1", :left_to_right, :columns))
-    .contains(">jamb (in columns, read left to right →)</text>")
-  expect draw("jamb", lay_out("A1", :right_to_left, :columns))
-    .contains(">jamb (← read right to left, in columns)</text>")
 }
 
 // The three elements that a sign, or an entry of the key, is drawn with.
@@ -131,11 +45,6 @@ fn area_of(rect: Element) -> Rect {
   Rect { left, top, right: left + rect.number("width"), bottom: top + rect.number("height") }
 }
 
-// What a reader matches against the key.
-fn Figure.colors(self) -> (Text, Text, Text) {
-  (@area.get("fill"), @box.get("fill"), @box.get("stroke"))
-}
-
 // The outline shows at least two dashes, with spaces that are wider than its line.
 fn is_dashed(box: Element) -> Bool {
   if box.get("stroke-dasharray") == "none" { return false }
@@ -154,44 +63,49 @@ fn hatching(elements: [Element], area: Element) -> Int {
   lines.get("d").count("L")
 }
 
-test "the key says what the README does" (direction: Direction) {
-  elements = elements_of(draw("wall", lay_out("A1", direction)))
-  key = figures_in(elements, "key")
-  expect key.map(entry => (entry.label.text, hatching(elements, entry.area), is_dashed(entry.box)))
-    == [("intact", 0, false), ("damaged", 1, false), ("lost, restored", 2, true)]
-  expect key[2].box.get("stroke") != key[0].box.get("stroke")
-
-  // Each word is beside its own sample, and ends before the next one.
-  for at, entry in key {
-    (sample, word) = (entry.area.bounds(), entry.label.bounds())
-    expect sample.holds(entry.box.bounds())
-    expect sample.right < word.left < sample.right + 1_000 and sample.top < word.top < sample.bottom
-    if key.get(at + 1) is some(next) {
-      expect word.left + text_width(elements, entry.label) < next.area.bounds().left
-    }
-  }
+// A monospace character is about six tenths as wide as its font is high.
+fn text_width(elements: [Element], text: Element) -> Int {
+  font = if text.attributes.has("font-size") { text } else { elements[0] }
+  text.text.char_count() * font.number("font-size") * 6 / 10
 }
 
-test "a reader who looks a sign up in the key finds what was typed" (
+fn size_of_page(elements: [Element]) -> Bounds {
+  [0, 0, right, bottom] = elements[0].numbers("viewBox") else panic("the view is moved")
+  Bounds { left: 0, top: 0, right, bottom }
+}
+
+// The area of each group of these kinds, with inner groups first.
+fn areas_of(node: Node, kinds: [Kind]) -> List<Rect> {
+  :group(kind, area, nodes) = node else return []
+  var areas = nodes.flat_map(inner => areas_of(inner, kinds))
+  if kinds.has(kind) { areas.push(area) }
+  areas
+}
+
+// ## Signs, shading and labels
+
+test "each sign is drawn in its box, in order, and as what it is" (
   wall: Wall,
   direction: Direction,
   flow: Flow,
 ) {
-  elements = elements_of(draw("wall", lay_out(samples.code_of(wall), direction, flow)))
-  key = figures_in(elements, "key")
-  figures = figures_in(elements, "wall")
-  typed = samples.grouping_of(wall).signs()
-  expect figures.size == typed.size
+  laid_out = lay_out(samples.code_of(wall), direction, flow)
+  picture = draw("wall", laid_out)
+  signs = samples.signs_in(laid_out.root)
+  expect drawn_signs(picture).size == signs.size
 
-  for at, figure in figures {
-    found = key.filter(entry => entry.colors() == figure.colors()).map(entry => entry.label.text)
-    expect found == match typed[at].condition {
-      :intact => ["intact"]
-      :damaged => ["damaged"]
-      :restored => ["lost, restored"]
+  for index, drawn in drawn_signs(picture) {
+    placed = signs[index]
+    (surface, fill, label) = match placed.sign.condition {
+      :intact => ("#f6eedb", "#fffdf7", "{placed.sign.number}")
+      :damaged => ("url(#hatched)", "#fffdf7", "{placed.sign.number}")
+      :restored => ("url(#cross-hatched)", "none", "[{placed.sign.number}]")
     }
 
-    expect figure.label.get("fill") == figure.box.get("stroke")
+    expect drawn.contains("{rect_at(placed.area)} fill=\"{surface}\"")
+    expect drawn.contains("{rect_at(placed.box)} fill=\"{fill}\"")
+    expect drawn.contains(">{index + 1} {label}</text>")
+    expect drawn.contains(`stroke-dasharray="none"`) == (placed.sign.condition != :restored)
   }
 }
 
@@ -221,24 +135,70 @@ test "each share is shaded as what was typed, and only signs have boxes and numb
     == Set.of(samples.signs_in(laid_out.root).map(each => each.box))
 }
 
-test "the key has an entry for a gap, with no box, only if the wall has one" {
-  usual = elements_of(draw("wall", lay_out("[A1]"))).filter(each => each.section == "key")
-  elements = elements_of(draw("wall", lay_out(each("//", "A1-[#X1:/#]"))))
-  key = elements.filter(each => each.section == "key")
-  expect usual.size == 9 and key[..9] == usual
-  [sample, words] = key[9..] else panic("the entry is a surface and some words")
-  expect hatching(elements, sample) == 2 and words.text == "lost, a gap"
-  expect usual[8].bounds().left + text_width(elements, usual[8]) < sample.bounds().left
-  expect sample.bounds().right < words.bounds().left
+test "each label is inside its own sign's box" (wall: Wall, direction: Direction, flow: Flow) {
+  elements = elements_of(draw("wall", lay_out(samples.code_of(wall), direction, flow)))
+  for figure in figures_in(elements, "wall") {
+    label = figure.label
+    (along, across) = (text_width(elements, label) / 2, label.number("font-size") / 2)
+    is_turned = label.get("transform").ends_with("rotate(-90)")
+    (half_width, half_height) = if is_turned { (across, along) } else { (along, across) }
+    expect figure.box.bounds().holds(Bounds {
+      left: label.origin.x - half_width,
+      top: label.origin.y - half_height,
+      right: label.origin.x + half_width,
+      bottom: label.origin.y + half_height,
+    })
+  }
 }
+
+test "only a thin sign's label is turned" {
+  picture = draw("wall", lay_out("A1-M17-N35"))
+  expect drawn_signs(picture).map(drawn => drawn.contains("rotate(-90)")) == [false, true, false]
+}
+
+// ## Frames
+
+test "each line, block and inner group has a frame" {
+  picture = draw("wall", lay_out("A1-X1*X1:N35"))
+  expect picture.count(`fill="none" stroke="#5c4a2e"`) == 1
+  expect picture.count(`fill="none" stroke="#8a7650"`) == 2
+  expect picture.count(`fill="none" stroke="#3d7ea6"`) == 2
+}
+
+// The area of each block of a line or a cartouche, with inner ones first.
+fn blocks_in(node: Node) -> List<Rect> {
+  :group(kind, _, nodes) = node else return []
+  var areas = nodes.flat_map(inner => blocks_in(inner))
+  for inner in nodes {
+    is_ring_end = inner is :leaf(placed) and placed.leaf is :ring(_, _)
+    if kind is :line | :cartouche and not is_ring_end { areas.push(inner.area()) }
+  }
+
+  areas
+}
+
+test "the frames are around just the layout's lines, blocks and inner groups" (
+  wall: Wall,
+  direction: Direction,
+  flow: Flow,
+) {
+  laid_out = lay_out(samples.code_of(wall), direction, flow)
+  drawn = draw("wall", laid_out).lines()
+  for (color, areas) in [
+    ("#5c4a2e", areas_of(laid_out.root, [:line])),
+    ("#8a7650", blocks_in(laid_out.root)),
+    ("#3d7ea6", areas_of(laid_out.root, [:stack, :row])),
+  ] {
+    frames = drawn.filter(line => line.contains("fill=\"none\" stroke=\"{color}\""))
+    expect frames.size == areas.size
+    for at, area in areas { expect frames[at].contains(rect_at(area)) }
+  }
+}
+
+// ## Dashes
 
 fn drawn_with(proportion: Str, code: Str, style: Style = :full) -> List<Element> {
   elements_of(draw("wall", lay_out(code, using: samples.supplied_for_a1(proportion)), style))
-}
-
-test "a restored sign that's smaller than one dash still has a broken outline" {
-  elements = drawn_with(each("0.0001,0.0001", "0.008,0.008", "0.0001,0.02"), "[A1]")
-  expect is_dashed(figures_in(elements, "wall")[0].box)
 }
 
 // What a rectangle's line covers, if `outward`, or else the hole inside that. It's in half units.
@@ -284,8 +244,19 @@ fn expect_dashes_to_show(elements: [Element], style: Style) {
   }
 }
 
+test "a restored sign that's smaller than one dash still has a broken outline" {
+  elements = drawn_with(each("0.0001,0.0001", "0.008,0.008", "0.0001,0.02"), "[A1]")
+  expect is_dashed(figures_in(elements, "wall")[0].box)
+}
+
 test "a restored sign with next to no margin isn't outlined by a frame or by its neighbor" {
   expect_dashes_to_show(drawn_with(each("100,100", "20,20"), each("[A1]", "A1*[A1]*A1")), :full)
+}
+
+test "a plain picture's dashes aren't lost in a frame, or in a neighbor's outline" {
+  proportion = each("100,100", "20,20")
+  code = each("[A1]", "A1*[A1]*A1", "[A1-A1]", "//", "//-//!A1-/")
+  expect_dashes_to_show(drawn_with(proportion, code, :plain), :plain)
 }
 
 test "with any proportions, just the restored signs are dashed, and all are in the picture" (
@@ -309,15 +280,111 @@ test "with any proportions, just the restored signs are dashed, and all are in t
   }
 }
 
-// A monospace character is about six tenths as wide as its font is high.
-fn text_width(elements: [Element], text: Element) -> Int {
-  font = if text.attributes.has("font-size") { text } else { elements[0] }
-  text.text.char_count() * font.number("font-size") * 6 / 10
+test "in a plain picture, just the restored signs and the gaps are dashed, and their dashes show" (
+  wall: Wall,
+  drawn: DrawnProportions?,
+  direction: Direction,
+  flow: Flow,
+) {
+  laid_out = lay_out_drawn(wall, drawn, direction, flow) else return
+  elements = elements_of(draw("wall", laid_out, :plain))
+  figures = figures_in(elements, "wall")
+  typed = samples.leaves_in(samples.grouping_of(wall)).filter(leaf => leaf is not :ring(_, _))
+  expect figures.map(figure => is_dashed(figure.box))
+    == typed.map(leaf => samples.condition_of(leaf) is none | some(:restored))
+
+  gaps = figures.filter(figure => figure.label.text == "gap")
+  expect gaps.map(gap => area_of(gap.box))
+    == laid_out.root.leaves().filter(each => each.leaf is :gap(_)).map(each => each.area)
+  expect_dashes_to_show(elements, :plain)
 }
 
-fn size_of_page(elements: [Element]) -> Bounds {
-  [0, 0, right, bottom] = elements[0].numbers("viewBox") else panic("the view is moved")
-  Bounds { left: 0, top: 0, right, bottom }
+// ## The key
+
+test "the key shows each condition with its own shading and line, beside its word" (
+  direction: Direction,
+) {
+  elements = elements_of(draw("wall", lay_out("A1", direction)))
+  key = figures_in(elements, "key")
+  expect key.map(entry => (entry.label.text, hatching(elements, entry.area), is_dashed(entry.box)))
+    == [("intact", 0, false), ("damaged", 1, false), ("lost, restored", 2, true)]
+  expect key[2].box.get("stroke") != key[0].box.get("stroke")
+
+  // Each word is beside its own sample, and ends before the next one.
+  for at, entry in key {
+    (sample, word) = (entry.area.bounds(), entry.label.bounds())
+    expect sample.holds(entry.box.bounds())
+    expect sample.right < word.left < sample.right + 1_000 and sample.top < word.top < sample.bottom
+    if key.get(at + 1) is some(next) {
+      expect word.left + text_width(elements, entry.label) < next.area.bounds().left
+    }
+  }
+}
+
+// What a reader matches against the key.
+fn Figure.colors(self) -> (Text, Text, Text) {
+  (@area.get("fill"), @box.get("fill"), @box.get("stroke"))
+}
+
+test "a reader who looks a sign up in the key finds what was typed" (
+  wall: Wall,
+  direction: Direction,
+  flow: Flow,
+) {
+  elements = elements_of(draw("wall", lay_out(samples.code_of(wall), direction, flow)))
+  key = figures_in(elements, "key")
+  figures = figures_in(elements, "wall")
+  typed = samples.grouping_of(wall).signs()
+  expect figures.size == typed.size
+
+  for at, figure in figures {
+    found = key.filter(entry => entry.colors() == figure.colors()).map(entry => entry.label.text)
+    expect found == match typed[at].condition {
+      :intact => ["intact"]
+      :damaged => ["damaged"]
+      :restored => ["lost, restored"]
+    }
+
+    expect figure.label.get("fill") == figure.box.get("stroke")
+  }
+}
+
+test "the key has an entry for a gap, with no box, only if the wall has one" {
+  usual = elements_of(draw("wall", lay_out("[A1]"))).filter(each => each.section == "key")
+  elements = elements_of(draw("wall", lay_out(each("//", "A1-[#X1:/#]"))))
+  key = elements.filter(each => each.section == "key")
+  expect usual.size == 9 and key[..9] == usual
+  [sample, words] = key[9..] else panic("the entry is a surface and some words")
+  expect hatching(elements, sample) == 2 and words.text == "lost, a gap"
+  expect usual[8].bounds().left + text_width(elements, usual[8]) < sample.bounds().left
+  expect sample.bounds().right < words.bounds().left
+}
+
+// ## The heading and the page
+
+test "the heading is escaped, and says which way to read" {
+  picture = draw("<north> & east", lay_out("A1", :right_to_left))
+  expect picture.contains(">&lt;north&gt; &amp; east (← read right to left)</text>")
+  expect draw("east", lay_out("A1")).contains(">east (read left to right →)</text>")
+}
+
+test "the heading says when the wall is in columns" {
+  expect draw("jamb", lay_out("A1", :left_to_right, :columns))
+    .contains(">jamb (in columns, read left to right →)</text>")
+  expect draw("jamb", lay_out("A1", :right_to_left, :columns))
+    .contains(">jamb (← read right to left, in columns)</text>")
+}
+
+test "a long name in Japanese fits in the picture" (direction: Direction) {
+  name = "ウセルハト墓の前室北壁上段にある供物奉納場面の銘文第一行から第三行まで"
+  elements = elements_of(draw(name, lay_out("A1", direction)))
+  heading = elements.first_where(each => each.name == "text") else panic("there's no heading")
+
+  // Each of these characters is as wide as the font is high, which is four tenths more than most.
+  extra = name.char_count() * elements[0].number("font-size") * 4 / 10
+  anchor = heading.bounds().left
+  room = if direction is :left_to_right { size_of_page(elements).right - anchor } else { anchor }
+  expect text_width(elements, heading) + extra <= room
 }
 
 test "the heading, the wall and the key are all in the picture, one below the other" (
@@ -353,18 +420,6 @@ test "the heading, the wall and the key are all in the picture, one below the ot
   }
 }
 
-test "a long name in Japanese fits in the picture" (direction: Direction) {
-  name = "ウセルハト墓の前室北壁上段にある供物奉納場面の銘文第一行から第三行まで"
-  elements = elements_of(draw(name, lay_out("A1", direction)))
-  heading = elements.first_where(each => each.name == "text") else panic("there's no heading")
-
-  // Each of these characters is as wide as the font is high, which is four tenths more than most.
-  extra = name.char_count() * elements[0].number("font-size") * 4 / 10
-  anchor = heading.bounds().left
-  room = if direction is :left_to_right { size_of_page(elements).right - anchor } else { anchor }
-  expect text_width(elements, heading) + extra <= room
-}
-
 test "the two directions' walls mirror each other across the whole picture" (
   wall: Wall,
   flow: Flow,
@@ -388,47 +443,7 @@ test "the two directions' walls mirror each other across the whole picture" (
   }
 }
 
-test "each label is inside its own sign's box" (wall: Wall, direction: Direction, flow: Flow) {
-  elements = elements_of(draw("wall", lay_out(samples.code_of(wall), direction, flow)))
-  for figure in figures_in(elements, "wall") {
-    label = figure.label
-    (along, across) = (text_width(elements, label) / 2, label.number("font-size") / 2)
-    is_turned = label.get("transform").ends_with("rotate(-90)")
-    (half_width, half_height) = if is_turned { (across, along) } else { (along, across) }
-    expect figure.box.bounds().holds(Bounds {
-      left: label.origin.x - half_width,
-      top: label.origin.y - half_height,
-      right: label.origin.x + half_width,
-      bottom: label.origin.y + half_height,
-    })
-  }
-}
-
-// This notices what the tests above don't look at, such as an opacity. If the picture is meant to
-// change, look at the new one in a viewer before you save it here.
-const approved_picture: [u8] = embed "golden/right-to-left.svg"
-
-test "a small picture is just as it was when someone last looked at it" {
-  picture = draw("sample", lay_out("M17*([#X1:N35#])-[A1:X1*X1!N35]-A1", :right_to_left))
-  expect picture.lines() == approved_picture.utf8_lossy().lines()
-}
-
-const approved_columns: [u8] = embed "golden/columns.svg"
-
-test "so is one in columns, with a cartouche and gaps" {
-  picture = draw("sample", lay_out("<N35-[#X1#]*/-[A1>]!M17-//", flow: :columns))
-  expect picture.lines() == approved_columns.utf8_lossy().lines()
-}
-
-// All that's said of an element but its colors.
-fn uncolored(element: Element) -> (Text, List<Text>) {
-  (
-    element.text,
-    element.attributes.filter_map((name, value) => {
-      if name == "fill" or name == "stroke" { none } else { "{name}={value}" }
-    }),
-  )
-}
+// ## What a plain picture leaves out
 
 test "a plain picture is black on white, with nothing filled in and no key" (
   wall: Wall,
@@ -469,6 +484,16 @@ test "a plain picture is black on white, with nothing filled in and no key" (
   expect heading_inset == 2_000 and wall_inset == 2_000
 }
 
+// All that's said of an element but its colors.
+fn uncolored(element: Element) -> (Text, List<Text>) {
+  (
+    element.text,
+    element.attributes.filter_map((name, value) => {
+      if name == "fill" or name == "stroke" { none } else { "{name}={value}" }
+    }),
+  )
+}
+
 test "a plain picture has the full one's boxes, labels, rings and lines, and no other frames" (
   wall: Wall,
   drawn: DrawnProportions?,
@@ -504,34 +529,25 @@ test "damage makes no difference to a plain picture" (
     == draw("wall", lay_out(undamaged, direction, flow), :plain)
 }
 
-test "in a plain picture, just the restored signs and the gaps are dashed, and their dashes show" (
-  wall: Wall,
-  drawn: DrawnProportions?,
-  direction: Direction,
-  flow: Flow,
-) {
-  laid_out = lay_out_drawn(wall, drawn, direction, flow) else return
-  elements = elements_of(draw("wall", laid_out, :plain))
-  figures = figures_in(elements, "wall")
-  typed = samples.leaves_in(samples.grouping_of(wall)).filter(leaf => leaf is not :ring(_, _))
-  expect figures.map(figure => is_dashed(figure.box))
-    == typed.map(leaf => samples.condition_of(leaf) is none | some(:restored))
+// ## Whole pictures
 
-  gaps = figures.filter(figure => figure.label.text == "gap")
-  expect gaps.map(gap => area_of(gap.box))
-    == laid_out.root.leaves().filter(each => each.leaf is :gap(_)).map(each => each.area)
-  expect_dashes_to_show(elements, :plain)
-}
-
-test "black dashes aren't lost in a frame, or in a neighbor's outline" {
-  proportion = each("100,100", "20,20")
-  code = each("[A1]", "A1*[A1]*A1", "[A1-A1]", "//", "//-//!A1-/")
-  expect_dashes_to_show(drawn_with(proportion, code, :plain), :plain)
-}
-
+// These notice what the tests above don't look at, such as an opacity. If a picture is meant to
+// change, look at the new one in a viewer before you save it here.
+const approved_picture: [u8] = embed "golden/right-to-left.svg"
+const approved_columns: [u8] = embed "golden/columns.svg"
 const approved_plain: [u8] = embed "golden/plain.svg"
 
-test "so is a plain one" {
+test "a right-to-left picture is just as it was when it was approved" {
+  picture = draw("sample", lay_out("M17*([#X1:N35#])-[A1:X1*X1!N35]-A1", :right_to_left))
+  expect picture.lines() == approved_picture.utf8_lossy().lines()
+}
+
+test "a picture in columns, with a cartouche and gaps, is just as it was when it was approved" {
+  picture = draw("sample", lay_out("<N35-[#X1#]*/-[A1>]!M17-//", flow: :columns))
+  expect picture.lines() == approved_columns.utf8_lossy().lines()
+}
+
+test "a plain picture is just as it was when it was approved" {
   laid_out = lay_out("<N35-[#X1#]*/-[A1>]!M17-//-[X1]:[#N35#]", :right_to_left)
   expect draw("sample", laid_out, :plain).lines() == approved_plain.utf8_lossy().lines()
 }
