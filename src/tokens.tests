@@ -34,7 +34,7 @@ test "a token knows where it was typed" {
   expect split("A1 - [#B22").map(token => token.offset) == [0, 3, 5, 7]
 }
 
-test "anything else is refused at its position" {
+test "what isn't part of the notation is refused at its position" {
   expect split("A1-é") fails Mistake { problem: :unknown_character, offset: 3 }
   expect split("A1#") fails Mistake { problem: :unknown_character, offset: 2 }
   expect split("A1-nfr") fails Mistake { problem: :bad_sign_number, offset: 3 }
