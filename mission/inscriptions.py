@@ -5,6 +5,9 @@ were typed, whether or not they make sense.
 
     python3 inscriptions.py put ARCHIVE NAME CODE [--replace]
     python3 inscriptions.py signs ARCHIVE NAME
+
+This is all one file, so that it can be copied, run or imported by itself. Reading comes first,
+and then storing, permissions and the command.
 """
 
 import argparse
@@ -19,22 +22,12 @@ import struct
 import sys
 import unicodedata
 
-# Linux keeps a file's access list as a header and then its rules, each with a tag, rights and an id.
-HAS_ACCESS_LISTS = hasattr(os, "getxattr")
-ACCESS_LIST = "system.posix_acl_access"
-LIST_HEADER = struct.pack("<I", 2)
-RULE = struct.Struct("<HHI")
-NAMED_USER, OWN_GROUP, NAMED_GROUP = 0x02, 0x04, 0x08
-READ_AND_WRITE = 0o6
-
-# Who may use a file. It has no rules unless it has an access list. With one, the mode's bits for the
-# group are the list's mask, which limits the rules for groups and named users.
-Access = collections.namedtuple("Access", "owner group mode rules")
-
 
 class ArchiveError(Exception):
     """The archive or an entry that was meant for it isn't valid, or a save is refused."""
 
+
+# ## Reading
 
 def read_signs(code):
     """Returns a code's sign numbers in the order they were typed, without grouping or damage."""
@@ -83,23 +76,7 @@ def load(path):
         return decode(file.read())
 
 
-@contextlib.contextmanager
-def if_it_has_a_list():
-    """Lets it pass if a file has no access list, or its disk keeps none."""
-    try:
-        yield
-    except OSError as error:
-        if error.errno not in (errno.ENODATA, errno.ENOTSUP):
-            raise
-
-
-def access_to(descriptor):
-    status, rules = os.stat(descriptor), []
-    if HAS_ACCESS_LISTS:
-        with if_it_has_a_list():
-            rules = list(RULE.iter_unpack(os.getxattr(descriptor, ACCESS_LIST)[len(LIST_HEADER):]))
-    return Access(status.st_uid, status.st_gid, stat.S_IMODE(status.st_mode), rules)
-
+# ## Storing
 
 def load_to_replace(path):
     """Returns the codes and Access of an archive that's about to be replaced. A missing one has none.
@@ -113,74 +90,12 @@ def load_to_replace(path):
     except FileNotFoundError:
         return {}, None
     with open(descriptor, "rb") as file:
-        return decode(file.read()), access_to(descriptor)
+        return decode(file.read()), read_access(descriptor)
 
 
-def check_group_may_change(archive, new_group):
-    """Refuses unless everyone would keep their rights, whichever groups they're in."""
-    mask, everyone = (archive.mode >> 3) & 0o7, archive.mode & 0o7
-    rules = archive.rules if mask else []  # Linux ignores a list whose mask is empty.
-    own = next((rights & mask for tag, rights, _ in rules if tag == OWN_GROUP), mask)
-    named = {who: rights & mask for tag, rights, who in rules if tag == NAMED_GROUP}
-
-    if own & ~named.get(archive.group, everyone):
-        raise ArchiveError("its group would lose its rights, since a new copy can't be given to it")
-
-    # The group's own rights pass from one set of people to another, so they have to matter to neither.
-    # Someone in a named group gets its rights in place of everyone's, even if they're less.
-    if archive.group in named and new_group in named:
-        matters = own & ~named[new_group]
-    else:
-        matters = own != everyone or any(own & ~rights for rights in named.values())
-    if matters:
-        raise ArchiveError("someone's rights to it would change, since a new copy can't be given to "
-                           "its group")
-
-
-def rules_for_new_owner(archive, new_owner):
-    """Returns the archive's rules, with one for its former owner if they name the new one."""
-    if new_owner not in (who for tag, _, who in archive.rules if tag == NAMED_USER):
-        return archive.rules
-    if (archive.mode >> 3) & READ_AND_WRITE != READ_AND_WRITE:
-        raise ArchiveError("its owner's rights can't be kept, since the mask of its access list "
-                           "doesn't allow reading and writing")
-
-    rules = [(tag, rights, who) for tag, rights, who in archive.rules
-             if (tag, who) != (NAMED_USER, archive.owner)]
-    rules.append((NAMED_USER, (archive.mode >> 6) & 0o7, archive.owner))
-    return sorted(rules, key=lambda rule: (rule[0], rule[2]))  # They're kept by tag, and then by id.
-
-
-def copy_access(archive, draft):
-    """Gives a draft the archive's Access, including its owner if root is saving.
-
-    The draft is a descriptor, since someone else could put a link in the place of its name.
-    """
-    with contextlib.suppress(OSError):  # Not every writer may, and some disks have no owners.
-        os.chown(draft, -1, archive.group)
-        os.chown(draft, archive.owner, -1)
-
-    status = os.stat(draft)
-    if status.st_gid != archive.group:
-        check_group_may_change(archive, status.st_gid)
-
-    rules = archive.rules
-    if status.st_uid != archive.owner:
-        rules = rules_for_new_owner(archive, status.st_uid)
-
-    if rules:
-        os.setxattr(draft, ACCESS_LIST, LIST_HEADER + b"".join(RULE.pack(*rule) for rule in rules))
-    elif HAS_ACCESS_LISTS:
-        with if_it_has_a_list():
-            os.removexattr(draft, ACCESS_LIST)  # A new file gets its folder's default list.
-
-    # This comes last, since with any other list the same mode would let other people in.
-    os.chmod(draft, archive.mode)
-
-
-def move_into_place(draft, path):
+def move_into_place(draft_path, path):
     try:
-        os.replace(draft, path)
+        os.replace(draft_path, path)
     except PermissionError as error:
         # This isn't asked beforehand, since only the system knows whose privileges overrule it.
         folder = os.stat(os.path.dirname(path))
@@ -193,22 +108,24 @@ def move_into_place(draft, path):
 
 def save(path, entries, access):
     """Writes a draft, and then puts it in the archive's place. A new archive's access is None."""
-    draft = f"{path}.{os.urandom(8).hex()}.draft"
+    draft_path = f"{path}.{os.urandom(8).hex()}.draft"
 
     # Whoever opens a file can go on using it, so the draft of an archive starts shut to everyone.
     mode = 0o000 if access else 0o666
-    file = open(draft, "x", encoding="utf-8", opener=lambda name, flags: os.open(name, flags, mode))
+    file = open(draft_path, "x", encoding="utf-8", opener=lambda name, flags: os.open(name, flags, mode))
     try:
         with file:
             if access:
-                copy_access(access, file.fileno())
+                owner, group = try_to_give_away(file.fileno(), access.owner, access.group)
+                check_may_change_hands(access, owner, group)
+                set_rights(file.fileno(), access.mode, rules_for_owner(access, owner))
             file.write(json.dumps(entries, indent=2, ensure_ascii=False) + "\n")
             file.flush()
             os.fsync(file.fileno())
-        move_into_place(draft, path)
+        move_into_place(draft_path, path)
     except BaseException:
         with contextlib.suppress(FileNotFoundError):
-            os.remove(draft)
+            os.remove(draft_path)
         raise
 
 
@@ -250,6 +167,142 @@ def put(path, name, code, replace=False):
     finally:
         os.close(folder)
 
+
+# ## Permissions: what a save may change
+# These only work things out, and touch no file. Rights are bits, as in one digit of a mode.
+
+NAMED_USER, OWN_GROUP, NAMED_GROUP = 0x02, 0x04, 0x08
+READ_AND_WRITE = 0o6
+
+# One entry of an access list. `who` is the id of the user or the group, if the tag is for a named one.
+Rule = collections.namedtuple("Rule", "tag rights who")
+
+
+class Access(collections.namedtuple("Access", "owner group mode rules")):
+    """Who may use a file. It has no rules unless it has an access list."""
+
+    @property
+    def owner_rights(self):
+        return (self.mode >> 6) & 0o7
+
+    @property
+    def mask(self):
+        """The most that a group or a named user may have. With no list, it's the group's rights."""
+        return (self.mode >> 3) & 0o7
+
+    @property
+    def other_rights(self):
+        return self.mode & 0o7
+
+    def names_user(self, user):
+        return any(rule.tag == NAMED_USER and rule.who == user for rule in self.rules)
+
+    def group_rights(self):
+        """Returns the rights of the file's own group, and each named group's by id, after the mask."""
+        rules = self.rules if self.mask else []  # Linux ignores a list whose mask is empty.
+        own = next((rule.rights & self.mask for rule in rules if rule.tag == OWN_GROUP), self.mask)
+        return own, {rule.who: rule.rights & self.mask for rule in rules if rule.tag == NAMED_GROUP}
+
+
+def includes(rights, wanted):
+    return rights & wanted == wanted
+
+
+def group_may_change(access, new_group):
+    """Whether everyone would keep their rights, whichever groups they're in.
+
+    The group's own rights pass from one set of people to another, so they have to matter to neither.
+    """
+    own, named = access.group_rights()
+
+    # Someone in a named group gets its rights in place of everyone else's, even if they're less.
+    if own == access.other_rights and all(includes(rights, own) for rights in named.values()):
+        return True
+
+    # Or else the list has to name both groups, with at least those rights.
+    return all(group in named and includes(named[group], own) for group in (access.group, new_group))
+
+
+def why_group_must_stay(access):
+    own, named = access.group_rights()
+    if not includes(named.get(access.group, access.other_rights), own):
+        return "its group would lose its rights, since a new copy can't be given to it"
+    return "someone's rights to it would change, since a new copy can't be given to its group"
+
+
+def former_owner_gets_a_rule(access, new_owner):
+    return new_owner != access.owner and access.names_user(new_owner)
+
+
+def check_may_change_hands(access, new_owner, new_group):
+    """Refuses a save that can't keep people's rights, if the new copy has this owner and group."""
+    if new_group != access.group and not group_may_change(access, new_group):
+        raise ArchiveError(why_group_must_stay(access))
+    if former_owner_gets_a_rule(access, new_owner) and not includes(access.mask, READ_AND_WRITE):
+        raise ArchiveError("its owner's rights can't be kept, since the mask of its access list "
+                           "doesn't allow reading and writing")
+
+
+def rules_for_owner(access, new_owner):
+    """Returns the rules for a new copy that has this owner."""
+    if not former_owner_gets_a_rule(access, new_owner):
+        return access.rules
+    rules = [rule for rule in access.rules if (rule.tag, rule.who) != (NAMED_USER, access.owner)]
+    rules.append(Rule(NAMED_USER, access.owner_rights, access.owner))
+    return sorted(rules, key=lambda rule: (rule.tag, rule.who))  # Linux keeps them in this order.
+
+
+# ## Permissions: reading and setting them
+# These take a descriptor, since someone else could put a link in the place of a file's name.
+
+# Linux keeps a file's access list in an extended attribute, as a header and then its rules.
+HAS_ACCESS_LISTS = hasattr(os, "getxattr")
+ACCESS_LIST = "system.posix_acl_access"
+LIST_HEADER = struct.pack("<I", 2)
+PACKED_RULE = struct.Struct("<HHI")
+
+
+@contextlib.contextmanager
+def suppress_missing_list():
+    """Ignores the error that a file has no access list, or that its disk keeps none."""
+    try:
+        yield
+    except OSError as error:
+        if error.errno not in (errno.ENODATA, errno.ENOTSUP):
+            raise
+
+
+def read_access(descriptor):
+    status, rules = os.stat(descriptor), []
+    if HAS_ACCESS_LISTS:
+        with suppress_missing_list():
+            packed = os.getxattr(descriptor, ACCESS_LIST)[len(LIST_HEADER):]
+            rules = [Rule(*fields) for fields in PACKED_RULE.iter_unpack(packed)]
+    return Access(status.st_uid, status.st_gid, stat.S_IMODE(status.st_mode), rules)
+
+
+def try_to_give_away(descriptor, owner, group):
+    """Returns the owner and the group that the file ends up with."""
+    with contextlib.suppress(OSError):  # Not every writer may, and some disks have no owners.
+        os.chown(descriptor, -1, group)
+        os.chown(descriptor, owner, -1)
+    status = os.stat(descriptor)
+    return status.st_uid, status.st_gid
+
+
+def set_rights(descriptor, mode, rules):
+    if rules:
+        packed = b"".join(PACKED_RULE.pack(*rule) for rule in rules)
+        os.setxattr(descriptor, ACCESS_LIST, LIST_HEADER + packed)
+    elif HAS_ACCESS_LISTS:
+        with suppress_missing_list():
+            os.removexattr(descriptor, ACCESS_LIST)  # A new file gets its folder's default list.
+
+    # This comes last, since with any other list the same mode would let other people in.
+    os.chmod(descriptor, mode)
+
+
+# ## The command
 
 def main():
     parser = argparse.ArgumentParser(description="Stores inscriptions, and lists their signs.")
