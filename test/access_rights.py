@@ -1,17 +1,19 @@
 #!/usr/bin/env python3
-"""Tests who may use an archive during a save and after it. Needs Linux's access lists, and root."""
+"""Tests who may use an archive during a save and after it.
+
+Most of these tests need root and Linux's access lists, and are skipped without them. The model of
+Linux's check and the packing of lists share no code with the module, so one slip can't change both.
+"""
 
 import contextlib
 import ctypes
 import errno
-import io
 import itertools
 import json
 import os
 import random
 import shutil
 import struct
-import subprocess
 import sys
 import tempfile
 import unittest
@@ -20,8 +22,7 @@ from pathlib import Path
 from unittest import mock
 
 sys.dont_write_bytecode = True
-sys.path.insert(0, str(Path(__file__).resolve().parent.parent / "mission"))
-import inscriptions
+from helpers import IS_ROOT, ArchiveTest, at_each_system_call, inscriptions
 
 USERS = ME, COLLEAGUE, GUEST, STRANGER = os.geteuid(), 4321, 4322, 4323
 GROUPS = MY_GROUP, THEIR_GROUP, THIRD_GROUP, FOURTH_GROUP = os.getegid(), 5001, 5002, 5003
@@ -65,9 +66,18 @@ def give(path, access):
     os.setxattr(path, LIST, packed(access.entries))
 
 
+def has_list(path):
+    try:
+        return hasattr(os, "listxattr") and LIST in os.listxattr(path)
+    except OSError as error:
+        if error.errno != errno.ENOTSUP:
+            raise
+        return False
+
+
 def access_to(path):
     status = path.stat()
-    if LIST not in os.listxattr(path):
+    if not has_list(path):
         return Access(status.st_uid, status.st_gid, unlisted(status.st_mode))
     names = {tag: name for name, tag in TAGS.items()}
     rows = list(struct.iter_unpack("<HHI", os.getxattr(path, LIST)[4:]))
@@ -122,21 +132,6 @@ def privileges(are_kept):
         yield
     finally:
         assert libc.capset(header, usual) == 0
-
-
-@contextlib.contextmanager
-def after_each_step(act):
-    """Acts after each call to the system, as another process could if it were lucky."""
-    def on_call(_frame, event, function):
-        if event == "c_return" and (function.__module__ in ("posix", "fcntl", "io", "_io")
-                                    or isinstance(function.__self__, io.IOBase)):
-            act()
-
-    sys.setprofile(on_call)
-    try:
-        yield
-    finally:
-        sys.setprofile(None)
 
 
 def draw_entries(draw):
@@ -198,12 +193,112 @@ def true_reasons(case, path):
         yield FOLDER_IS_STICKY
 
 
-class ArchiveTest(unittest.TestCase):
-    def setUp(self):
-        self.folder = Path(self.enterContext(tempfile.TemporaryDirectory())).resolve()
-        self.archive = self.folder / "w.json"
-        self.addCleanup(os.umask, os.umask(0o022))
+def can_set_up_any_access():
+    if not IS_ROOT or not shutil.which("setpriv"):
+        return False
+    with tempfile.NamedTemporaryFile() as file:
+        try:
+            give(file.name, Access(COLLEAGUE, MY_GROUP, unlisted(0o600)))
+        except OSError:
+            return False
+    return True
 
+
+CAN_SET_UP_ANY_ACCESS = can_set_up_any_access()
+
+
+class AsAnyUser(ArchiveTest):
+    def test_permissions_arent_passed_to_a_link_that_takes_the_drafts_place(self):
+        inscriptions.put(self.archive, "west", "A1")
+        self.archive.chmod(0o666)
+        diary = self.archive.with_name("diary.txt")
+        diary.touch(0o600)
+        before, swapped = access_to(diary), []
+
+        def swap_draft(call):
+            if call.endswith(("chown", "chmod")) and not swapped:
+                swapped.extend(diary.parent.glob("*.draft"))
+                for draft in swapped:
+                    draft.unlink()
+                    draft.symlink_to(diary)
+
+        with at_each_system_call(before=swap_draft):
+            inscriptions.put(self.archive, "east", "B1")
+        self.assertEqual((len(swapped), access_to(diary)), (1, before))
+
+    def test_a_save_follows_a_link_and_keeps_the_permissions(self):
+        inscriptions.put(self.archive, "west", "A1")
+        self.archive.chmod(0o660)
+        link = self.archive.with_name("link.json")
+        link.symlink_to(self.archive)
+        inscriptions.put(link, "east", "B1")
+        self.assertEqual(inscriptions.load(self.archive), {"west": "A1", "east": "B1"})
+        self.assertEqual(self.archive.stat().st_mode & 0o777, 0o660)
+
+    def test_a_read_only_archive_is_left_alone(self):
+        inscriptions.put(self.archive, "west", "A1")
+        self.archive.chmod(0o444)
+        result = self.run_put("west", "B1", "--replace", is_privileged=False)
+        self.assertEqual(inscriptions.load(self.archive), {"west": "A1"})
+        self.assertEqual(result.returncode, 1)
+        self.assertIn("Permission denied", result.stderr)
+
+    def test_a_save_keeps_an_access_list_but_not_the_time_of_the_last_change(self):
+        inscriptions.put(self.archive, "west", "A1")
+        access_list = packed(listed("user::rw-, user:4321:rw-, group::---, mask::rw-, other::---"))
+        try:
+            os.setxattr(self.archive, LIST, access_list)
+        except (AttributeError, OSError):
+            self.skipTest("this system has no such lists")
+
+        os.utime(self.archive, (0, 0))
+        inscriptions.put(self.archive, "east", "B1")
+        self.assertIn(LIST, os.listxattr(self.archive))
+        self.assertEqual(os.getxattr(self.archive, LIST), access_list)
+        self.assertGreater(self.archive.stat().st_mtime, 0)
+
+
+@unittest.skipUnless(IS_ROOT, "only root can give a file away")
+class OwnersAndGroups(ArchiveTest):
+    def test_a_shared_archive_keeps_its_group(self):
+        inscriptions.put(self.archive, "west", "A1")
+        os.chown(self.archive, -1, THEIR_GROUP)
+        inscriptions.put(self.archive, "east", "B1")
+        self.assertEqual(self.archive.stat().st_gid, THEIR_GROUP)
+
+    def test_a_save_obeys_the_permissions_and_keeps_them_whoever_owns_the_archive(self):
+        # A new file starts in a group that isn't ours, so that keeping ours takes a change too.
+        os.chown(self.folder, -1, THIRD_GROUP)
+        self.folder.chmod(0o2700)
+        modes = [0o444, 0o600, 0o640, 0o644, 0o660, 0o664, 0o666]
+        for owner, group, mode in itertools.product([ME, COLLEAGUE], [MY_GROUP, THEIR_GROUP], modes):
+            access = Access(owner, group, unlisted(mode))
+            with self.subTest(owner=owner, group=group, mode=oct(mode)):
+                self.archive.write_text("{}")
+                os.chown(self.archive, owner, group)
+                self.archive.chmod(mode)
+                result = self.run_put("west", "A1", is_privileged=False)
+
+                for_owner, for_group, for_others = mode >> 6, mode >> 3 & 7, mode & 7
+                mine = for_owner if owner == ME else for_group if group == MY_GROUP else for_others
+                would_harm_group = group != MY_GROUP and for_group != for_others
+                if mine != 6 or would_harm_group:
+                    self.assertEqual((result.returncode, inscriptions.load(self.archive)), (1, {}))
+                    self.assertEqual(access_to(self.archive), access)
+                else:
+                    self.assertEqual(result.returncode, 0)
+                    self.assertEqual(inscriptions.load(self.archive), {"west": "A1"})
+                    kept_group = MY_GROUP if group == MY_GROUP else THIRD_GROUP
+                    self.assertEqual(access_to(self.archive), Access(ME, kept_group, unlisted(mode)))
+
+                # With its privileges, root changes nothing about who may use it.
+                os.chown(self.archive, owner, group)
+                inscriptions.put(self.archive, "east", "B1")
+                self.assertEqual(access_to(self.archive), access)
+
+
+@unittest.skipUnless(CAN_SET_UP_ANY_ACCESS, "needs root, setpriv and access lists")
+class AccessListTest(ArchiveTest):
     def create(self, access):
         self.archive.write_text(json.dumps(BEFORE))
         give(self.archive, access)
@@ -212,23 +307,21 @@ class ArchiveTest(unittest.TestCase):
         """Checks the archive, and that no draft is left."""
         self.assertEqual(inscriptions.load(self.archive), codes)
         self.assertEqual(access_to(self.archive), access)
-        self.assertEqual(os.listdir(self.folder), ["w.json"])
+        self.assertEqual(os.listdir(self.folder), [self.archive.name])
 
 
-class Examples(ArchiveTest):
-    def run_put(self, is_privileged=False):
-        command = [sys.executable, inscriptions.__file__, "put", self.archive, "b", "B1"]
-        prefix = [] if is_privileged else ["setpriv", "--bounding-set=-all"]
-        result = subprocess.run(prefix + command, capture_output=True, encoding="utf-8")
+class Examples(AccessListTest):
+    def outcome_of_put(self, is_privileged=False):
+        result = self.run_put("b", "B1", is_privileged=is_privileged)
         return result.returncode, result.stdout, result.stderr
 
     def assert_saved(self, access, is_privileged=False):
-        self.assertEqual(self.run_put(is_privileged), (0, "", ""))
+        self.assertEqual(self.outcome_of_put(is_privileged), (0, "", ""))
         self.assert_holds(AFTER, access)
 
     def assert_refused(self, reason):
         access, contents = access_to(self.archive), self.archive.read_bytes()
-        self.assertEqual(self.run_put(), (1, "", f"{self.archive}: {reason}\n"))
+        self.assertEqual(self.outcome_of_put(), (1, "", f"{self.archive}: {reason}\n"))
         self.assert_holds(BEFORE, access)
         self.assertEqual(self.archive.read_bytes(), contents)
 
@@ -244,12 +337,12 @@ class Examples(ArchiveTest):
                 self.assert_saved(Access(ME, MY_GROUP, unlisted(0o660)), is_privileged)
 
     def test_a_new_archive_gets_what_any_new_file_would(self):
-        self.assertEqual(self.run_put(), (0, "", ""))
+        self.assertEqual(self.outcome_of_put(), (0, "", ""))
         self.assert_holds({"b": "B1"}, Access(ME, MY_GROUP, unlisted(0o644)))
 
         self.archive.unlink()
         self.share_folder()
-        self.assertEqual(self.run_put(), (0, "", ""))
+        self.assertEqual(self.outcome_of_put(), (0, "", ""))
         inherited = listed("user::rw-, user:4321:rw-, group::r-x, mask::rw-, other::---")
         self.assert_holds({"b": "B1"}, Access(ME, MY_GROUP, inherited))
 
@@ -282,7 +375,7 @@ class Examples(ArchiveTest):
                 if draft.stat().st_mode & 0o004:
                     opened.append(self.enterContext(open(draft)))
 
-        with privileges(False), after_each_step(watch):
+        with privileges(False), at_each_system_call(after=watch):
             inscriptions.put(self.archive, "b", "B1")
         self.assertTrue(seen)
         self.assertEqual({file.read() for file in opened}, set())
@@ -298,7 +391,7 @@ class Examples(ArchiveTest):
             if decoy.exists() and any(self.folder.glob("*.draft")):
                 decoy.replace(self.archive)
 
-        with privileges(False), after_each_step(swap):
+        with privileges(False), at_each_system_call(after=swap):
             inscriptions.put(self.archive, "b", "B1")
         self.assert_holds(AFTER, Access(ME, MY_GROUP, unlisted(0o600)))
 
@@ -382,7 +475,7 @@ class Examples(ArchiveTest):
                     inscriptions.put(self.archive, "b", "B1")
 
 
-class DrawnCases(ArchiveTest):
+class DrawnCases(AccessListTest):
     def cases(self, count):
         """Sets up each case in turn. They're the same on every run of a test."""
         draw = random.Random(self._testMethodName)
@@ -435,7 +528,7 @@ class DrawnCases(ArchiveTest):
         for case in self.cases(2000):
             states.clear()
             with self.subTest(case):
-                with after_each_step(watch):
+                with at_each_system_call(after=watch):
                     is_saved = self.is_saved(case)
                 self.assertTrue(states or not is_saved, "the draft wasn't seen")
                 for state in states:
@@ -456,7 +549,7 @@ class DrawnCases(ArchiveTest):
                 decoy.write_text("{}")
                 give(decoy, Access(STRANGER, MY_GROUP, open_to_all))
                 steps = itertools.count()
-                with after_each_step(swap):
+                with at_each_system_call(after=swap):
                     self.is_saved(case)
                 if "a" in inscriptions.load(self.archive):
                     self.assertEqual(who_gains(case.access, access_to(self.archive)), [], (step, case))
@@ -480,18 +573,7 @@ class DrawnCases(ArchiveTest):
                 self.assert_holds(AFTER if expected else BEFORE, expected or case.access)
 
 
-def can_run_here():
-    if ME != 0 or not shutil.which("setpriv"):
-        return False
-    with tempfile.NamedTemporaryFile() as file:
-        try:
-            give(file.name, Access(COLLEAGUE, MY_GROUP, unlisted(0o600)))
-        except OSError:
-            return False
-    return True
-
-
-if can_run_here():
-    unittest.main()
-else:
-    Path(os.environ.get("SKIP_FILE", "/dev/stderr")).write_text("needs root, setpriv and access lists\n")
+if not CAN_SET_UP_ANY_ACCESS:
+    Path(os.environ.get("SKIP_FILE", "/dev/stderr")).write_text(
+        "some of its tests ran, but most need root, setpriv and access lists\n")
+unittest.main()

@@ -1,17 +1,13 @@
 #!/usr/bin/env python3
-"""Tests the mission's Python module by itself."""
+"""Tests the mission's Python module by itself. Its permissions are tested in access_rights.py."""
 
 import contextlib
 import errno
-import io
 import itertools
 import json
 import os
-import shutil
-import struct
 import subprocess
 import sys
-import tempfile
 import threading
 import unicodedata
 import unittest
@@ -20,8 +16,7 @@ from pathlib import Path
 from unittest import mock
 
 sys.dont_write_bytecode = True
-sys.path.insert(0, str(Path(__file__).resolve().parent.parent / "mission"))
-import inscriptions
+from helpers import ArchiveTest, at_each_system_call, inscriptions
 
 
 def put_with_failure(step, failure, *arguments):
@@ -31,30 +26,16 @@ def put_with_failure(step, failure, *arguments):
     """
     calls = itertools.count()
 
-    def on_call(_frame, event, function):
-        if event != "c_call" or function.__name__ == "close":
-            return
-        is_system_call = function.__module__ in ("posix", "fcntl", "io", "_io")
-        if (is_system_call or isinstance(function.__self__, io.IOBase)) and next(calls) == step:
+    def fail_at_step(name):
+        if name != "close" and next(calls) == step:
             raise failure
 
     succeeded = False
-    with contextlib.suppress(type(failure)):
-        sys.setprofile(on_call)
-        try:
-            inscriptions.put(*arguments)
-            succeeded = True
-        finally:
-            sys.setprofile(None)
+    with contextlib.suppress(type(failure)), at_each_system_call(before=fail_at_step):
+        inscriptions.put(*arguments)
+        succeeded = True
     return next(calls) > step, succeeded
 
-
-IS_ROOT = os.geteuid() == 0
-needs_root = unittest.skipUnless(IS_ROOT, "only root can give a file away")
-
-# Put before a command, this makes permissions apply to root as they do to anyone.
-WITHOUT_PRIVILEGES = ["setpriv", "--bounding-set=-all"] if IS_ROOT else []
-SOMEONE_ELSE = 4321
 
 # The spellings in each list are canonically equivalent, and no two lists' are.
 SPELLINGS = [
@@ -67,27 +48,7 @@ SPELLINGS = [
 ]
 
 
-def access_to(path):
-    status = path.stat()
-    return status.st_uid, status.st_gid, status.st_mode & 0o777
-
-
-class Tests(unittest.TestCase):
-    def setUp(self):
-        self.archive = Path(self.enterContext(tempfile.TemporaryDirectory())) / "tomb.json"
-
-    def command(self, verb, *words):
-        return [sys.executable, inscriptions.__file__, verb, self.archive, *words]
-
-    def run_put(self, *words):
-        return subprocess.run(self.command("put", *words), capture_output=True, encoding="utf-8")
-
-    def put_without_privileges(self, *words):
-        if IS_ROOT and not shutil.which("setpriv"):
-            self.skipTest("root can't give up its privileges here")
-        command = WITHOUT_PRIVILEGES + self.command("put", *words)
-        return subprocess.run(command, capture_output=True, encoding="utf-8")
-
+class Tests(ArchiveTest):
     def test_signs_are_read_flat(self):
         signs = inscriptions.read_signs("M23-[#X1:(Aa15#]*[N35a)] ! Z1")
         self.assertEqual(signs, ["M23", "X1", "Aa15", "N35a", "Z1"])
@@ -105,7 +66,7 @@ class Tests(unittest.TestCase):
         self.assertEqual((refused.returncode, refused.stdout, refused.stderr), (
             1, "", f"{self.archive}: sky already has a different code, so --replace is needed\n"))
         self.assertEqual(self.archive.read_bytes(), contents)
-        self.assertEqual(os.listdir(self.archive.parent), ["tomb.json"])
+        self.assertEqual(os.listdir(self.folder), ["tomb.json"])
 
         self.assertEqual(self.run_put("sky", "Q3*[X1:N1]").returncode, 0)
         self.assertEqual(self.run_put("sky", "oops(", "--replace").returncode, 0)
@@ -184,7 +145,7 @@ class Tests(unittest.TestCase):
         with mock.patch("os.fsync", side_effect=OSError), self.assertRaises(OSError):
             inscriptions.put(self.archive, "east", "B1")
         self.assertEqual(inscriptions.load(self.archive), {"west": "A1"})
-        self.assertEqual(os.listdir(self.archive.parent), ["tomb.json"])
+        self.assertEqual(os.listdir(self.folder), ["tomb.json"])
 
     def test_an_archive_that_cant_be_looked_up_isnt_taken_for_missing(self):
         inscriptions.put(self.archive, "west", "A1")
@@ -210,13 +171,6 @@ class Tests(unittest.TestCase):
             self.assertTrue(succeeded)
             self.assertGreater(step, 10, "too few calls were seen for this to be a test")
 
-    def test_a_link_named_like_a_draft_isnt_written_through(self):
-        diary = self.archive.with_name("diary.txt")
-        diary.write_text("day one")
-        Path(f"{self.archive}.{os.getpid()}.draft").symlink_to(diary)
-        inscriptions.put(self.archive, "west", "A1")
-        self.assertEqual(diary.read_text(), "day one")
-
     def test_no_other_file_is_changed_whatever_name_the_draft_has(self):
         inscriptions.put(self.archive, "west", "A1")
         diary = self.archive.with_name("diary.txt")
@@ -227,7 +181,7 @@ class Tests(unittest.TestCase):
             """Gets in first, as another user could, at the first new file that's opened."""
             if event == "open" and not planted and isinstance(arguments[0], (str, Path)):
                 path = Path(arguments[0])
-                if path.parent == diary.parent.resolve() and not path.exists():
+                if path.parent == self.folder and not path.exists():
                     planted.append(path)
                     path.symlink_to(diary)
 
@@ -236,97 +190,6 @@ class Tests(unittest.TestCase):
             inscriptions.put(self.archive, "east", "B1")
         self.assertEqual(diary.read_text(), "day one")
         self.assertEqual([path.readlink() for path in planted], [diary])
-
-    def test_permissions_arent_passed_to_a_link_that_takes_the_drafts_place(self):
-        inscriptions.put(self.archive, "west", "A1")
-        self.archive.chmod(0o666)
-        diary = self.archive.with_name("diary.txt")
-        diary.touch(0o600)
-        before, swapped = access_to(diary), []
-
-        def swap_draft(event, _arguments):
-            if event in ("os.chown", "os.chmod") and not swapped:
-                swapped.extend(diary.parent.glob("*.draft"))
-                for draft in swapped:
-                    draft.unlink()
-                    draft.symlink_to(diary)
-
-        sys.addaudithook(swap_draft)
-        inscriptions.put(self.archive, "east", "B1")
-        self.assertEqual((len(swapped), access_to(diary)), (1, before))
-
-    def test_a_save_follows_a_link_and_keeps_the_permissions(self):
-        inscriptions.put(self.archive, "west", "A1")
-        self.archive.chmod(0o660)
-        link = self.archive.with_name("link.json")
-        link.symlink_to(self.archive)
-        inscriptions.put(link, "east", "B1")
-        self.assertEqual(inscriptions.load(self.archive), {"west": "A1", "east": "B1"})
-        self.assertEqual(self.archive.stat().st_mode & 0o777, 0o660)
-
-    @needs_root
-    def test_a_shared_archive_keeps_its_group(self):
-        inscriptions.put(self.archive, "west", "A1")
-        os.chown(self.archive, -1, SOMEONE_ELSE)
-        inscriptions.put(self.archive, "east", "B1")
-        self.assertEqual(self.archive.stat().st_gid, SOMEONE_ELSE)
-
-    def test_a_read_only_archive_is_left_alone(self):
-        inscriptions.put(self.archive, "west", "A1")
-        self.archive.chmod(0o444)
-        result = self.put_without_privileges("west", "B1", "--replace")
-        self.assertEqual(inscriptions.load(self.archive), {"west": "A1"})
-        self.assertEqual(result.returncode, 1)
-        self.assertIn("Permission denied", result.stderr)
-
-    @needs_root
-    def test_a_save_obeys_the_permissions_and_keeps_them_whoever_owns_the_archive(self):
-        # A new file starts in a group that isn't ours, so that keeping ours takes a change too.
-        os.chown(self.archive.parent, -1, SOMEONE_ELSE + 1)
-        self.archive.parent.chmod(0o2700)
-        me, my_group = os.geteuid(), os.getegid()
-        modes = [0o444, 0o600, 0o640, 0o644, 0o660, 0o664, 0o666]
-        for access in itertools.product([me, SOMEONE_ELSE], [my_group, SOMEONE_ELSE], modes):
-            owner, group, mode = access
-            with self.subTest(owner=owner, group=group, mode=oct(mode)):
-                self.archive.write_text("{}")
-                os.chown(self.archive, owner, group)
-                self.archive.chmod(mode)
-                result = self.put_without_privileges("west", "A1")
-
-                for_owner, for_group, for_others = mode >> 6, mode >> 3 & 7, mode & 7
-                mine = for_owner if owner == me else for_group if group == my_group else for_others
-                would_harm_group = group != my_group and for_group != for_others
-                if mine != 6 or would_harm_group:
-                    self.assertEqual((result.returncode, inscriptions.load(self.archive)), (1, {}))
-                    self.assertEqual(access_to(self.archive), access)
-                else:
-                    self.assertEqual(result.returncode, 0)
-                    self.assertEqual(inscriptions.load(self.archive), {"west": "A1"})
-                    kept_group = my_group if group == my_group else SOMEONE_ELSE + 1
-                    self.assertEqual(access_to(self.archive), (me, kept_group, mode))
-
-                # With its privileges, root changes nothing about who may use it.
-                os.chown(self.archive, owner, group)
-                inscriptions.put(self.archive, "east", "B1")
-                self.assertEqual(access_to(self.archive), access)
-
-    def test_a_save_keeps_an_access_list_but_not_the_time_of_the_last_change(self):
-        inscriptions.put(self.archive, "west", "A1")
-
-        # Linux's form of the list that `setfacl -m u:4321:rw` gives a private file.
-        rules = [(0x01, 6, -1), (0x02, 6, SOMEONE_ELSE), (0x04, 0, -1), (0x10, 6, -1), (0x20, 0, -1)]
-        access_list = struct.pack("<I", 2) + b"".join(struct.pack("<HHi", *rule) for rule in rules)
-        try:
-            os.setxattr(self.archive, "system.posix_acl_access", access_list)
-        except (AttributeError, OSError):
-            self.skipTest("this system has no such lists")
-
-        os.utime(self.archive, (0, 0))
-        inscriptions.put(self.archive, "east", "B1")
-        self.assertIn("system.posix_acl_access", os.listxattr(self.archive))
-        self.assertEqual(os.getxattr(self.archive, "system.posix_acl_access"), access_list)
-        self.assertGreater(self.archive.stat().st_mtime, 0)
 
     def test_a_save_leaves_another_hard_link_with_the_old_contents(self):
         inscriptions.put(self.archive, "west", "A1")
