@@ -411,6 +411,14 @@ class Examples(AccessListTest):
                 self.create(Access(COLLEAGUE, MY_GROUP, entries))
                 self.assert_saved(Access(ME, MY_GROUP, entries))
 
+    def test_an_owner_who_had_less_than_others_may_have_more_once_a_colleague_has_saved(self):
+        for mode in [0o460, 0o060]:
+            with self.subTest(oct(mode)):
+                self.create(Access(COLLEAGUE, MY_GROUP, unlisted(mode)))
+                self.assertNotIn("w", rights_of(access_to(self.archive), COLLEAGUE, [MY_GROUP]))
+                self.assert_saved(Access(ME, MY_GROUP, unlisted(mode)))
+                self.assertIn("rw", rights_of(access_to(self.archive), COLLEAGUE, [MY_GROUP]))
+
     def test_no_entry_is_added_if_the_owner_stays(self):
         shared = listed("user::rw-, user:ME:rw-, group::---, mask::rw-, other::---")
         for owner, is_privileged in [(ME, False), (COLLEAGUE, True)]:
