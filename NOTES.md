@@ -48,7 +48,6 @@
 - A sign has a margin of 0.05 all around, so a line is 1.1 high. A short line ends early.
 - A part that's wider than 1.1 shrinks to that before it's stacked, and a part of a row or a line
   that's taller shrinks to that height. A stack or a row spreads out to fill the room it's given.
-- A sign is centered in its share of the wall, and shading covers that whole share.
 - Boxes are rounded to 0.0001. If a sign would shrink to less than that, its inscription is refused.
   A block's length in a cartouche is rounded up.
 - The strips that a ring runs along, on each side of its blocks, are nobody's share and aren't shaded.
