@@ -90,7 +90,7 @@ pub fn of(leaf: Leaf, style: Style) -> Look {
 }
 
 // The label, and then any word for the condition.
-pub fn Look.title(self) -> Text {
+pub fn Look.title(take self) -> Text {
   if @condition is some(condition) { "{@label} {condition.name}" } else { @label }
 }
 

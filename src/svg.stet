@@ -122,24 +122,31 @@ table has_box(leaf: Leaf, style: Style) -> Bool {
   :ring(_, _) | _      => false
 }
 
-fn class_of(leaf: Leaf, shown: Look, style: Style) -> Text {
-  match style {
-    :full => if leaf is :sign(sign) { "{sign.condition.name}" } else { shown.title() }
-    :plain => if shown.is_solid { "surviving" } else { "lost" }
-  }
+fn class_of(shown: Look) -> Str {
+  if shown.condition is some(condition) { return condition.name }
+  if shown.is_solid { "surviving" } else { "lost" }
 }
 
 // `ordinal` is the leaf's number in reading order, if it's a sign.
-fn draw_leaf(placed: Placed, ordinal: Int, style: Style) -> Html {
+fn draw_boxed_leaf(placed: Placed, ordinal: Int, style: Style) -> Html {
   shown = look.of(placed.leaf, style)
-  class = class_of(placed.leaf, shown, style)
-  share: Html = if style is :full { draw_area(placed.area, shown.shading) } else { "" }
-  if not has_box(placed.leaf, style) { return "<g class=\"{class}\">{share}</g>\n" }
-
   words = if placed.leaf is :sign(_) { "{ordinal} {shown.label}" } else { shown.label }
   box = draw_box(placed.box, shown.is_solid, style)
   label = draw_label(words, placed.box, shown.is_solid, style)
-  "<g class=\"{class}\">{share}{box}{label}</g>\n"
+  match style {
+    :full => {
+      area = draw_area(placed.area, shown.shading)
+      "<g class=\"{class_of(shown)}\">{area}{box}{label}</g>\n"
+    }
+    :plain => "<g class=\"{class_of(shown)}\">{box}{label}</g>\n"
+  }
+}
+
+// A leaf that has no box is just its shaded share of the wall.
+fn draw_share(placed: Placed) -> Html {
+  shown = look.of(placed.leaf, :full)
+  area = draw_area(placed.area, shown.shading)
+  "<g class=\"{shown.title()}\">{area}</g>\n"
 }
 
 fn draw_frame(area: Rect, stroke: Str, stroke_width: Int) -> Html {
@@ -219,10 +226,10 @@ fn draw_wall(laid_out: Layout, leaves: [Placed], style: Style) -> List<Html> {
   var drawn = List<Html>(), sign_count = 0
   for placed in leaves {
     if placed.leaf is :sign(_) { sign_count += 1 }
-
-    // With no shading, a leaf that has no box has nothing to draw.
-    if style is :full or has_box(placed.leaf, style) {
-      drawn.push(draw_leaf(placed, sign_count, style))
+    if has_box(placed.leaf, style) {
+      drawn.push(draw_boxed_leaf(placed, sign_count, style))
+    } else if style is :full {
+      drawn.push(draw_share(placed))
     }
   }
 
